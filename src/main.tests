@@ -1,0 +1,57 @@
+// These tests run the real server on a simulated network, disk and clock.
+import json
+import server/scenarios { Reply, TestClient, anonymous, as_user, kill, start }
+
+fn with_server(scene: fn()) {
+  tokens = [
+    "DESIGNER_TOKENS=dee:dee-0123456789abcdef",
+    "ENGINEER_TOKENS=eng:eng-0123456789abcdef",
+    "MANAGER_TOKENS=max:max-0123456789abcdef",
+  ]
+  scenarios.run(main, settings: tokens, scene)
+}
+
+fn staff(name: Str) -> TestClient {
+  as_user(name).with_header("authorization", "Bearer {name}-0123456789abcdef")
+}
+
+fn designer() -> TestClient { staff("dee") }
+fn engineer() -> TestClient { staff("eng") }
+fn manager() -> TestClient { staff("max") }
+
+// `release` is written as in a path, such as "ios/4.2".
+fn put_release(release: Str, supported: Bool = true, customers: Int = 0) -> Reply {
+  body = json.object().put("supported", supported).put("customers", customers).finish()
+  manager().put("/releases/{release}", body)
+}
+
+test "releases are listed in order of version, and survive a crash" with scenarios {
+  with_server(() => {
+    expect put_release("ios/4.10").status() == 201
+    expect put_release("ios/4.9").status() == 201
+    expect put_release("ios/4.9.0", supported: false, customers: 7).status() == 200
+    expect put_release("ios/5").status() == 201
+    expect manager().delete("/releases/ios/5").status() == 204
+    expect manager().delete("/releases/ios/5").status() == 404
+
+    kill()
+    start([])
+    listed = designer().get("/releases")
+    expect listed.int_at("releases.size") == 2
+    expect listed.json_at("releases.0")
+      == `{"platform":"ios","version":"4.9.0","supported":false,"customers":7}`
+    expect listed.text_at("releases.1.version") == "4.10.0"
+  })
+}
+
+test "only a manager records a release, and only a well-formed one" with scenarios {
+  with_server(() => {
+    body = `{"supported":true,"customers":1}`
+    expect anonymous().put("/releases/ios/1", body).status() == 401
+    expect designer().put("/releases/ios/1", body).status() == 403
+    expect engineer().put("/releases/ios/1", body).status() == 403
+    expect put_release("palm/1").status() == 404
+    expect put_release("ios/one").status() == 404
+    expect put_release("ios/1", customers: -1).status() == 400
+  })
+}

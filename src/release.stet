@@ -1,0 +1,55 @@
+// The releases of the app, and how they're named.
+import json { Json }
+
+pub type Platform = ios | android
+pub Platform is Json
+
+type VersionNumber = Int where 0 <= it <= 999_999_999
+
+// Versions compare number by number, so 4.10 comes after 4.9.
+pub data Version { major: VersionNumber, minor: VersionNumber = 0, patch: VersionNumber = 0 }
+pub Version is Ordered
+
+pub Version is Shown, FromText {
+  misfit = "must be a version, such as 4.2 or 4.2.1"
+
+  fn text(self) -> Text { "{@major}.{@minor}.{@patch}" }
+
+  fn read(text: Str) -> Version? {
+    var numbers = List<VersionNumber>()
+    for digits in text.split('.') { numbers.push(try VersionNumber.of(try digits.to_u64())) }
+
+    match numbers {
+      [major] => Version { major }
+      [major, minor] => Version { major, minor }
+      [major, minor, patch] => Version { major, minor, patch }
+      else => none
+    }
+  }
+}
+
+pub data Release is Json { platform: Platform, version: Version }
+
+// Releases are stored by platform, and then from oldest to newest.
+pub type ReleaseKey = (Text, Version)
+
+pub fn Release.key(self) -> ReleaseKey { (@platform.name, @version) }
+
+pub fn Release.from_key(key: ReleaseKey) -> Release {
+  platform = Platform.from_name(key.0) else panic("a stored release has an unknown platform")
+  Release { platform, version: key.1 }
+}
+
+pub type CustomerCount = Int where 0 <= it <= 10_000_000_000
+
+// What release managers record about a release.
+pub data Standing is Json { supported: Bool, customers: CustomerCount }
+
+expect Version.read("4.2") == Version { major: 4, minor: 2 }
+expect Version { major: 4, minor: 9 } < Version { major: 4, minor: 10 }
+
+test "a version is one to three numbers" {
+  expect Version.read(each("", "4.", ".4", "1.2.3.4", "-1", "+1", "v4", "1000000000")) is none
+}
+
+test "a version reads back" (version: Version) { expect Version.read("{version}") == version }

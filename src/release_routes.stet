@@ -1,0 +1,67 @@
+// The routes by which release managers record releases.
+import error
+import json { Json }
+import server/http { Request, Response, SignedIn }
+import server/verbs { Verbs }
+import ./access { Manager }
+import ./release { CustomerCount, Platform, Release, Standing, Version }
+import ./state { database }
+
+pub fn add_routes(edit router: http.Router<Text>) {
+  router.read("GET /releases", list)
+
+  // allow(mass-assignment): a manager sets every field of a release's standing.
+  router.write("PUT /releases/:platform/:version", put)
+  router.write("DELETE /releases/:platform/:version", delete)
+}
+
+data ReleaseView is Json {
+  platform: Platform,
+  version: Version,
+  supported: Bool,
+  customers: CustomerCount,
+}
+
+fn ReleaseView.new(release: Release, standing: Standing) -> ReleaseView {
+  ReleaseView {
+    platform: release.platform,
+    version: release.version,
+    supported: standing.supported,
+    customers: standing.customers,
+  }
+}
+
+data ReleaseList is Json { releases: List<ReleaseView> }
+
+fn list(_: SignedIn<Text>, request: Request) -> ReleaseList {
+  database.read(request, state => {
+    rows = state.releases.all().to_list()
+    ReleaseList {
+      releases: rows.map(((key, standing)) => ReleaseView(Release.from_key(key), standing)),
+    }
+  })
+}
+
+fn put(
+  manager: Manager,
+  request: Request,
+  platform: Platform,
+  version: Version,
+  standing: Standing,
+) -> Response {
+  release = Release { platform, version }
+  database.write(request, manager.caller, (state, _) => {
+    status: u16 = if state.releases.has(release.key()) { 200 } else { 201 }
+    state.releases.put(release.key(), standing)
+    http.json_of(status, ReleaseView(release, standing))
+  })
+}
+
+fn delete(manager: Manager, request: Request, platform: Platform, version: Version) -> Response {
+  key = Release { platform, version }.key()
+  database.write(request, manager.caller, (state, _) => {
+    if not state.releases.has(key) { fail error.not_found() }
+    state.releases.remove(key)
+    http.empty(204)
+  })
+}

@@ -1,0 +1,30 @@
+// These tests break each rule in `State.rules` on purpose. The routes never do, so nothing else
+// would notice if a rule were weakened or removed.
+import ./release { Release, Version }
+
+// Returns the rule that this edit breaks, if there is one.
+fn broken_rule(before: State, role: Role, make_edit: fn(edit State)) -> Text? {
+  var after = copy before, tx = saved_state.fake_tx("ann", Moment.epoch(), role.number)
+  make_edit(edit after)
+  saved_state.run_rules(before, after, edit tx)
+  tx.broken_rule.map(broken => "{broken}")
+}
+
+fn add_release(edit state: State, major: Int) {
+  release = Release { platform: :ios, version: Version { major } }
+  state.releases.put(release.key(), Standing { supported: true, customers: 1 })
+}
+
+test "only release managers change releases" {
+  role = each(Role.all)
+  broken = broken_rule(State {}, role, state => add_release(edit state, 1))
+  expect broken == if role is :manager { none } else { "only release managers change releases" }
+}
+
+test "there are at most 2,000 releases" {
+  var full = State {}
+  for major in 0..2_000 { add_release(edit full, major) }
+  expect broken_rule(full, :manager, state => add_release(edit state, 0)) is none
+  expect broken_rule(full, :manager, state => add_release(edit state, 2_000))
+    == "there are too many releases"
+}

@@ -41,6 +41,17 @@ fn check_role(caller: SignedIn<Text>, role: Role) {
   if caller.role != role.number { fail error.forbidden("this takes the {role} role") }
 }
 
+pub check Engineer { pub readonly caller: SignedIn<Text> }
+
+pub Engineer is verbs.Caller<Text> {
+  checks = ["engineer"]
+
+  fn admit(take by: SignedIn<Text>, _given: (), edit _tx: NoDatabase) -> Engineer {
+    check_role(by, :engineer)
+    Engineer { caller: by }
+  }
+}
+
 pub check Manager { pub readonly caller: SignedIn<Text> }
 
 pub Manager is verbs.Caller<Text> {

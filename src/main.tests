@@ -55,3 +55,38 @@ test "only a manager records a release, and only a well-formed one" with scenari
     expect put_release("ios/1", customers: -1).status() == 400
   })
 }
+
+fn put_component(name: Str, body: Str) -> Reply { engineer().put("/components/{name}", body) }
+
+test "a component is registered, replaced and removed, by engineers only" with scenarios {
+  with_server(() => {
+    label = `{"releases":{"ios":{"from":"2"}},"properties":{"text":{"type":"text"}}}`
+    expect designer().put("/components/Label", label).status() == 403
+    expect manager().put("/components/Label", label).status() == 403
+    expect put_component("Label", `{"releases":{}}`).status() == 201
+    expect put_component("Label", label).status() == 200
+
+    kill()
+    start([])
+    expect designer().get("/components").json_at("components") == `["Label"]`
+    expect designer().get("/components/Label").text_at("releases.ios.from") == "2.0.0"
+    expect designer().delete("/components/Label").status() == 403
+    expect engineer().delete("/components/Label").status() == 204
+    expect designer().get("/components/Label").status() == 404
+  })
+}
+
+test "a malformed component is refused" with scenarios {
+  with_server(() => {
+    for body in [
+      `{}`,
+      `{"releases":{"palm":{"from":"1"}}}`,
+      `{"releases":{"ios":{"from":"2","before":"2.0"}}}`,
+      `{"releases":{},"properties":{"a b":{"type":"text"}}}`,
+      `{"releases":{},"properties":{"a":{"type":"color"}}}`,
+      `{"releases":{},"properties":{"a":{"type":"text","required":true,"releases":{}}}}`,
+    ] {
+      expect put_component("Label", body).status() == 400
+    }
+  })
+}

@@ -40,6 +40,25 @@ pub fn Release.from_key(key: ReleaseKey) -> Release {
   Release { platform, version: key.1 }
 }
 
+// The versions from `from` on, up to but not including `before`.
+pub data Span { from: Version, before: Version? = none }
+  where before is not some(end) or from < end, "must end after it begins"
+
+// The releases that understand a component or a property. None do on a platform that's left out.
+pub data Support { ios: Span? = none, android: Span? = none }
+
+fn Support.on(self, platform: Platform) -> Span? {
+  match platform {
+    :ios => @ios
+    :android => @android
+  }
+}
+
+pub fn Support.has(self, release: Release) -> Bool {
+  span = @on(release.platform) else return false
+  span.from <= release.version and (span.before is not some(end) or release.version < end)
+}
+
 pub type CustomerCount = Int where 0 <= it <= 10_000_000_000
 
 // What release managers record about a release.
@@ -53,3 +72,10 @@ test "a version is one to three numbers" {
 }
 
 test "a version reads back" (version: Version) { expect Version.read("{version}") == version }
+
+test "a span includes its first version and not its last, on its own platform only" {
+  support = Support { ios: Span { from: Version { major: 2 }, before: Version { major: 4 } } }
+  (platform, major) = (each(Platform.all), each(1..=5))
+  expect support.has(Release { platform, version: Version { major } })
+    == (platform is :ios and [2, 3].has(major))
+}

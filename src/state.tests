@@ -1,6 +1,7 @@
 // These tests break each rule in `State.rules` on purpose. The routes never do, so nothing else
 // would notice if a rule were weakened or removed.
-import ./release { Release, Version }
+import ./component { Component }
+import ./release { Release, Support, Version }
 
 // Returns the rule that this edit breaks, if there is one.
 fn broken_rule(before: State, role: Role, make_edit: fn(edit State)) -> Text? {
@@ -27,4 +28,22 @@ test "there are at most 2,000 releases" {
   expect broken_rule(full, :manager, state => add_release(edit state, 0)) is none
   expect broken_rule(full, :manager, state => add_release(edit state, 2_000))
     == "there are too many releases"
+}
+
+fn add_component(edit state: State, name: Str) {
+  state.catalog = Frozen.of(state.catalog.including(name, Component { releases: Support {} }))
+}
+
+test "only engineers change components" {
+  role = each(Role.all)
+  broken = broken_rule(State {}, role, state => add_component(edit state, "Label"))
+  expect broken == if role is :engineer { none } else { "only engineers change components" }
+}
+
+test "there are at most 500 components" {
+  var full = State {}
+  for number in 0..500 { add_component(edit full, "c{number}") }
+  expect broken_rule(full, :engineer, state => add_component(edit state, "c0")) is none
+  expect broken_rule(full, :engineer, state => add_component(edit state, "c500"))
+    == "there are too many components"
 }

@@ -1,0 +1,45 @@
+// The routes by which engineers register components.
+import error
+import json { Json }
+import server/http { Request, Response, SignedIn }
+import server/verbs { Verbs }
+import ./access { Engineer }
+import ./component { Component, Name }
+import ./state { database }
+
+pub fn add_routes(edit router: http.Router<Text>) {
+  router.read("GET /components", list)
+  router.read("GET /components/:name", show)
+
+  // allow(mass-assignment): an engineer sets every field of a component.
+  router.write("PUT /components/:name", put)
+  router.write("DELETE /components/:name", delete)
+}
+
+data ComponentList is Json { components: List<Name> }
+
+fn list(_: SignedIn<Text>, request: Request) -> ComponentList {
+  database.read(request, state => {
+    ComponentList { components: state.catalog.components.keys().sorted() }
+  })
+}
+
+fn show(_: SignedIn<Text>, request: Request, name: Name) -> Component {
+  database.read(request, state => copy error.found(state.catalog.components.get(name)))
+}
+
+fn put(engineer: Engineer, request: Request, name: Name, component: Component) -> Response {
+  database.write(request, engineer.caller, (state, _) => {
+    status: u16 = if state.catalog.components.has(name) { 200 } else { 201 }
+    state.catalog = Frozen.of(state.catalog.including(name, component))
+    http.json_of(status, component)
+  })
+}
+
+fn delete(engineer: Engineer, request: Request, name: Name) -> Response {
+  database.write(request, engineer.caller, (state, _) => {
+    if not state.catalog.components.has(name) { fail error.not_found() }
+    state.catalog = Frozen.of(state.catalog.without(name))
+    http.empty(204)
+  })
+}

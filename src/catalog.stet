@@ -1,20 +1,176 @@
-// All of the registered components.
+// All of the registered components, and the rules for changing them.
 import server/store
-import ./component { Component, Name }
+import ./component { Component, Kind, Name }
+import ./fallback { Piece }
+import ./refusal { Refusal }
 
+// A fallback that uses another multiplies the size of a reply, so these limit how far one component
+// can grow. With the limit on a screen's depth, a reply is at most 240 components deep.
+const max_fallback_size = 200
+const max_fallback_depth = 12
+
+// Each component comes after all those that its fallbacks use, so fallbacks can't loop.
 pub type Catalog { pub readonly components: Map<Name, Component> }
+  claim every name, component in @components {
+    every fallback in component.fallbacks {
+      every used in fallback.mentions() { comes_before(@components, used, name) }
+    }
+  }
+
+spec fn comes_before(components: Map<Name, Component>, first: Name, second: Name) -> Bool {
+  components.position(first) is some(i) and components.position(second) is some(j) and i < j
+}
+
 pub Catalog is store.Row
 pub Catalog is Equal
 
+// A saved catalog is put in order as it's read, so the claim holds of that too.
+pub Catalog is StandIn {
+  fn stand_in(self) -> List<(Name, Component)> { (copy @components).into_list() }
+
+  fn from_stand_in(take components: List<(Name, Component)>) -> Catalog? {
+    Catalog.of(components) catch _ { return none }
+  }
+}
+
 pub fn Catalog.empty() -> Catalog { Catalog { components: Map() } }
 
+// Puts the components in order, and fails if their fallbacks loop.
+fn Catalog.of(take components: List<(Name, Component)>) -> Catalog {
+  var catalog = Catalog.empty(), waiting = components
+  while not waiting.is_empty() {
+    count = waiting.size
+    waiting = catalog.add_those_ready(waiting)
+    if waiting.size == count {
+      names = waiting.map(((name, _)) => name).join(", ")
+      fail Refusal { reason: :fallback_loop, message: "the fallbacks of {names} would never end" }
+    }
+  }
+
+  catalog
+}
+
+// Adds each component whose fallbacks use only what's been added, and returns the others.
+fn Catalog.add_those_ready(
+  edit self,
+  take candidates: List<(Name, Component)>,
+) -> List<(Name, Component)> {
+  var waiting = List<(Name, Component)>()
+  for (name, component) in take candidates {
+    if not @components.has(name) and component.uses().all(used => @components.has(used)) {
+      @components[name] = component
+    } else {
+      waiting.push((name, component))
+    }
+  }
+
+  waiting
+}
+
 // Returns a catalog in which `name` is added or replaced.
-pub fn Catalog.including(self, name: Name, take component: Component) -> Catalog {
+pub fn Catalog.including(self, name: Name, component: Component) -> Catalog {
+  if @user_of(name) is some(user) {
+    @components[name].check_extended_by(component, "the fallback of {user}")
+  }
+
   var components = copy @components
   components[name] = component
-  Catalog { components }
+  for fallback in component.fallbacks { check_fallback(components, component, fallback) }
+
+  catalog = Catalog.of(components.into_list())
+  catalog.check_growth()
+  catalog
 }
 
 pub fn Catalog.without(self, name: Name) -> Catalog {
-  Catalog { components: @components.filter((other, _) => other != name) }
+  if @user_of(name) is some(user) {
+    fail Refusal { reason: :in_use, message: "the fallback of {user} uses {name}" }
+  }
+
+  Catalog.of(@components.filter((other, _) => other != name).into_list())
+}
+
+// Returns a component that has `name` in one of its fallbacks.
+fn Catalog.user_of(self, name: Name) -> Name? {
+  for user, component in @components {
+    if component.uses().has(name) { return user }
+  }
+
+  none
+}
+
+fn check_fallback(components: Map<Name, Component>, owner: Component, fallback: Piece) {
+  slots = fallback.slot_count()
+  if slots > 1 {
+    fail refusal.invalid("a fallback can place the children only once")
+  }
+
+  if slots == 1 and not owner.takes_children {
+    fail refusal.invalid("a fallback places children, but its component takes none")
+  }
+
+  check_piece(components, owner, fallback)
+}
+
+fn check_piece(components: Map<Name, Component>, owner: Component, piece: Piece) {
+  place = "a fallback's {piece.component}"
+  used = components.get(piece.component) else fail refusal.invalid("{place} isn't registered")
+
+  var kinds = Map<Name, Kind>()
+  for name, source in piece.properties {
+    kinds[name] = match source {
+      :value(value) => value.kind()
+      :from(from) => {
+        origin = owner.properties.get(from)
+          else fail refusal.invalid("{place} takes {name} from {from}, which isn't a property")
+        if used.properties.get(name)?.required == true and not origin.required {
+          fail refusal.invalid("{place} takes the required {name} from the optional {from}")
+        }
+
+        origin.kind
+      }
+    }
+  }
+
+  used.check_use(place, kinds, has_children: not piece.children.is_empty())
+  for child in piece.children {
+    if child is :piece(inner) { check_piece(components, owner, inner) }
+  }
+}
+
+// The most that something can grow to on any release. Its size counts pieces and their properties.
+data Growth { size: Int, depth: Int }
+
+fn Catalog.check_growth(self) {
+  var growths = Map<Name, Growth>()
+  for name, component in @components {
+    var most = Growth { size: 1, depth: 1 }
+    for fallback in component.fallbacks {
+      growth = growth_of(fallback, growths)
+      most = Growth { size: max(most.size, growth.size), depth: max(most.depth, growth.depth) }
+    }
+
+    if most.size > max_fallback_size {
+      fail refusal.invalid("{name} could grow to over {max_fallback_size} pieces and properties")
+    }
+
+    if most.depth > max_fallback_depth {
+      fail refusal.invalid("{name} could grow to over {max_fallback_depth} levels")
+    }
+
+    growths[name] = most
+  }
+}
+
+fn growth_of(piece: Piece, growths: Map<Name, Growth>) -> Growth {
+  own = growths[piece.component]
+  var size = own.size + piece.properties.size, depth_inside = 0
+  for child in piece.children {
+    :piece(inner) = child else continue
+    growth = growth_of(inner, growths)
+    size += growth.size
+    depth_inside = max(depth_inside, growth.depth)
+  }
+
+  Growth { size, depth: own.depth + depth_inside }
 }

@@ -1,5 +1,7 @@
 // What an engineer registers about a component.
 import json { Json }
+import ./fallback { Piece }
+import ./refusal { Refusal }
 import ./release { Support }
 
 // The name of a component, a property, a screen or a part.
@@ -10,6 +12,26 @@ fn is_name(text: Str) -> Bool {
 }
 
 pub type Kind = text | number | boolean
+
+// Values are never lists or objects, so one can't smuggle in a component that isn't checked.
+pub type Value = text(Text) | number(json.Number) | boolean(Bool)
+pub Value is Json { tag = :untagged }
+
+pub fn Value.kind(self) -> Kind {
+  match self {
+    :text(_) => :text
+    :number(_) => :number
+    :boolean(_) => :boolean
+  }
+}
+
+pub fn Value.size(self) -> Int {
+  match self {
+    :text(text) => text.size
+    :number(number) => number.source.size
+    :boolean(_) => 1
+  }
+}
 
 pub data Property {
   kind: Kind,
@@ -23,8 +45,65 @@ pub Property is Json { kind as "type" }
 
 type Properties = Map<Name, Property> where it.size <= 32, "must have at most 32 properties"
 
+type Fallbacks = List<Piece> where it.size <= 4, "must have at most 4 fallbacks"
+
 pub data Component is Json {
   releases: Support,
   properties: Properties = Map(),
   takes_children: Bool = false,
+  // A release that doesn't know the component gets the first of these that it can draw in full.
+  fallbacks: Fallbacks = [],
+}
+
+// The components that its fallbacks use.
+pub fn Component.uses(self) -> List<Name> {
+  claim every fallback in @fallbacks {
+    every used in fallback.mentions() { result.has(used) }
+  }
+
+  var names = List<Name>()
+  for fallback in @fallbacks { names.append(fallback.components()) }
+  names
+}
+
+// Fails unless this component can be given properties of these kinds. `place` says where it's used.
+pub fn Component.check_use(self, place: Str, kinds: Map<Name, Kind>, has_children: Bool) {
+  if has_children and not @takes_children { fail refusal.invalid("{place} takes no children") }
+
+  for name, kind in kinds {
+    property = @properties.get(name) else fail refusal.invalid("{place} has no property {name}")
+    if property.kind != kind {
+      fail refusal.invalid("{place} needs a {property.kind} for {name}")
+    }
+  }
+
+  for name, property in @properties {
+    if property.required and not kinds.has(name) { fail refusal.invalid("{place} needs {name}") }
+  }
+}
+
+// Fails unless every use of this component is a valid use of `next` too. `user` is one such use.
+pub fn Component.check_extended_by(self, next: Component, user: Str) {
+  if @breaking_change(next) is some(change) {
+    fail Refusal { reason: :in_use, message: "{user} uses this component, so {change}" }
+  }
+}
+
+fn Component.breaking_change(self, next: Component) -> Text? {
+  if @takes_children and not next.takes_children { return "it has to take children" }
+
+  for name, was in @properties {
+    now = next.properties.get(name) else return "{name} can't be removed"
+    if now.kind != was.kind { return "{name} can't change its type" }
+    if now.required and not was.required { return "{name} can't become required" }
+  }
+
+  // Otherwise the apps that are already installed would be taken to know the new property.
+  for name, now in next.properties {
+    if not @properties.has(name) and now.releases is none {
+      return "the new {name} has to be optional, and list its releases"
+    }
+  }
+
+  none
 }

@@ -5,6 +5,8 @@ import server/http { Request, Response, SignedIn }
 import server/verbs { Verbs }
 import ./access { Engineer }
 import ./component { Component, Name }
+import ./refusal { Refusal }
+import ./reply
 import ./state { database }
 
 pub fn add_routes(edit router: http.Router<Text>) {
@@ -24,22 +26,29 @@ fn list(_: SignedIn<Text>, request: Request) -> ComponentList {
   })
 }
 
-fn show(_: SignedIn<Text>, request: Request, name: Name) -> Component {
-  database.read(request, state => copy error.found(state.catalog.components.get(name)))
+fn show(_: SignedIn<Text>, request: Request, name: Name) -> Response {
+  component = database.read(request, state => copy error.found(state.catalog.components.get(name)))
+  reply.tree(200, component)
 }
 
 fn put(engineer: Engineer, request: Request, name: Name, component: Component) -> Response {
   database.write(request, engineer.caller, (state, _) => {
     status: u16 = if state.catalog.components.has(name) { 200 } else { 201 }
-    state.catalog = Frozen.of(state.catalog.including(name, component))
-    http.json_of(status, component)
+    state.catalog = Frozen.of(state.catalog.including(name, component)) catch Refusal(refused) {
+      return refused.response()
+    }
+
+    reply.tree(status, component)
   })
 }
 
 fn delete(engineer: Engineer, request: Request, name: Name) -> Response {
   database.write(request, engineer.caller, (state, _) => {
     if not state.catalog.components.has(name) { fail error.not_found() }
-    state.catalog = Frozen.of(state.catalog.without(name))
+    state.catalog = Frozen.of(state.catalog.without(name)) catch Refusal(refused) {
+      return refused.response()
+    }
+
     http.empty(204)
   })
 }

@@ -1,6 +1,8 @@
 // These tests run the real server on a simulated network, disk and clock.
 import json
+import tasks
 import server/scenarios { Reply, TestClient, anonymous, as_user, kill, start }
+import ./samples
 
 fn with_server(scene: fn()) {
   tokens = [
@@ -88,5 +90,43 @@ test "a malformed component is refused" with scenarios {
     ] {
       expect put_component("Label", body).status() == 400
     }
+  })
+}
+
+fn register_samples() {
+  for (name, definition) in samples.definitions {
+    expect put_component(name, definition).status() == 201
+  }
+}
+
+// A component whose fallback is just `other`.
+fn alias_of(other: Str) -> Text {
+  `{"releases":{},"fallbacks":[{"component":"` + other + `"}]}`
+}
+
+test "of two changes that would make a loop between them, only one is saved" with scenarios {
+  with_server(() => {
+    for name in ["A", "B"] {
+      expect put_component(name, `{"releases":{}}`).status() == 201
+    }
+
+    pairs = [("A", "B"), ("B", "A")]
+    replies = simulate(only: [], () => {
+      tasks.map_index(2, i => put_component(pairs[i].0, alias_of(pairs[i].1)))
+    })
+
+    expect replies.count(reply => reply.status() == 200) == 1
+    expect replies.any(reply => reply.status() == 409 and reply.text_at("error") == "fallback_loop")
+  })
+}
+
+test "fallbacks survive a crash, and keep what they use from being removed" with scenarios {
+  with_server(() => {
+    register_samples()
+    offer = engineer().get("/components/Offer").body
+    kill()
+    start([])
+    expect engineer().get("/components/Offer").body == offer
+    expect engineer().delete("/components/Card").text_at("error") == "in_use"
   })
 }

@@ -41,6 +41,17 @@ fn check_role(caller: SignedIn<Text>, role: Role) {
   if caller.role != role.number { fail error.forbidden("this takes the {role} role") }
 }
 
+pub check Designer { pub readonly caller: SignedIn<Text> }
+
+pub Designer is verbs.Caller<Text> {
+  checks = ["designer"]
+
+  fn admit(take by: SignedIn<Text>, _given: (), edit _tx: NoDatabase) -> Designer {
+    check_role(by, :designer)
+    Designer { caller: by }
+  }
+}
+
 pub check Engineer { pub readonly caller: SignedIn<Text> }
 
 pub Engineer is verbs.Caller<Text> {

@@ -34,10 +34,7 @@ fn show(_: SignedIn<Text>, request: Request, name: Name) -> Response {
 fn put(engineer: Engineer, request: Request, name: Name, component: Component) -> Response {
   database.write(request, engineer.caller, (state, _) => {
     status: u16 = if state.catalog.components.has(name) { 200 } else { 201 }
-    state.catalog = Frozen.of(state.catalog.including(name, component)) catch Refusal(refused) {
-      return refused.response()
-    }
-
+    state.put_component(name, component) catch Refusal(refused) { return refused.response() }
     reply.tree(status, component)
   })
 }
@@ -45,10 +42,7 @@ fn put(engineer: Engineer, request: Request, name: Name, component: Component) -
 fn delete(engineer: Engineer, request: Request, name: Name) -> Response {
   database.write(request, engineer.caller, (state, _) => {
     if not state.catalog.components.has(name) { fail error.not_found() }
-    state.catalog = Frozen.of(state.catalog.without(name)) catch Refusal(refused) {
-      return refused.response()
-    }
-
+    state.remove_component(name) catch Refusal(refused) { return refused.response() }
     http.empty(204)
   })
 }

@@ -9,11 +9,13 @@ import server/saved_state
 import ./access { StaffTokens }
 import ./component_routes
 import ./release_routes
+import ./screen_routes
 import ./state { database }
 
 fn add_routes(edit router: http.Router<Text>) {
   component_routes.add_routes(edit router)
   release_routes.add_routes(edit router)
+  screen_routes.add_routes(edit router)
   router.health("/healthz", () => true)
 }
 
@@ -22,7 +24,7 @@ fn main() {
   host = settings.host("HOST") else "127.0.0.1"
   port = settings.port("PORT") else 8080
   tokens = StaffTokens.from_env()
-  http_config = http.Config { max_body: 65_536, logged_params: ["name", "platform", "version"] }
+  http_config = http.Config { max_body: 32_768, logged_params: ["name", "platform", "version"] }
 
   // Check the settings first, since opening the data may upgrade it, and that can't be undone.
   http_config.validate(host)

@@ -130,3 +130,49 @@ test "fallbacks survive a crash, and keep what they use from being removed" with
     expect engineer().delete("/components/Card").text_at("error") == "in_use"
   })
 }
+
+fn put_screen(name: Str, parts: [Str]) -> Reply {
+  designer().put("/screens/{name}", samples.column_of(parts))
+}
+
+test "a screen is published, replaced and removed, by designers only" with scenarios {
+  with_server(() => {
+    register_samples()
+    expect engineer().put("/screens/home", samples.column_of([])).status() == 403
+    expect manager().put("/screens/home", samples.column_of([])).status() == 403
+    expect put_screen("home", []).status() == 201
+    expect put_screen("home", [`{"id":"map","component":"Map"}`]).status() == 200
+    expect put_screen("home", [`{"id":"video","component":"Video"}`]).status() == 422
+
+    kill()
+    start([])
+    expect manager().get("/screens").json_at("screens") == `["home"]`
+    expect manager().get("/screens/home").text_at("root.children.0.id") == "map"
+    expect engineer().delete("/screens/home").status() == 403
+    expect designer().delete("/screens/home").status() == 204
+    expect manager().get("/screens/home").status() == 404
+  })
+}
+
+test "a property's value can't hold a component" with scenarios {
+  with_server(() => {
+    register_samples()
+    part = `{"id":"a","component":"Label","properties":{"text":{"component":"Map"}}}`
+    expect put_screen("home", [part]).status() == 400
+  })
+}
+
+test "a component that a screen uses can only be extended" with scenarios {
+  with_server(() => {
+    register_samples()
+    offer = `{"id":"offer","component":"Offer","properties":{"price":"5"}}`
+    expect put_screen("home", [offer]).status() == 201
+    expect engineer().delete("/components/Offer").text_at("error") == "in_use"
+    expect put_component("Offer", `{"releases":{}}`).text_at("message")
+      == "screen home uses this component, so price can't be removed"
+
+    expect put_screen("home", []).status() == 200
+    expect put_component("Offer", `{"releases":{}}`).status() == 200
+    expect engineer().delete("/components/Offer").status() == 204
+  })
+}

@@ -2,6 +2,7 @@
 import json
 import ./catalog { Catalog }
 import ./component { Component }
+import ./screen { Screen }
 
 // In the order in which they can be registered.
 pub const definitions: List<(Text, Text)> = [
@@ -44,3 +45,10 @@ pub fn sample_catalog() -> Catalog {
   for (name, definition) in definitions { built = built.including(name, component_of(definition)) }
   built
 }
+
+// The JSON of a screen that has these parts in a Column, whose id is "page".
+pub fn column_of(parts: [Str]) -> Text {
+  `{"root":{"id":"page","component":"Column","children":[` + parts.join(",") + `]}}`
+}
+
+pub fn screen_of(body: Str) -> Screen { json.decode_strict<Screen>(body) }

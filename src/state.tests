@@ -2,6 +2,8 @@
 // would notice if a rule were weakened or removed.
 import ./component { Component }
 import ./release { Release, Support, Version }
+import ./samples { sample_catalog }
+import ./screen { Part }
 
 // Returns the rule that this edit breaks, if there is one.
 fn broken_rule(before: State, role: Role, make_edit: fn(edit State)) -> Text? {
@@ -46,4 +48,24 @@ test "there are at most 500 components" {
   expect broken_rule(full, :engineer, state => add_component(edit state, "c0")) is none
   expect broken_rule(full, :engineer, state => add_component(edit state, "c500"))
     == "there are too many components"
+}
+
+fn add_screen(edit state: State, name: Str) {
+  state.screens.put(name, Screen { root: Part { id: "page", component: "Column" } })
+}
+
+fn with_samples() -> State { State { catalog: Frozen.of(sample_catalog()) } }
+
+test "only designers change screens" {
+  role = each(Role.all)
+  broken = broken_rule(with_samples(), role, state => add_screen(edit state, "home"))
+  expect broken == if role is :designer { none } else { "only designers change screens" }
+}
+
+test "there are at most 2,000 screens" {
+  var full = with_samples()
+  for number in 0..2_000 { add_screen(edit full, "s{number}") }
+  expect broken_rule(full, :designer, state => add_screen(edit state, "s0")) is none
+  expect broken_rule(full, :designer, state => add_screen(edit state, "s2000"))
+    == "there are too many screens"
 }

@@ -1,0 +1,65 @@
+// A screen as its designer composed it.
+import json { Json }
+import ./catalog { Catalog }
+import ./component { Name, Value }
+import ./refusal
+
+pub const max_bytes = 131_072
+const max_parts = 500
+const max_levels = 20
+
+pub data Part {
+  id: Name,
+  component: Name,
+  properties: Map<Name, Value> = Map(),
+  // The part has to reach the app, with its component's required properties.
+  essential: Bool = false,
+  // These have to reach the app too. Listing any makes the part essential.
+  essential_properties: List<Name> = [],
+  children: List<Part> = [],
+}
+
+pub data Screen is Json { root: Part }
+
+// Fails unless every part fits its component, and the screen is within the limits.
+pub fn Screen.check(self, catalog: Catalog) {
+  var ids = Set<Name>()
+  @root.check(catalog, 1, edit ids)
+}
+
+fn Part.check(self, catalog: Catalog, level: Int, edit ids: Set<Name>) {
+  if level > max_levels {
+    fail refusal.invalid("a screen has at most {max_levels} levels")
+  }
+
+  if ids.has(@id) { fail refusal.invalid("two parts have the id {@id}") }
+  ids.add(@id)
+  if ids.size > max_parts {
+    fail refusal.invalid("a screen has at most {max_parts} parts")
+  }
+
+  place = "part {@id}'s {@component}"
+  used = catalog.components.get(@component) else fail refusal.invalid("{place} isn't registered")
+  kinds = Map.of_pairs(@properties.map((name, value) => (name, value.kind())))
+  used.check_use(place, kinds, has_children: not @children.is_empty())
+
+  for name in @essential_properties {
+    if not @properties.has(name) {
+      fail refusal.invalid("{place} doesn't set its essential {name}")
+    }
+  }
+
+  for child in @children { child.check(catalog, level + 1, edit ids) }
+}
+
+// The components that its parts use.
+pub fn Screen.components(self) -> Set<Name> {
+  var names = Set<Name>()
+  @root.add_components(edit names)
+  names
+}
+
+fn Part.add_components(self, edit names: Set<Name>) {
+  names.add(@component)
+  for child in @children { child.add_components(edit names) }
+}

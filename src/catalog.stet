@@ -90,6 +90,20 @@ pub fn Catalog.without(self, name: Name) -> Catalog {
   Catalog.of(@components.filter((other, _) => other != name).into_list())
 }
 
+// Returns these components and all that their fallbacks lead to, in the catalog's order.
+pub fn Catalog.reachable_from(self, take names: Set<Name>) -> List<Name> {
+  var found = List<Name>()
+  for at in reverse 0..@components.size {
+    name = @components.key_at(at)
+    if names.has(name) {
+      found.push(name)
+      names.extend(@components.value_at(at).uses())
+    }
+  }
+
+  found.reversed()
+}
+
 // Returns a component that has `name` in one of its fallbacks.
 fn Catalog.user_of(self, name: Name) -> Name? {
   for user, component in @components {

@@ -7,12 +7,14 @@ import server/config
 import server/http
 import server/saved_state
 import ./access { StaffTokens }
+import ./app_routes
 import ./component_routes
 import ./release_routes
 import ./screen_routes
 import ./state { database }
 
 fn add_routes(edit router: http.Router<Text>) {
+  app_routes.add_routes(edit router)
   component_routes.add_routes(edit router)
   release_routes.add_routes(edit router)
   screen_routes.add_routes(edit router)

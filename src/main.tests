@@ -176,3 +176,25 @@ test "a component that a screen uses can only be extended" with scenarios {
     expect engineer().delete("/components/Offer").status() == 204
   })
 }
+
+fn fetch(release: Str, name: Str) -> Reply { anonymous().get("/apps/{release}/screens/{name}") }
+
+test "an app is sent the screen as its release can draw it" with scenarios {
+  with_server(() => {
+    register_samples()
+    for release in ["ios/1", "ios/3"] { expect put_release(release).status() == 201 }
+    expect put_release("android/3", supported: false).status() == 201
+    card = `{"id":"card","component":"Card","properties":{"title":"Hi","size":2},"essential":true}`
+    expect put_screen("home", [card]).status() == 201
+
+    expect fetch("ios/3", "home").json_at("root.children.0")
+      == `{"id":"card","component":"Card","properties":{"title":"Hi","size":2},"children":[]}`
+    expect fetch("ios/1.0.0", "home").json_at("root.children.0")
+      == `{"id":"card","component":"Column","properties":{},"children":[`
+        + `{"component":"Label","properties":{"text":"Hi"},"children":[]}]}`
+
+    expect fetch("android/3", "home").status() == 410
+    expect fetch("ios/2", "home").text_at("error") == "unknown_release"
+    expect fetch("ios/3", "away").text_at("error") == "not_found"
+  })
+}

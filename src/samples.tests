@@ -2,6 +2,7 @@
 import json
 import ./catalog { Catalog }
 import ./component { Component }
+import ./release { Release, Version }
 import ./screen { Screen }
 
 // In the order in which they can be registered.
@@ -52,3 +53,5 @@ pub fn column_of(parts: [Str]) -> Text {
 }
 
 pub fn screen_of(body: Str) -> Screen { json.decode_strict<Screen>(body) }
+
+pub fn ios(major: Int) -> Release { Release { platform: :ios, version: Version { major } } }

@@ -1,0 +1,37 @@
+// The route that installed apps call.
+import error
+import json { Json }
+import server/http { Anyone, Request, Response }
+import server/verbs { Verbs }
+import ./component { Name }
+import ./release { Platform, Release, Version }
+import ./reply
+import ./rewrite { Node }
+import ./state { database }
+
+pub fn add_routes(edit router: http.Router<Text>) {
+  router.read("GET /apps/:platform/:version/screens/:name", fetch)
+}
+
+data Rewritten is Json { root: Node }
+
+fn fetch(
+  _: Anyone,
+  request: Request,
+  platform: Platform,
+  version: Version,
+  name: Name,
+) -> Response {
+  release = Release { platform, version }
+  root = database.read(request, state => {
+    // Nobody has vouched for what an unrecorded release knows.
+    if not state.releases.has(release.key()) {
+      fail error.new(404, "this release isn't recorded", code: "unknown_release")
+    }
+
+    rewrite.for_release(error.found(state.screens.get(name)), state.catalog, release)
+      else fail error.new(410, "this release can't draw this screen", code: "update_required")
+  })
+
+  reply.tree(200, Rewritten { root })
+}

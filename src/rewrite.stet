@@ -1,0 +1,54 @@
+// Rewrites a screen into the tree that one release is sent.
+import json { Json }
+import ./catalog { Catalog }
+import ./component { Name, Value }
+import ./fallback { Piece }
+import ./plan { Plan }
+import ./release { Release }
+import ./screen { Part, Screen }
+
+// Each part that survives becomes one node with its id. The nodes that a fallback adds have none.
+pub data Node is Json {
+  id: Name? = none,
+  component: Name,
+  properties: Map<Name, Value>,
+  children: List<Node>,
+}
+
+// Returns none if the release can't draw the screen's root.
+pub fn for_release(screen: Screen, catalog: Catalog, release: Release) -> Node? {
+  rewrite(screen.root, Plan(catalog, catalog.reachable_from(screen.components()), release))
+}
+
+// A part that can't be drawn is left out with all that's inside it, since its children may make no
+// sense without it.
+fn rewrite(part: Part, plan: Plan) -> Node? {
+  recipe = try plan.recipes.get(part.component)
+  var children = List<Node>()
+  for child in part.children {
+    if rewrite(child, plan) is some(node) { children.push(node) }
+  }
+
+  Node { ..fill(recipe, part.properties, edit children), id: part.id }
+}
+
+// Builds a recipe from a part's values. Its slot, if it has one, takes all of `unplaced`.
+fn fill(recipe: Piece, values: Map<Name, Value>, edit unplaced: List<Node>) -> Node {
+  var properties = Map<Name, Value>()
+  for name, source in recipe.properties {
+    match source {
+      :value(fixed) => properties[name] = fixed
+      :from(origin) => if values.get(origin) is some(given) { properties[name] = given }
+    }
+  }
+
+  var children = List<Node>()
+  for child in recipe.children {
+    match child {
+      :piece(inner) => children.push(fill(inner, values, edit unplaced))
+      :slot(_) => children.append(replace(edit unplaced, []))
+    }
+  }
+
+  Node { component: recipe.component, properties, children }
+}

@@ -1,0 +1,61 @@
+import ./samples { column_of, ios, sample_catalog, screen_of }
+
+// Writes a tree on one line, as in `Column#page[Label(text="Hi")]`.
+fn Node.outline(self) -> Text {
+  var text: Text = @component
+  if @id is some(id) { text += "#{id}" }
+  properties = @properties.map((name, value) => "{name}={json.encode(value)}")
+  if not properties.is_empty() { text += "({properties.join(" ")})" }
+  if not @children.is_empty() {
+    text += "[{@children.map(child => child.outline()).join(" ")}]"
+  }
+
+  text
+}
+
+// What a release is sent in place of these parts.
+fn sent(major: Int, parts: [Str]) -> Text {
+  page =
+    for_release(screen_of(column_of(parts)), sample_catalog(), ios(major)) else panic("no page")
+  page.children.map(child => child.outline()).join(" ")
+}
+
+const first = `{"id":"first","component":"Label","properties":{"text":"1","size":1.50}}`
+const last = `{"id":"last","component":"Label","properties":{"text":"2"}}`
+const map = `{"id":"map","component":"Map"}`
+
+test "a property is sent only to the releases that know it" {
+  expect sent(2, [first]) == `Label#first(text="1" size=1.50)`
+  expect sent(1, [first]) == `Label#first(text="1")`
+}
+
+test "a part with no fallback is left out, and the others keep their order" {
+  expect sent(3, [last, map, first])
+    == `Label#last(text="2") Map#map Label#first(text="1" size=1.50)`
+  expect sent(1, [last, map, first]) == `Label#last(text="2") Label#first(text="1")`
+}
+
+test "a fallback puts the children in its slot" {
+  card =
+    `{"id":"card","component":"Card","properties":{"title":"T"},"children":[` + "{map},{last}]}"
+  expect sent(3, [card]) == `Card#card(title="T")[Map#map Label#last(text="2")]`
+  expect sent(2, [card]) == `Column#card[Label(text="T") Label#last(text="2")]`
+}
+
+test "fallbacks are followed as far as each release needs" {
+  offer = `{"id":"offer","component":"Offer","properties":{"price":"5","glows":true}}`
+  expect sent(4, [offer]) == `Offer#offer(price="5" glows=true)`
+  expect sent(3, [offer]) == `Card#offer(title="Offer" size=20)[Label(text="5")]`
+  expect sent(2, [offer]) == `Column#offer[Label(text="Offer" size=20) Label(text="5")]`
+  expect sent(1, [offer]) == `Column#offer[Label(text="Offer") Label(text="5")]`
+}
+
+test "the first fallback that can be drawn is used, even if it has no place for the children" {
+  teaser = `{"id":"t","component":"Teaser","properties":{"place":"Oslo"},"children":[` + "{last}]}"
+  expect sent(3, [teaser]) == `Map#t`
+  expect sent(2, [teaser]) == `Label#t(text="Update to see this")`
+}
+
+test "there's nothing to send if the root can't be drawn" {
+  expect for_release(screen_of(column_of([])), sample_catalog(), ios(0)) is none
+}

@@ -43,3 +43,9 @@ pub fn Piece.slot_count(self) -> Int {
     :slot(_) => 1
   })
 }
+
+// Whether the owner's property ends up in this piece, or in one inside it.
+pub fn Piece.shows(self, property: Name) -> Bool {
+  @properties.any((_, source) => source is :from(origin) and origin == property)
+    or @children.any(child => child is :piece(inner) and inner.shows(property))
+}

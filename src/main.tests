@@ -198,3 +198,52 @@ test "an app is sent the screen as its release can draw it" with scenarios {
     expect fetch("ios/3", "away").text_at("error") == "not_found"
   })
 }
+
+const essential_map = `{"id":"map","component":"Map","essential":true}`
+
+test "a screen is refused until the releases that would lose an essential part are retired"
+    with scenarios {
+  with_server(() => {
+    register_samples()
+    for release in ["ios/2", "ios/3"] { expect put_release(release).status() == 201 }
+    refused = put_screen("home", [essential_map])
+    expect refused.status() == 409 and refused.text_at("error") == "essential_lost"
+    expect refused.text_at("message")
+      == "on screen home, ios 2.0.0 would lose part map or a required property of it"
+    expect designer().get("/screens/home").status() == 404
+
+    expect put_release("ios/2", supported: false).status() == 200
+    expect put_screen("home", [essential_map]).status() == 201
+    expect fetch("ios/3", "home").status() == 200
+    expect fetch("ios/2", "home").text_at("error") == "update_required"
+    expect put_release("ios/2").text_at("error") == "essential_lost"
+  })
+}
+
+test "a component can't be withdrawn from under another's fallback" with scenarios {
+  with_server(() => {
+    register_samples()
+    expect put_release("ios/1").status() == 201
+    offer = `{"id":"offer","component":"Offer","properties":{"price":"5"},"essential":true}`
+    expect put_screen("home", [offer]).status() == 201
+
+    newer_label = engineer().get("/components/Label").body.replace(`"1.0.0"`, `"2.0.0"`)
+    expect put_component("Label", newer_label).text_at("error") == "essential_lost"
+    expect fetch("ios/1", "home").status() == 200
+  })
+}
+
+test "of a screen and a release that clash, only the first to arrive is saved" with scenarios {
+  with_server(() => {
+    register_samples()
+    statuses = simulate(only: [], () => tasks.map_index(2, i => {
+      if i == 0 {
+        put_screen("home", [essential_map]).status()
+      } else {
+        put_release("ios/2").status()
+      }
+    }))
+
+    expect statuses.has(201) and statuses.has(409)
+  })
+}

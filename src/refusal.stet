@@ -6,6 +6,7 @@ import server/http { Response }
 pub table Reason | status: u16 {
   invalid        | 422
   fallback_loop  | 409
+  essential_lost | 409
   in_use         | 409
 }
 

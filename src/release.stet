@@ -30,6 +30,10 @@ pub Version is Shown, FromText {
 
 pub data Release is Json { platform: Platform, version: Version }
 
+pub Release is Shown {
+  fn text(self) -> Text { "{@platform} {@version}" }
+}
+
 // Releases are stored by platform, and then from oldest to newest.
 pub type ReleaseKey = (Text, Version)
 

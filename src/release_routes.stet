@@ -4,6 +4,7 @@ import json { Json }
 import server/http { Request, Response, SignedIn }
 import server/verbs { Verbs }
 import ./access { Manager }
+import ./refusal { Refusal }
 import ./release { CustomerCount, Platform, Release, Standing, Version }
 import ./state { database }
 
@@ -52,7 +53,7 @@ fn put(
   release = Release { platform, version }
   database.write(request, manager.caller, (state, _) => {
     status: u16 = if state.releases.has(release.key()) { 200 } else { 201 }
-    state.releases.put(release.key(), standing)
+    state.put_release(release, standing) catch Refusal(refused) { return refused.response() }
     http.json_of(status, ReleaseView(release, standing))
   })
 }

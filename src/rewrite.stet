@@ -15,9 +15,11 @@ pub data Node is Json {
   children: List<Node>,
 }
 
-// Returns none if the release can't draw the screen's root.
+// Returns none if the release would lose the screen's root, or an essential part.
 pub fn for_release(screen: Screen, catalog: Catalog, release: Release) -> Node? {
-  rewrite(screen.root, Plan(catalog, catalog.reachable_from(screen.components()), release))
+  plan = Plan(catalog, catalog.reachable_from(screen.components()), release)
+  if not screen.needs().all(it => it.need.is_met(plan, catalog)) { return none }
+  rewrite(screen.root, plan)
 }
 
 // A part that can't be drawn is left out with all that's inside it, since its children may make no

@@ -59,3 +59,33 @@ test "the first fallback that can be drawn is used, even if it has no place for 
 test "there's nothing to send if the root can't be drawn" {
   expect for_release(screen_of(column_of([])), sample_catalog(), ios(0)) is none
 }
+
+// The oldest release that can be sent a screen with this part.
+fn oldest_release(part: Str) -> Int? {
+  (screen, samples) = (screen_of(column_of([part])), sample_catalog())
+  [1, 2, 3, 4].first_where(major => for_release(screen, samples, ios(major)) is not none)
+}
+
+test "an essential part has to be drawn, with its required properties" {
+  expect oldest_release(`{"id":"a","component":"Map","essential":true}`) == 3
+  expect oldest_release(
+    `{"id":"a","component":"Offer","properties":{"price":"5","glows":true},"essential":true}`
+  ) == 1
+  expect oldest_release(
+    `{"id":"a","component":"Teaser","properties":{"place":"Oslo"},"essential":true}`
+  ) == 4
+}
+
+test "an essential property has to get through every fallback" {
+  card = `{"id":"a","component":"Card","properties":{"title":"T","size":9},`
+  expect oldest_release(card + `"essential_properties":["size"]}`) == 2
+  offer = `{"id":"a","component":"Offer","properties":{"price":"5","glows":true},`
+  expect oldest_release(offer + `"essential_properties":["glows"]}`) == 4
+}
+
+test "an essential part needs all of the parts around it to keep their children" {
+  inside = `"children":[{"id":"b","component":"Column","children":[{"id":"c","component":"Column","essential":true}]}]}`
+  expect oldest_release(`{"id":"a","component":"Card","properties":{"title":"T"},` + inside) == 1
+  expect oldest_release(`{"id":"a","component":"Teaser","properties":{"place":"Oslo"},` + inside)
+    == 4
+}

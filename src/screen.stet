@@ -2,6 +2,7 @@
 import json { Json }
 import ./catalog { Catalog }
 import ./component { Name, Value }
+import ./need { Aspect, Need }
 import ./refusal
 
 pub const max_bytes = 131_072
@@ -62,4 +63,30 @@ pub fn Screen.components(self) -> Set<Name> {
 fn Part.add_components(self, edit names: Set<Name>) {
   names.add(@component)
   for child in @children { child.add_components(edit names) }
+}
+
+pub fn Part.is_essential(self) -> Bool { @essential or not @essential_properties.is_empty() }
+
+pub data PartNeed { part: Name, need: Need }
+
+// A screen always needs its root, or there would be nothing to send.
+pub fn Screen.needs(self) -> List<PartNeed> {
+  var needs = @root.needs()
+  needs.push(@root.need(:presence))
+  needs
+}
+
+pub fn Screen.distinct_needs(self) -> List<Need> { Set.of(@needs().map(it => it.need)).keys() }
+
+fn Part.needs(self) -> List<PartNeed> {
+  var needs = List<PartNeed>()
+  for child in @children { needs.append(child.needs()) }
+  if not needs.is_empty() { needs.push(@need(:children)) }
+  if @is_essential() { needs.push(@need(:required_properties)) }
+  for name in @essential_properties { needs.push(@need(:property(name))) }
+  needs
+}
+
+fn Part.need(self, take aspect: Aspect) -> PartNeed {
+  PartNeed { part: @id, need: Need { component: @component, aspect } }
 }

@@ -4,8 +4,9 @@ import server/store
 import ./access { Role }
 import ./catalog { Catalog }
 import ./component { Component, Name }
+import ./need { Need, NeedKey, find_shortfall, possible_needs }
 import ./refusal { Refusal }
-import ./release { ReleaseKey, Standing }
+import ./release { Release, ReleaseKey, Standing }
 import ./screen { Screen }
 
 // That's almost 20 years of weekly releases on both platforms.
@@ -13,11 +14,12 @@ const max_releases = 2_000
 const max_components = 500
 const max_screens = 2_000
 
-pub data ScreenIndexes { component: store.Index<Text> }
+pub data ScreenIndexes { component: store.Index<Text>, need: store.Index<NeedKey> }
 
 pub ScreenIndexes is store.Indexes<Text, Screen> {
   fn add_keys(edit self, _name: Text, screen: Screen) {
     for name in screen.components() { @component.add(name) }
+    for need in screen.distinct_needs() { @need.add(need.key()) }
   }
 }
 
@@ -37,6 +39,7 @@ pub fn State.put_component(edit self, name: Name, component: Component) {
   }
 
   @catalog = Frozen.of(@catalog.including(name, component))
+  @check_essentials(@all_needs(), @supported_releases())
 }
 
 pub fn State.remove_component(edit self, name: Name) {
@@ -54,12 +57,71 @@ fn State.screen_using(self, component: Name) -> Text? {
 pub fn State.put_screen(edit self, name: Name, screen: Screen) {
   screen.check(@catalog)
   @screens.put(name, screen)
+  @check_essentials(screen.distinct_needs(), @supported_releases())
+}
+
+pub fn State.put_release(edit self, release: Release, standing: Standing) {
+  @releases.put(release.key(), standing)
+  if standing.supported { @check_essentials(@all_needs(), [release]) }
+}
+
+// Fails if one of these releases doesn't meet one of these needs, which stored screens have.
+fn State.check_essentials(self, needs: [Need], releases: [Release]) {
+  shortfall = find_shortfall(needs, @catalog, releases) else return
+  (name, screen) = @screens.all_with_key(it => it.need, shortfall.need.key()).limit(1).to_list()[0]
+  part = screen.needs().first_where(it => it.need == shortfall.need)?.part
+    else panic("a screen is indexed by a need that it doesn't have")
+
+  fail Refusal {
+    reason: :essential_lost,
+    message: "on screen {name}, {shortfall.release} would lose {shortfall.need.describe(part)}",
+  }
+}
+
+// What all of the stored screens need between them.
+fn State.all_needs(self) -> List<Need> {
+  var needs = List<Need>()
+  for name, component in @catalog.components {
+    for need in possible_needs(name, component) {
+      if @screens.count_by(it => it.need, need.key()) > 0 { needs.push(need) }
+    }
+  }
+
+  needs
+}
+
+fn State.supported_releases(self) -> List<Release> {
+  @releases.all().to_list().filter_map(((key, standing)) => {
+    if standing.supported { Release.from_key(key) } else { none }
+  })
+}
+
+// An essential part can be lost by a change to a screen, to a release or to a component.
+fn State.keeps_essentials_since(self, before: State) -> Bool {
+  screens_are_safe = @screens.all_changes(before.screens, (_, _, changed) => {
+    changed is not some(screen) or @meets(screen.distinct_needs(), @supported_releases())
+  })
+
+  releases_are_safe = @releases.all_changes(before.releases, (key, _, standing) => {
+    standing?.supported != true or @meets(@all_needs(), [Release.from_key(key)])
+  })
+
+  screens_are_safe
+    and releases_are_safe
+    and (@catalog == before.catalog or @meets(@all_needs(), @supported_releases()))
+}
+
+fn State.meets(self, needs: [Need], releases: [Release]) -> Bool {
+  find_shortfall(needs, @catalog, releases) is none
 }
 
 pub State is saved_state.Stored {
   fn rules(before: State, after: State, edit tx: Tx) {
     // A new table won't compile until it's listed here.
     State { releases, catalog, screens } = after
+
+    is_safe = after.keeps_essentials_since(before)
+    tx.guard_rule("no supported release loses an essential part", is_safe)
 
     by_manager = releases.all_changes(before.releases, (_, _, _) => tx.role == Role.manager.number)
     tx.guard_rule("only release managers change releases", by_manager)

@@ -69,3 +69,20 @@ test "there are at most 2,000 screens" {
   expect broken_rule(full, :designer, state => add_screen(edit state, "s2000"))
     == "there are too many screens"
 }
+
+test "no change to a screen, a release or a component loses an essential part" {
+  lost = "no supported release loses an essential part"
+  needs_map = Screen { root: Part { id: "map", component: "Map", essential: true } }
+
+  var old_app = with_samples()
+  add_release(edit old_app, 2)
+  expect broken_rule(old_app, :designer, state => state.screens.put("home", needs_map)) == lost
+
+  var safe = with_samples()
+  add_release(edit safe, 3)
+  safe.screens.put("home", needs_map)
+  expect broken_rule(safe, :manager, state => add_release(edit state, 4)) is none
+  expect broken_rule(safe, :manager, state => add_release(edit state, 2)) == lost
+  expect broken_rule(safe, :engineer, state => add_component(edit state, "Video")) is none
+  expect broken_rule(safe, :engineer, state => add_component(edit state, "Map")) == lost
+}

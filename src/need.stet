@@ -1,0 +1,68 @@
+// What a release has to be able to draw, for a screen's essential parts to survive. Screens share
+// most of their needs, so a change can be checked against all of them without reading any.
+import ./catalog { Catalog }
+import ./component { Component, Name }
+import ./plan { Plan }
+import ./release { Release }
+
+// Each of these includes `presence`, which is just that the component is drawn in some form.
+pub type Aspect = presence | required_properties | children | property(Name)
+
+pub data Need { component: Name, aspect: Aspect }
+
+pub type NeedKey = (Text, Text, Text)
+
+pub fn Need.key(self) -> NeedKey {
+  match @aspect {
+    :presence => (@component, "presence", "")
+    :required_properties => (@component, "required_properties", "")
+    :children => (@component, "children", "")
+    :property(name) => (@component, "property", name)
+  }
+}
+
+// Everything that a screen could need of this component.
+pub fn possible_needs(name: Name, component: Component) -> List<Need> {
+  var aspects: List<Aspect> = [:presence, :required_properties, :children]
+  for property, _ in component.properties { aspects.push(:property(property)) }
+  aspects.map(aspect => Need { component: name, aspect })
+}
+
+pub fn Need.is_met(self, plan: Plan, catalog: Catalog) -> Bool {
+  recipe = plan.recipes.get(@component) else return false
+  match @aspect {
+    :presence => true
+    :required_properties => catalog.components[@component].properties.all(
+      (name, property) => not property.required or recipe.shows(name)
+    )
+    :children => recipe.slot_count() > 0
+    :property(name) => recipe.shows(name)
+  }
+}
+
+// Says what a release loses of a part, if it doesn't meet this need.
+pub fn Need.describe(self, part: Name) -> Text {
+  match @aspect {
+    :presence => "part {part}"
+    :required_properties => "part {part} or a required property of it"
+    :children => "the essential parts inside part {part}"
+    :property(name) => "the essential {name} of part {part}"
+  }
+}
+
+pub data Shortfall { need: Need, release: Release }
+
+// Returns a need that one of these releases doesn't meet, if there is one.
+pub fn find_shortfall(needs: [Need], catalog: Catalog, releases: [Release]) -> Shortfall? {
+  for component, group in needs.group_by(need => need.component) {
+    names = catalog.reachable_from(Set.of([component]))
+    for release in releases {
+      plan = Plan(catalog, names, release)
+      if group.first_where(need => not need.is_met(plan, catalog)) is some(need) {
+        return Shortfall { need, release }
+      }
+    }
+  }
+
+  none
+}

@@ -9,6 +9,7 @@ import server/saved_state
 import ./access { StaffTokens }
 import ./app_routes
 import ./component_routes
+import ./loss_routes
 import ./release_routes
 import ./screen_routes
 import ./state { database }
@@ -16,6 +17,7 @@ import ./state { database }
 fn add_routes(edit router: http.Router<Text>) {
   app_routes.add_routes(edit router)
   component_routes.add_routes(edit router)
+  loss_routes.add_routes(edit router)
   release_routes.add_routes(edit router)
   screen_routes.add_routes(edit router)
   router.health("/healthz", () => true)

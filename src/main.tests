@@ -247,3 +247,41 @@ test "of a screen and a release that clash, only the first to arrive is saved" w
     expect statuses.has(201) and statuses.has(409)
   })
 }
+
+test "a manager sees what each group would lose, and a designer sees it before publishing"
+    with scenarios {
+  with_server(() => {
+    register_samples()
+    expect put_release("ios/1", supported: false, customers: 5).status() == 201
+    expect put_release("ios/2", supported: false, customers: 10).status() == 201
+    expect put_release("ios/3", customers: 900).status() == 201
+
+    preview = designer().post("/previews", samples.column_of([essential_map]))
+    expect designer().get("/screens").int_at("screens.size") == 0
+    expect designer().post("/previews", samples.column_of([essential_map, essential_map])).status()
+      == 422
+
+    expect put_screen("home", [essential_map]).status() == 201
+    report = manager().get("/screens/home/losses")
+    expect report.body == preview.body
+    expect report.int_at("groups.size") == 2 and report.int_at("groups.1.customers") == 15
+    expect report.json_at("groups.0.losses.dropped_parts") == "[]"
+    expect report.json_at("groups.1.losses.dropped_parts") == `["map"]`
+    expect anonymous().get("/screens/home/losses").status() == 401
+  })
+}
+
+test "a manager pages through what one release loses on each screen" with scenarios {
+  with_server(() => {
+    register_samples()
+    expect put_release("ios/1", supported: false).status() == 201
+    expect put_screen("a", []).status() == 201 and put_screen("b", [essential_map]).status() == 201
+
+    first = manager().get("/releases/ios/1/losses?limit=1")
+    expect first.text_at("screens.0.screen") == "a"
+    second = manager().get("/releases/ios/1/losses?from={first.text_at("next")}")
+    expect second.json_at("screens.0.losses.dropped_parts") == `["map"]`
+    expect second.json_at("next") == "null"
+    expect manager().get("/releases/ios/9/losses").status() == 404
+  })
+}

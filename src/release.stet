@@ -68,6 +68,27 @@ pub type CustomerCount = Int where 0 <= it <= 10_000_000_000
 // What release managers record about a release.
 pub data Standing is Json { supported: Bool, customers: CustomerCount }
 
+// A release with its standing, as staff are shown it.
+pub data RecordedRelease is Json {
+  platform: Platform,
+  version: Version,
+  supported: Bool,
+  customers: CustomerCount,
+}
+
+pub fn RecordedRelease.new(release: Release, standing: Standing) -> RecordedRelease {
+  RecordedRelease {
+    platform: release.platform,
+    version: release.version,
+    supported: standing.supported,
+    customers: standing.customers,
+  }
+}
+
+pub fn RecordedRelease.release(self) -> Release {
+  Release { platform: @platform, version: @version }
+}
+
 expect Version.read("4.2") == Version { major: 4, minor: 2 }
 expect Version { major: 4, minor: 9 } < Version { major: 4, minor: 10 }
 

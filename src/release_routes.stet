@@ -5,7 +5,7 @@ import server/http { Request, Response, SignedIn }
 import server/verbs { Verbs }
 import ./access { Manager }
 import ./refusal { Refusal }
-import ./release { CustomerCount, Platform, Release, Standing, Version }
+import ./release { Platform, RecordedRelease, Release, Standing, Version }
 import ./state { database }
 
 pub fn add_routes(edit router: http.Router<Text>) {
@@ -16,31 +16,10 @@ pub fn add_routes(edit router: http.Router<Text>) {
   router.write("DELETE /releases/:platform/:version", delete)
 }
 
-data ReleaseView is Json {
-  platform: Platform,
-  version: Version,
-  supported: Bool,
-  customers: CustomerCount,
-}
-
-fn ReleaseView.new(release: Release, standing: Standing) -> ReleaseView {
-  ReleaseView {
-    platform: release.platform,
-    version: release.version,
-    supported: standing.supported,
-    customers: standing.customers,
-  }
-}
-
-data ReleaseList is Json { releases: List<ReleaseView> }
+data ReleaseList is Json { releases: List<RecordedRelease> }
 
 fn list(_: SignedIn<Text>, request: Request) -> ReleaseList {
-  database.read(request, state => {
-    rows = state.releases.all().to_list()
-    ReleaseList {
-      releases: rows.map(((key, standing)) => ReleaseView(Release.from_key(key), standing)),
-    }
-  })
+  database.read(request, state => { ReleaseList { releases: state.all_releases() } })
 }
 
 fn put(
@@ -54,7 +33,7 @@ fn put(
   database.write(request, manager.caller, (state, _) => {
     status: u16 = if state.releases.has(release.key()) { 200 } else { 201 }
     state.put_release(release, standing) catch Refusal(refused) { return refused.response() }
-    http.json_of(status, ReleaseView(release, standing))
+    http.json_of(status, RecordedRelease(release, standing))
   })
 }
 

@@ -6,7 +6,7 @@ import ./catalog { Catalog }
 import ./component { Component, Name }
 import ./need { Need, NeedKey, find_shortfall, possible_needs }
 import ./refusal { Refusal }
-import ./release { Release, ReleaseKey, Standing }
+import ./release { RecordedRelease, Release, ReleaseKey, Standing }
 import ./screen { Screen }
 
 // That's almost 20 years of weekly releases on both platforms.
@@ -90,10 +90,13 @@ fn State.all_needs(self) -> List<Need> {
   needs
 }
 
+pub fn State.all_releases(self) -> List<RecordedRelease> {
+  rows = @releases.all().to_list()
+  rows.map(((key, standing)) => RecordedRelease(Release.from_key(key), standing))
+}
+
 fn State.supported_releases(self) -> List<Release> {
-  @releases.all().to_list().filter_map(((key, standing)) => {
-    if standing.supported { Release.from_key(key) } else { none }
-  })
+  @all_releases().filter(it => it.supported).map(it => it.release())
 }
 
 // An essential part can be lost by a change to a screen, to a release or to a component.

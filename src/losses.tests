@@ -1,0 +1,36 @@
+import ./release { Standing }
+import ./samples { column_of, ios, sample_catalog, screen_of }
+
+fn shop() -> Screen {
+  screen_of(column_of([
+    `{"id":"offer","component":"Offer","properties":{"price":"5","glows":true}}`,
+    `{"id":"teaser","component":"Teaser","properties":{"place":"Oslo"},"children":[`
+      + `{"id":"box","component":"Column","children":[{"id":"inner","component":"Column"}]}]}`,
+    `{"id":"map","component":"Map","essential":true}`,
+  ]))
+}
+
+test "the newest release loses nothing" {
+  expect for_release(shop(), sample_catalog(), ios(4)) == Losses {}
+}
+
+test "each kind of loss is listed, in the screen's order" {
+  expect for_release(shop(), sample_catalog(), ios(2)) == Losses {
+    essential: ["part map or a required property of it"],
+    dropped_parts: ["box", "inner", "map"],
+    rebuilt_parts: ["offer", "teaser"],
+    dropped_properties: [
+      DroppedProperty { part: "offer", property: "glows" },
+      DroppedProperty { part: "teaser", property: "place" },
+    ],
+  }
+}
+
+test "releases that lose the same things are one group, and the largest is first" {
+  releases = [(1, 10), (2, 20), (3, 25), (4, 100), (5, 1)].map(
+    ((major, customers)) => RecordedRelease(ios(major), Standing { supported: false, customers })
+  )
+  groups = by_group(shop(), sample_catalog(), releases)
+  expect groups.map(group => group.customers) == [101, 30, 25]
+  expect groups[1].releases.map(it => it.version.major) == [1, 2]
+}

@@ -1,6 +1,8 @@
 // These tests run the real server on a simulated network, disk and clock.
 import json
 import tasks
+import server/access_test { Customer }
+import server/request_search
 import server/scenarios { Reply, TestClient, anonymous, as_user, kill, start }
 import ./samples
 
@@ -284,4 +286,74 @@ test "a manager pages through what one release loses on each screen" with scenar
     expect second.json_at("next") == "null"
     expect manager().get("/releases/ios/9/losses").status() == 404
   })
+}
+
+// This runs many times, each with a different crash, power loss or disk fault.
+test "whatever fails, a change that was acknowledged is kept" with scenarios {
+  with_server(() => {
+    register_samples()
+    expect put_release("ios/3").status() == 201
+    replies = simulate(() => tasks.map_index(3, i => match i {
+      0 => put_component("Chart", alias_of("Map"))
+      1 => put_release("ios/4")
+      else => put_screen("home", [essential_map])
+    }))
+
+    paths = ["/components/Chart", "/releases/ios/4/losses", "/apps/ios/3/screens/home"]
+    for i, reply in replies {
+      if reply.end is :status(201) { expect manager().get(paths[i]).status() == 200 }
+    }
+  })
+}
+
+// All staff share everything, so the tests below are about their roles and about guests.
+fn set_up_team(name: Str) -> Customer {
+  for (component, definition) in samples.definitions { _ = put_component(component, definition) }
+  _ = put_component("{name}Chart", alias_of("Map"))
+  _ = put_component("{name}Sheet", `{"releases":{"android":{"from":"1"}},"takes_children":false}`)
+  _ = put_release("ios/3")
+  _ = put_release("ios/1", supported: false)
+  for release in ["ios/2", "android/2"] {
+    _ = put_release(release, supported: false)
+    _ = manager().delete("/releases/{release}")
+  }
+
+  label = `{"id":"a","component":"Label","properties":{"text":"a"},"essential_properties":["text"]}`
+  _ = put_screen(name, [essential_map, label])
+  _ = designer().post("/previews", samples.column_of([essential_map]))
+  _ = fetch("ios/3", name)
+  _ = manager().get("/releases/ios/1/losses")
+
+  Customer {
+    people: [engineer(), designer(), manager()],
+    refused: [
+      (designer(), "PUT DELETE /* except /screens/*"),
+      (engineer(), "PUT DELETE /* except /components/*"),
+      (manager(), "PUT DELETE /* except /releases/*"),
+    ],
+  }
+}
+
+test "each role can change only its own records" with scenarios {
+  set_time_limit(5m)
+  access_test.run(with_server, set_up_team, [:shared("/*")])
+}
+
+test "a guest can only fetch screens" with scenarios {
+  with_server(() => {
+    _ = set_up_team("home")
+    for path in [
+      "/components", "/components/Map", "/releases", "/releases/ios/3/losses", "/screens",
+      "/screens/home",
+    ] {
+      expect anonymous().get(path).status() == 401
+    }
+
+    expect anonymous().post("/previews", samples.column_of([])).status() == 401
+  })
+}
+
+// This fails if a generated request breaks a rule in state.stet, panics or gets a 500.
+test "no sequence of requests breaks a rule" (seed: request_search.Seed) with scenarios {
+  request_search.run(with_server, seed, set_up_team)
 }

@@ -2,6 +2,7 @@
 // The model shares the program's data types, and calls none of its functions.
 import random { Rng }
 import ./component { Component, Name, Property, Value }
+import ./coverage
 import ./fallback { Child, Piece, Source }
 import ./losses
 import ./refusal { Reason, Refusal }
@@ -230,6 +231,8 @@ fn check_screen(state: State, model: Model, screen: Screen) {
       expected = model.reply(release, screen)
       expect rewrite.for_release(screen, state.catalog, release) == expected
       expect group.losses.essential.is_empty() == (expected is not none)
+      expect (coverage.find_shortfall(screen.distinct_needs(), state.catalog, [release]) is none)
+        == (expected is not none)
 
       nodes = model.draw_part(release, screen.root).map(root => nodes_in(root)) else []
       kept = parts.filter(part => nodes.any(node => node.id == part.id))

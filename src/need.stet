@@ -3,7 +3,6 @@
 import ./catalog { Catalog }
 import ./component { Component, Name }
 import ./plan { Plan }
-import ./release { Release }
 
 // Each of these includes `presence`, which is just that the component is drawn in some form.
 pub type Aspect = presence | required_properties | children | property(Name)
@@ -48,21 +47,4 @@ pub fn Need.describe(self, part: Name) -> Text {
     :children => "the essential parts inside part {part}"
     :property(name) => "the essential {name} of part {part}"
   }
-}
-
-pub data Shortfall { need: Need, release: Release }
-
-// Returns a need that one of these releases doesn't meet, if there is one.
-pub fn find_shortfall(needs: [Need], catalog: Catalog, releases: [Release]) -> Shortfall? {
-  for component, group in needs.group_by(need => need.component) {
-    names = catalog.reachable_from(Set.of([component]))
-    for release in releases {
-      plan = Plan(catalog, names, release)
-      if group.first_where(need => not need.is_met(plan, catalog)) is some(need) {
-        return Shortfall { need, release }
-      }
-    }
-  }
-
-  none
 }

@@ -51,7 +51,7 @@ pub data Span { from: Version, before: Version? = none }
 // The releases that understand a component or a property. None do on a platform that's left out.
 pub data Support { ios: Span? = none, android: Span? = none }
 
-fn Support.on(self, platform: Platform) -> Span? {
+pub fn Support.on(self, platform: Platform) -> Span? {
   match platform {
     :ios => @ios
     :android => @android

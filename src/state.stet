@@ -4,7 +4,8 @@ import server/store
 import ./access { Role }
 import ./catalog { Catalog }
 import ./component { Component, Name }
-import ./need { Need, NeedKey, find_shortfall, possible_needs }
+import ./coverage { find_shortfall }
+import ./need { Need, NeedKey, possible_needs }
 import ./refusal { Refusal }
 import ./release { RecordedRelease, Release, ReleaseKey, Standing }
 import ./screen { Screen }

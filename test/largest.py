@@ -1,0 +1,106 @@
+#!/usr/bin/env python3
+"""Fills the built server to its quotas, and calls each route. Prints the slowest call of each kind."""
+import http.client
+import json
+import os
+import random
+import subprocess
+import time
+
+RELEASES_PER_PLATFORM, COMPONENTS, SCREENS, PARTS = 1000, 500, 2000, 500
+TOKENS = {role: f"{role}-0123456789abcdef" for role in ("designer", "engineer", "manager")}
+PLATFORMS = ("ios", "android")
+rng = random.Random(1)
+slowest = {}
+
+
+def start():
+    settings = {f"{role.upper()}_TOKENS": f"{role}:{token}" for role, token in TOKENS.items()}
+    server = subprocess.Popen(
+        os.environ["PROGRAM"], env=os.environ | settings,
+        stdout=subprocess.PIPE, stderr=open("server.log", "a"))
+    assert server.stdout.readline(), "the server didn't start"
+    return server, http.client.HTTPConnection("127.0.0.1", int(os.environ["PORT"]))
+
+
+def call(kind, role, method, path, body=None, status=200):
+    headers = {"content-type": "application/json"}
+    if role:
+        headers["authorization"] = f"Bearer {TOKENS[role]}"
+    text = body and json.dumps(body, separators=(",", ":"))
+    began = time.monotonic()
+    connection.request(method, path, text, headers)
+    response = connection.getresponse()
+    reply = response.read()
+    slowest[kind] = max(slowest.get(kind, 0), time.monotonic() - began)
+    assert response.status == status, f"{method} {path}: {response.status} {reply[:300]}"
+    return reply and json.loads(reply)
+
+
+def since(week):
+    return {platform: {"from": str(week)} for platform in PLATFORMS}
+
+
+def piece(name, children=()):
+    return {"component": name, "properties": {"text": {"from": "text"}}, "children": list(children)}
+
+
+def component(number):
+    """The first ten are in every release. Each other one is rebuilt from four of a tier below."""
+    properties = {"text": {"type": "text", "required": True}}
+    for extra in range(7):
+        properties[f"p{extra}"] = {"type": "number", "releases": since(rng.randrange(1000))}
+    definition = {"releases": since(0), "takes_children": True, "properties": properties}
+    if number >= 10:
+        older = [f"C{rng.randrange(10 if number < 100 else 100)}" for _ in range(4)]
+        definition["releases"] = since(number * 2)
+        definition["fallbacks"] = [piece(older[0], [*map(piece, older[1:]), "children"])]
+    return definition
+
+
+def screen(size):
+    parts = [{"id": f"part{i}", "component": f"C{rng.randrange(COMPONENTS)}", "essential": True,
+              "properties": {"text": "x" * 100, "p0": i}, "children": []} for i in range(size)]
+    for i in range(1, size):
+        parts[(i - 1) // 3]["children"].append(parts[i])
+    return {"root": parts[0]}
+
+
+def fill():
+    for number in range(COMPONENTS):
+        call("add component", "engineer", "PUT", f"/components/C{number}", component(number), 201)
+    for number in range(SCREENS - 1):
+        call("add screen", "designer", "PUT", f"/screens/s{number}", screen(30), 201)
+    for week in range(RELEASES_PER_PLATFORM):
+        for platform in PLATFORMS:
+            standing = {"supported": True, "customers": week}
+            call("add release", "manager", "PUT", f"/releases/{platform}/{week}", standing, 201)
+
+
+def call_each_route():
+    largest = screen(PARTS)
+    call("preview", "designer", "POST", "/previews", largest)
+    call("publish", "designer", "PUT", "/screens/largest", largest, 201)
+    call("past quota", "designer", "PUT", "/screens/extra", screen(1), 409)
+    call("change component", "engineer", "PUT", "/components/C0", component(0))
+    withdrawn = component(0) | {"releases": {"ios": {"from": "0"}}}
+    call("refuse component", "engineer", "PUT", "/components/C0", withdrawn, 409)
+    groups = call("screen's losses", "manager", "GET", "/screens/largest/losses")["groups"]
+    assert sum(len(group["releases"]) for group in groups) == 2 * RELEASES_PER_PLATFORM
+    call("release's losses", "manager", "GET", "/releases/ios/0/losses?limit=200")
+    for path in ("/components", "/releases", "/screens", "/screens/largest"):
+        call("list or show", "manager", "GET", path)
+    for week in (0, 500, 999):
+        call("fetch largest", None, "GET", f"/apps/ios/{week}/screens/largest")
+        call("fetch typical", None, "GET", f"/apps/ios/{week}/screens/s0")
+
+
+server, connection = start()
+try:
+    fill()
+    call_each_route()
+finally:
+    server.kill()
+    server.wait()
+    for kind, seconds in slowest.items():
+        print(f"{kind}: {seconds * 1000:.1f} ms")

@@ -95,8 +95,38 @@ def call_each_route():
         call("fetch typical", None, "GET", f"/apps/ios/{week}/screens/s0")
 
 
+def fetch_most_grown():
+    """Fetches the widest and the deepest replies that fallbacks can make, and cleans up."""
+    box = {"releases": since(0), "takes_children": True, "properties": {"text": {"type": "text"}}}
+    fixed = {"component": "Box", "properties": {"text": {"value": "x" * 256}}}
+    deep = "children"
+    for _ in range(12):
+        deep = piece("Box", [deep])
+    fallbacks = {"Wide": piece("Box", [fixed] * 99), "Echo": piece("Box", [piece("Box")] * 99), "Deep": deep}
+    call("add component", "engineer", "PUT", "/components/Box", box, 201)
+    for name, fallback in fallbacks.items():
+        definition = box | {"releases": {}, "fallbacks": [fallback]}
+        call("add component", "engineer", "PUT", f"/components/{name}", definition, 201)
+    call("add release", "manager", "PUT", "/releases/ios/0", {"supported": True, "customers": 1}, 201)
+
+    tower = {"id": "level20", "component": "Deep"}
+    for level in range(19):
+        tower = {"id": f"level{level}", "component": "Deep", "children": [tower]}
+    row = [{"id": f"part{i}", "component": "Wide"} for i in range(PARTS - 1)]
+    for root in (tower, {"id": "row", "component": "Box", "children": row},
+                 {"id": "long", "component": "Echo", "properties": {"text": "x" * 130_000}}):
+        call("publish", "designer", "PUT", "/screens/grown", {"root": root}, 201)
+        call("fetch most grown", None, "GET", "/apps/ios/0/screens/grown")
+        call("delete", "designer", "DELETE", "/screens/grown", status=204)
+
+    call("delete", "manager", "DELETE", "/releases/ios/0", status=204)
+    for name in [*fallbacks, "Box"]:
+        call("delete", "engineer", "DELETE", f"/components/{name}", status=204)
+
+
 server, connection = start()
 try:
+    fetch_most_grown()
     fill()
     call_each_route()
 finally:

@@ -1,5 +1,6 @@
 // The releases of the app, and how they're named.
 import json { Json }
+import ./known
 
 pub type Platform = ios | android
 pub Platform is Json
@@ -59,6 +60,8 @@ pub fn Support.on(self, platform: Platform) -> Span? {
 }
 
 pub fn Support.has(self, release: Release) -> Bool {
+  claim result == known.understands(release, self)
+
   span = @on(release.platform) else return false
   span.from <= release.version and (span.before is not some(end) or release.version < end)
 }

@@ -3,6 +3,7 @@ import json { Json }
 import ./catalog { Catalog }
 import ./component { Name, Value }
 import ./fallback { Piece }
+import ./known { App }
 import ./plan { Plan }
 import ./release { Release }
 import ./screen { Part, Screen }
@@ -17,6 +18,8 @@ pub data Node is Json {
 
 // Returns none if the release would lose the screen's root, or an essential part.
 pub fn for_release(screen: Screen, catalog: Catalog, release: Release) -> Node? {
+  claim if result is some(root) { App { catalog, release }.knows_node(root) }
+
   plan = Plan(catalog, catalog.reachable_from(screen.components()), release)
   if not screen.needs().all(it => it.need.is_met(plan, catalog)) { return none }
   rewrite(screen.root, plan)
@@ -25,9 +28,17 @@ pub fn for_release(screen: Screen, catalog: Catalog, release: Release) -> Node? 
 // A part that can't be drawn is left out with all that's inside it, since its children may make no
 // sense without it.
 fn rewrite(part: Part, plan: Plan) -> Node? {
+  claim every app: App {
+    if app.knows_recipes(plan.recipes) and result is some(node) { app.knows_node(node) }
+  }
+
   recipe = try plan.recipes.get(part.component)
   var children = List<Node>()
   for child in part.children {
+    invariant every app: App {
+      if app.knows_recipes(plan.recipes) { app.knows_nodes(children) }
+    }
+
     if rewrite(child, plan) is some(node) { children.push(node) }
   }
 
@@ -36,6 +47,12 @@ fn rewrite(part: Part, plan: Plan) -> Node? {
 
 // Builds a recipe from a part's values. Its slot, if it has one, takes all of `unplaced`.
 fn fill(recipe: Piece, values: Map<Name, Value>, edit unplaced: List<Node>) -> Node {
+  claim every app: App {
+    if app.knows_piece(recipe) and app.knows_nodes(old unplaced) {
+      app.knows_node(result) and app.knows_nodes(unplaced)
+    }
+  }
+
   var properties = Map<Name, Value>()
   for name, source in recipe.properties {
     match source {

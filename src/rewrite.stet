@@ -4,6 +4,7 @@ import ./catalog { Catalog }
 import ./component { Name, Value }
 import ./fallback { Piece }
 import ./known { App }
+import ./order { ids_of_nodes, ids_of_parts, is_subsequence, node_ids, part_ids }
 import ./plan { Plan }
 import ./release { Release }
 import ./screen { Part, Screen }
@@ -19,6 +20,7 @@ pub data Node is Json {
 // Returns none if the release would lose the screen's root, or an essential part.
 pub fn for_release(screen: Screen, catalog: Catalog, release: Release) -> Node? {
   claim if result is some(root) { App { catalog, release }.knows_node(root) }
+  claim if result is some(root) { is_subsequence(node_ids(root), part_ids(screen.root)) }
 
   plan = Plan(catalog, catalog.reachable_from(screen.components()), release)
   if not screen.needs().all(it => it.need.is_met(plan, catalog)) { return none }
@@ -32,17 +34,30 @@ fn rewrite(part: Part, plan: Plan) -> Node? {
     if app.knows_recipes(plan.recipes) and result is some(node) { app.knows_node(node) }
   }
 
+  claim if result is some(node) { is_subsequence(node_ids(node), part_ids(part)) }
+
   recipe = try plan.recipes.get(part.component)
   var children = List<Node>()
-  for child in part.children {
+  for at, child in part.children {
     invariant every app: App {
       if app.knows_recipes(plan.recipes) { app.knows_nodes(children) }
     }
 
-    if rewrite(child, plan) is some(node) { children.push(node) }
+    invariant is_subsequence(ids_of_nodes(children), ids_of_parts(part.children[..at]))
+
+    drawn = rewrite(child, plan)
+    proof order.subsequences_join(
+      ids_of_nodes(children),
+      ids_of_parts(part.children[..at]),
+      if drawn is some(node) { node_ids(node) } else { [] },
+      part_ids(child),
+    )
+    if drawn is some(node) { children.push(node) }
   }
 
-  Node { ..fill(recipe, part.properties, edit children), id: part.id }
+  filled = fill(recipe, part.properties, edit children)
+  proof order.subsequences_join([part.id], [part.id], node_ids(filled), ids_of_parts(part.children))
+  Node { ..filled, id: part.id }
 }
 
 // Builds a recipe from a part's values. Its slot, if it has one, takes all of `unplaced`.
@@ -52,6 +67,10 @@ fn fill(recipe: Piece, values: Map<Name, Value>, edit unplaced: List<Node>) -> N
       app.knows_node(result) and app.knows_nodes(unplaced)
     }
   }
+
+  claim result.id is none
+  claim node_ids(result) + ids_of_nodes(unplaced) == ids_of_nodes(old unplaced)
+  claim unplaced.is_empty() or identical(unplaced, old unplaced)
 
   var properties = Map<Name, Value>()
   for name, source in recipe.properties {

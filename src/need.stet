@@ -3,6 +3,7 @@
 import ./catalog { Catalog }
 import ./component { Component, Name }
 import ./plan { Plan }
+import ./survival
 
 // Each of these includes `presence`, which is just that the component is drawn in some form.
 pub type Aspect = presence | required_properties | children | property(Name)
@@ -28,6 +29,8 @@ pub fn possible_needs(name: Name, component: Component) -> List<Need> {
 }
 
 pub fn Need.is_met(self, plan: Plan, catalog: Catalog) -> Bool {
+  claim result == survival.meets(plan, self, catalog)
+
   recipe = plan.recipes.get(@component) else return false
   match @aspect {
     :presence => true

@@ -3,7 +3,9 @@ import json { Json }
 import ./catalog { Catalog }
 import ./component { Name, Value }
 import ./need { Aspect, Need }
+import ./plan { Plan }
 import ./refusal
+import ./survival { has_way_to, is_essential_in, meets }
 
 pub const max_bytes = 131_072
 const max_parts = 500
@@ -79,8 +81,36 @@ pub fn Screen.needs(self) -> List<PartNeed> {
 pub fn Screen.distinct_needs(self) -> List<Need> { Set.of(@needs().map(it => it.need)).keys() }
 
 fn Part.needs(self) -> List<PartNeed> {
+  claim every wanted: Part {
+    if is_essential_in(self, wanted) { result.size > 0 }
+  }
+
+  claim every plan: Plan, catalog: Catalog, wanted: Part {
+    if is_essential_in(self, wanted) and every it in result { meets(plan, it.need, catalog) } {
+      has_way_to(plan, self, wanted, catalog)
+    }
+  }
+
   var needs = List<PartNeed>()
-  for child in @children { needs.append(child.needs()) }
+  for at, child in @children {
+    invariant every wanted: Part {
+      every i in 0..at {
+        if is_essential_in(@children[i], wanted) { needs.size > 0 }
+      }
+    }
+
+    invariant every plan: Plan, catalog: Catalog, wanted: Part {
+      every i in 0..at {
+        if is_essential_in(@children[i], wanted)
+            and every it in needs { meets(plan, it.need, catalog) } {
+          has_way_to(plan, @children[i], wanted, catalog)
+        }
+      }
+    }
+
+    needs.append(child.needs())
+  }
+
   if not needs.is_empty() { needs.push(@need(:children)) }
   if @is_essential() { needs.push(@need(:required_properties)) }
   for name in @essential_properties { needs.push(@need(:property(name))) }

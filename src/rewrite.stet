@@ -58,6 +58,7 @@ fn rewrite(part: Part, plan: Plan) -> Node? {
       if app.knows_recipes(plan.recipes) { app.knows_nodes(children) }
     }
 
+    // The children that are drawn so far are in the order of those that have been visited.
     invariant is_subsequence(ids_of_nodes(children), ids_of_parts(part.children[..at]))
     invariant every wanted: Part, catalog: Catalog {
       every i in 0..at {

@@ -1,12 +1,13 @@
 // Makes random changes to a State, and compares it with a slow model that's written from the spec.
 // The model shares the program's data types, and calls none of its functions.
-import random { Rng }
-import ./component { Component, Name, Property, Value }
+import random
+import ./component { Component, Kind, Name, Value }
 import ./coverage
-import ./fallback { Child, Piece, Source }
+import ./random_changes { Change, every_release, random_change, versions }
+import ./fallback { Piece }
 import ./losses
 import ./refusal { Reason, Refusal }
-import ./release { Platform, RecordedRelease, Release, Span, Standing, Support, Version }
+import ./release { RecordedRelease, Release, Standing, Support, Version }
 import ./rewrite { Node }
 import ./screen { Part, Screen }
 import ./state { State }
@@ -17,9 +18,11 @@ data Model {
   screens: Map<Name, Screen> = Map(),
 }
 
+fn age(version: Version) -> Int { versions.find(version) else panic("an unlisted version") }
+
 fn understands(support: Support, release: Release) -> Bool {
   span = (if release.platform is :ios { support.ios } else { support.android }) else return false
-  span.from.major <= release.version.major < (span.before?.major else 100)
+  age(span.from) <= age(release.version) < (span.before.map(end => age(end)) else versions.size)
 }
 
 // Draws a component by trying its fallbacks directly, with no plan.
@@ -73,24 +76,39 @@ fn Model.draw_part(self, release: Release, part: Part) -> Node? {
 fn parts_in(part: Part) -> List<Part> { [part] + part.children.flat_map(child => parts_in(child)) }
 fn nodes_in(node: Node) -> List<Node> { [node] + node.children.flat_map(child => nodes_in(child)) }
 
-// No two values on a screen are equal, so a property survives just if its value is somewhere.
+fn pieces_in(piece: Piece) -> List<Piece> {
+  [piece] + piece.children.flat_map(child => if child is :piece(it) { pieces_in(it) } else { [] })
+}
+
+fn label(part: Name, key: Name) -> Value { :text("{part}.{key}") }
+
+// Replaces each value with a label of its own, so that an equal value can't pass for a lost one.
+fn labeled(part: Part) -> Part {
+  properties = Map.of(part.properties.keys(), key => (key, label(part.id, key)))
+  Part { ..part, properties, children: part.children.map(child => labeled(child)) }
+}
+
+fn Model.labeled_nodes(self, release: Release, screen: Screen) -> List<Node> {
+  @draw_part(release, labeled(screen.root)).map(root => nodes_in(root)) else []
+}
+
 fn has_value(nodes: [Node], value: Value) -> Bool {
   nodes.any(node => node.properties.values().has(value))
 }
 
 // Returns none if an essential part is missing from what would be drawn.
 fn Model.reply(self, release: Release, screen: Screen) -> Node? {
-  root = try @draw_part(release, screen.root)
-  nodes = nodes_in(root)
+  nodes = @labeled_nodes(release, screen)
   for part in parts_in(screen.root) {
     if not part.essential and part.essential_properties.is_empty() { continue }
     if not nodes.any(node => node.id == part.id) { return none }
-    for key in part.essential_properties + ["a"] {
-      if not has_value(nodes, part.properties[key]) { return none }
+    required = @components[part.component].properties.filter((_, it) => it.required).keys()
+    for key in part.essential_properties + required {
+      if not has_value(nodes, label(part.id, key)) { return none }
     }
   }
 
-  root
+  @draw_part(release, screen.root)
 }
 
 // Without a loop, no chain of fallbacks is longer than the number of components.
@@ -103,8 +121,70 @@ fn Model.piece_has_chain(self, piece: Piece, length: Int) -> Bool {
     or piece.children.any(child => child is :piece(inner) and @piece_has_chain(inner, length))
 }
 
-fn Model.refusal(self) -> Reason? {
-  if names.any(name => @has_chain(name, names.size)) { return :fallback_loop }
+// How many levels its fallbacks can grow to. What's drawn is too small to reach the other limits.
+fn Model.depth(self, name: Name) -> Int {
+  @components[name].fallbacks.map(piece => @piece_depth(piece)).max() else 1
+}
+
+fn Model.piece_depth(self, piece: Piece) -> Int {
+  inside = piece.children.map(child => if child is :piece(it) { @piece_depth(it) } else { 0 })
+  @depth(piece.component) + (inside.max() else 0)
+}
+
+// What a part or a piece sets a property to.
+data Setting { key: Name, kind: Kind?, is_always_set: Bool = true }
+
+fn fixed_setting(key: Name, value: Value) -> Setting {
+  match value {
+    :text(_) => Setting { key, kind: :text }
+    :number(_) => Setting { key, kind: :number }
+    :boolean(_) => Setting { key, kind: :boolean }
+  }
+}
+
+fn Model.accepts(self, name: Name, settings: [Setting], child_count: Int) -> Bool {
+  used = @components.get(name) else return false
+  (used.takes_children or child_count == 0)
+    and settings.all(it => used.properties.get(it.key) is some(wanted) and it.kind == wanted.kind)
+    and used.properties.all((key, property) => {
+      not property.required or settings.any(it => it.key == key and it.is_always_set)
+    })
+}
+
+fn Model.fits_screen(self, screen: Screen) -> Bool {
+  parts = parts_in(screen.root)
+  parts.all(part => {
+    settings = part.properties.map((key, value) => fixed_setting(key, value))
+    @accepts(part.component, settings, part.children.size)
+      and part.essential_properties.all(key => part.properties.has(key))
+      and parts.count(other => other.id == part.id) == 1
+  })
+}
+
+fn Model.fits_fallback(self, owner: Component, fallback: Piece) -> Bool {
+  pieces = pieces_in(fallback)
+  slots = pieces.sum(piece => piece.children.count(child => child is :slot(_)))
+  slots <= (if owner.takes_children { 1 } else { 0 }) and pieces.all(piece => {
+    settings = piece.properties.map((key, source) => match source {
+      :value(value) => fixed_setting(key, value)
+      :from(from) => {
+        origin = owner.properties.get(from)
+        Setting { key, kind: origin?.kind, is_always_set: origin?.required == true }
+      }
+    })
+
+    @accepts(piece.component, settings, piece.children.size)
+  })
+}
+
+// Why the model's data mustn't be saved, if it mustn't.
+fn Model.fault(self) -> Reason? {
+  all_fits = @screens.all((_, screen) => @fits_screen(screen))
+    and @components.all((_, owner) => owner.fallbacks.all(it => @fits_fallback(owner, it)))
+  if not all_fits { return :invalid }
+  if @components.any((name, _) => @has_chain(name, @components.size)) { return :fallback_loop }
+  if @components.any((name, _) => @depth(name) > 12) { return :invalid }
+
   for release, is_supported in @supported {
     if is_supported and @screens.any((_, screen) => @reply(release, screen) is none) {
       return :essential_lost
@@ -114,108 +194,59 @@ fn Model.refusal(self) -> Reason? {
   none
 }
 
-// Every component takes children, and has the required property a and the optional b and c.
-const names: List<Name> = ["W", "X", "Y", "Z"]
-const keys: List<Name> = ["a", "b", "c"]
-
-fn pick(edit rng: Rng, choices: [Name]) -> Name { choices[rng.below(choices.size)] }
-
-fn random_span(edit rng: Rng) -> Span? {
-  if rng.below(10) == 0 { return none }
-  from = if rng.below(2) == 0 { 0 } else { rng.below(6) }
-  before: Version? = if rng.below(4) == 0 {
-    Version { major: from + 1 + rng.below(5) }
-  } else {
-    none
-  }
-
-  Span { from: Version { major: from }, before }
+fn Model.is_used(self, name: Name) -> Bool {
+  pieces = @components.values().flat_map(it => it.fallbacks).flat_map(it => pieces_in(it))
+  parts = @screens.values().flat_map(it => parts_in(it.root))
+  pieces.any(it => it.component == name) or parts.any(it => it.component == name)
 }
 
-fn random_support(edit rng: Rng) -> Support {
-  Support { ios: random_span(edit rng), android: random_span(edit rng) }
+// What NOTES.md allows while a component is used.
+fn only_extends(was: Component, now: Component) -> Bool {
+  (now.takes_children or not was.takes_children)
+    and was.properties.all((key, _) => now.properties.has(key))
+    and now.properties.all((key, property) => {
+      earlier = was.properties.get(key) else return property.releases is not none
+      property.kind == earlier.kind and (earlier.required or not property.required)
+    })
 }
 
-fn random_sources(edit rng: Rng) -> Map<Name, Source> {
-  fixed = Source.value(:text("fixed"))
-  var sources = Map<Name, Source>()
-  sources["a"] = if rng.below(4) == 0 { fixed } else { :from("a") }
-  for key in keys[1..] {
-    if rng.below(3) > 0 { sources[key] = :from(pick(edit rng, keys)) }
-  }
-
-  sources
-}
-
-// Has up to three pieces, and usually a slot in one of them.
-fn random_fallback(edit rng: Rng) -> Piece {
-  pool = [pick(edit rng, names), pick(edit rng, names)]
-  var pieces = List.filled_by(1 + rng.below(3), _ => {
-    Piece { component: pick(edit rng, pool), properties: random_sources(edit rng) }
-  })
-
-  var root = pieces.remove(0)
-  holder = rng.below(pieces.size + 3)
-  if holder < pieces.size { pieces[holder].children.push(:slot(:children)) }
-  root.children = pieces.map(piece => Child.piece(piece))
-  if holder > pieces.size {
-    root.children.insert(rng.below(pieces.size + 1), :slot(:children))
-  }
-
-  root
-}
-
-fn random_component(edit rng: Rng, fallback_count: Int) -> Component {
-  var properties = Map<Name, Property>()
-  properties["a"] = Property { kind: :text, required: true }
-  properties["b"] = Property { kind: :text }
-  properties["c"] = Property { kind: :text, releases: random_support(edit rng) }
-  releases = random_support(edit rng)
-  fallbacks = List.filled_by(fallback_count, _ => random_fallback(edit rng))
-  Component { releases, properties, takes_children: true, fallbacks }
-}
-
-fn random_part(edit rng: Rng, id: Name) -> Part {
-  var part = Part { id, component: pick(edit rng, names), essential: rng.below(8) == 0 }
-  for key in keys {
-    if key != "a" and rng.below(3) == 0 { continue }
-    part.properties[key] = :text("{id}.{key}")
-    if rng.below(25) == 0 { part.essential_properties.push(key) }
-  }
-
-  for number in 0..rng.below(4 - id.size + 1) {
-    part.children.push(random_part(edit rng, "{id}{number}"))
-  }
-
-  part
-}
-
-fn every_release() -> List<Release> {
-  Platform.all.flat_map(platform => List.filled_by(7, major => Release {
-    platform,
-    version: Version { major },
-  }))
-}
-
-fn change_both(edit rng: Rng, edit state: State, edit model: Model) {
-  match rng.below(4) {
-    0 => {
-      (release, supported) = (every_release()[rng.below(14)], rng.below(2) == 0)
-      model.supported[release] = supported
-      state.put_release(release, Standing { supported, customers: 1 })
+// Makes the change, and returns why it should be refused.
+fn Model.apply(edit self, change: Change) -> Reason? {
+  match change {
+    :put_release(release, supported) => @supported[release] = supported
+    :remove_release(release) => @supported.swap_remove(release)
+    :put_screen(name, screen) => @screens[name] = screen
+    :remove_screen(name) => @screens.swap_remove(name)
+    :put_component(name, component) => {
+      if @is_used(name) and not only_extends(@components[name], component) { return :in_use }
+      @components[name] = component
     }
-    1 => {
-      (name, screen) = (pick(edit rng, ["one", "two"]), Screen { root: random_part(edit rng, "p") })
-      model.screens[name] = screen
-      state.put_screen(name, screen)
-    }
-    else => {
-      (name, count) = (pick(edit rng, names), rng.below(3))
-      component = random_component(edit rng, count)
-      model.components[name] = component
-      state.put_component(name, component)
+    :remove_component(name) => {
+      if @is_used(name) { return :in_use }
+      @components.swap_remove(name)
     }
   }
+
+  @fault()
+}
+
+// Makes the change, and returns why it was refused.
+fn apply(edit state: State, change: Change) -> Reason? {
+  {
+    match change {
+      :put_release(release, supported) =>
+        state.put_release(release, Standing { supported, customers: 1 })
+      :remove_release(release) => state.releases.remove(release.key())
+      :put_screen(name, screen) => state.put_screen(name, screen)
+      :remove_screen(name) => state.screens.remove(name)
+      :put_component(name, component) => state.put_component(name, component)
+      :remove_component(name) => state.remove_component(name)
+    }
+  } catch Refusal(refused) {
+    return refused.reason
+  }
+
+  none
 }
 
 fn check_screen(state: State, model: Model, screen: Screen) {
@@ -223,7 +254,7 @@ fn check_screen(state: State, model: Model, screen: Screen) {
     every_release().map(it => RecordedRelease(it, Standing { supported: false, customers: 1 }))
   groups = losses.by_group(screen, state.catalog, releases)
   expect groups.sum(group => group.customers) == releases.size
-  parts = parts_in(screen.root)
+  parts = parts_in(labeled(screen.root))
 
   for group in groups {
     for member in group.releases {
@@ -234,7 +265,7 @@ fn check_screen(state: State, model: Model, screen: Screen) {
       expect (coverage.find_shortfall(screen.distinct_needs(), state.catalog, [release]) is none)
         == (expected is not none)
 
-      nodes = model.draw_part(release, screen.root).map(root => nodes_in(root)) else []
+      nodes = model.labeled_nodes(release, screen)
       kept = parts.filter(part => nodes.any(node => node.id == part.id))
       expect group.losses.dropped_parts
         == parts.filter(part => not kept.has(part)).map(part => part.id)
@@ -242,7 +273,7 @@ fn check_screen(state: State, model: Model, screen: Screen) {
         == kept
           .filter(part => not understands(model.components[part.component].releases, release))
           .map(part => part.id)
-      expect group.losses.dropped_properties.map(it => Value.text("{it.part}.{it.property}"))
+      expect group.losses.dropped_properties.map(it => label(it.part, it.property))
         == kept
           .flat_map(part => part.properties.values())
           .filter(value => not has_value(nodes, value))
@@ -250,23 +281,56 @@ fn check_screen(state: State, model: Model, screen: Screen) {
   }
 }
 
+// Tries 80 changes on both, and returns how each ended, as in "put_screen invalid".
+fn compare_with_model(seed: u64) -> List<Text> {
+  var rng = random.new(seed), state = State {}, model = Model {}, outcomes = List<Text>()
+  for step in 1..=80 {
+    change = random_change(edit rng, model.components)
+    var next_state = copy state, next_model = copy model
+    refused = apply(edit next_state, change)
+    expect refused == next_model.apply(change)
+    outcomes.push("{change.label()} {refused.map(it => it.name) else "saved"}")
+    if refused is none { (state, model) = (next_state, next_model) }
+
+    expect state.catalog.components == model.components
+    if step % 20 == 0 {
+      for name, screen in model.screens {
+        expect state.screens.get(name) == screen
+        check_screen(state, model, screen)
+      }
+    }
+  }
+
+  outcomes
+}
+
 test "refusals, replies and reports all agree with the model" (seed: u64) {
   set_time_limit(120s)
-  var rng = random.new(seed), state = State {}, model = Model {}
-  for name in names {
-    model.components[name] = random_component(edit rng, 0)
-    state.put_component(name, model.components[name])
+  _ = compare_with_model(seed)
+}
+
+// Otherwise the test above could pass without trying a rule.
+test "the random changes are saved and refused in every way that they can be" {
+  set_time_limit(120s)
+  var counts = Map<Text, Int>()
+  for seed in 0..20 {
+    for outcome in compare_with_model(u64(seed)) { counts.increment(outcome) }
   }
 
-  for _ in 0..60 {
-    var next_state = copy state, next_model = copy model, refused: Reason? = none
-    change_both(edit rng, edit next_state, edit next_model) catch Refusal(it) {
-      refused = it.reason
-    }
-
-    expect refused == next_model.refusal()
-    if refused is none { (state, model) = (next_state, next_model) }
-  }
-
-  for _, screen in model.screens { check_screen(state, model, screen) }
+  expect counts.filter((_, count) => count >= 5).keys().sorted() == [
+    "put_component essential_lost",
+    "put_component fallback_loop",
+    "put_component in_use",
+    "put_component invalid",
+    "put_component saved",
+    "put_release essential_lost",
+    "put_release saved",
+    "put_screen essential_lost",
+    "put_screen invalid",
+    "put_screen saved",
+    "remove_component in_use",
+    "remove_component saved",
+    "remove_release saved",
+    "remove_screen saved",
+  ]
 }

@@ -103,7 +103,10 @@ fn Palette.piece(self, edit rng: Rng, owner: Component) -> Piece {
     }
   }
 
-  if one_in(edit rng, 30) { piece.properties[pick(edit rng, keys)] = :from(pick(edit rng, keys)) }
+  if one_in(edit rng, 30) {
+    piece.properties[pick(edit rng, keys)] = :from(pick(edit rng, keys))
+  }
+
   piece
 }
 

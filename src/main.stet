@@ -15,6 +15,14 @@ import ./screen_routes
 import ./state { database }
 
 fn add_routes(edit router: http.Router<Text>) {
+  // Every route takes a staff token, except for the two that anyone may read.
+  claim before http.Router.adds(_, route, _) {
+    route.entry is :credential
+      or (not route.writes
+        and (route.text == "GET /apps/:platform/:version/screens/:name"
+          or route.text == "GET /healthz"))
+  }
+
   app_routes.add_routes(edit router)
   component_routes.add_routes(edit router)
   loss_routes.add_routes(edit router)

@@ -470,11 +470,14 @@ test "a guest can only fetch screens" with scenarios {
     _ = set_up_team("home")
     for path in [
       "/components", "/components/Map", "/releases", "/releases/ios/3/losses", "/screens",
-      "/screens/home",
+      "/screens/home", "/screens/home/losses",
     ] {
+      expect manager().get(path).status() == 200
       expect anonymous().get(path).status() == 401
+      expect staff("nobody").get(path).status() == 401
     }
 
+    expect fetch("ios/3", "home").status() == 200
     expect anonymous().post("/previews", samples.column_of([])).status() == 401
   })
 }

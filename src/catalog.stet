@@ -90,10 +90,48 @@ pub fn Catalog.without(self, name: Name) -> Catalog {
   Catalog.of(@components.filter((other, _) => other != name).into_list())
 }
 
+// Whether each of these components comes after all those that its fallbacks use.
+pub spec fn Catalog.is_in_order(self, names: [Name]) -> Bool {
+  every i in 0..names.size {
+    every used: Name {
+      if @falls_back_on(names[i], used) {
+        any j in 0..i { names[j] == used }
+      }
+    }
+  }
+}
+
+pub spec fn Catalog.falls_back_on(self, name: Name, used: Name) -> Bool {
+  @components.get(name) is some(component)
+    and any fallback in component.fallbacks { fallback.mentions().has(used) }
+}
+
 // Returns these components and all that their fallbacks lead to, in the catalog's order.
 pub fn Catalog.reachable_from(self, take names: Set<Name>) -> List<Name> {
+  claim every name in old names {
+    if @components.has(name) { result.has(name) }
+  }
+
+  claim @is_in_order(result)
+
   var found = List<Name>()
   for at in reverse 0..@components.size {
+    invariant every name in old names { names.has(name) }
+    invariant every name in found { @components.position(name) is some(i) and i >= at }
+    invariant every name in names {
+      if @components.position(name) is some(i) and i >= at { found.has(name) }
+    }
+
+    invariant every name in found {
+      every used: Name {
+        if @falls_back_on(name, used) { names.has(used) }
+      }
+    }
+
+    invariant every j in 0..found.size {
+      every i in 0..j { comes_before(@components, found[j], found[i]) }
+    }
+
     name = @components.key_at(at)
     if names.has(name) {
       found.push(name)

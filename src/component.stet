@@ -61,6 +61,10 @@ pub fn Component.uses(self) -> List<Name> {
     every used in fallback.mentions() { result.has(used) }
   }
 
+  claim every used in result {
+    any fallback in @fallbacks { fallback.mentions().has(used) }
+  }
+
   var names = List<Name>()
   for fallback in @fallbacks { names.append(fallback.components()) }
   names

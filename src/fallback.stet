@@ -2,7 +2,7 @@
 // component, which we call its owner, on a release that doesn't know that one.
 import json { Json }
 import ./component { Name, Value }
-import ./survival
+import ./recipe
 
 // A fallback's values are repeated for each part that it rebuilds, so they have to be short.
 type FixedValue = Value where it.size() <= 256, "must be at most 256 bytes"
@@ -39,7 +39,7 @@ pub fn Piece.components(self) -> List<Name> {
 }
 
 pub fn Piece.slot_count(self) -> Int {
-  claim result >= 0 and (result > 0) == survival.has_slot(self)
+  claim result >= 0 and (result > 0) == recipe.has_slot(self)
 
   @children.sum(child => match child {
     :piece(inner) => inner.slot_count()
@@ -49,7 +49,7 @@ pub fn Piece.slot_count(self) -> Int {
 
 // Whether the owner's property ends up in this piece, or in one inside it.
 pub fn Piece.shows(self, property: Name) -> Bool {
-  claim result == survival.binds(self, property)
+  claim result == recipe.binds(self, property)
 
   @properties.any((_, source) => source is :from(origin) and origin == property)
     or @children.any(child => child is :piece(inner) and inner.shows(property))

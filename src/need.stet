@@ -2,8 +2,11 @@
 // most of their needs, so a change can be checked against all of them without reading any.
 import ./catalog { Catalog }
 import ./component { Component, Name }
+import ./essentials { meets }
+import ./known { App }
 import ./plan { Plan }
-import ./survival
+import ./recipe { is_planned }
+import ./release { Release }
 
 // Each of these includes `presence`, which is just that the component is drawn in some form.
 pub type Aspect = presence | required_properties | children | property(Name)
@@ -29,7 +32,11 @@ pub fn possible_needs(name: Name, component: Component) -> List<Need> {
 }
 
 pub fn Need.is_met(self, plan: Plan, catalog: Catalog) -> Bool {
-  claim result == survival.meets(plan, self, catalog)
+  claim every release: Release {
+    if is_planned(App { catalog, release }, plan.recipes, @component) {
+      result == meets(App { catalog, release }, self)
+    }
+  }
 
   recipe = plan.recipes.get(@component) else return false
   match @aspect {

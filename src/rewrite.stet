@@ -2,15 +2,16 @@
 import json { Json }
 import ./catalog { Catalog }
 import ./component { Name, Value }
+import ./essentials { can_be_sent, has_component, keeps_essentials, screen_has_need }
+import ./need { Need }
 import ./fallback { Piece, Source }
 import ./known { App }
 import ./order { ids_of_nodes, ids_of_parts, is_subsequence, node_ids, part_ids }
 import ./plan { Plan }
+import ./recipe { binds, has_slot, is_planned }
 import ./release { Release }
 import ./screen { Part, Screen }
-import ./survival {
-  binds, has_slot, has_way_to, holds, is_essential_in, survives_among, survives_in,
-}
+import ./survival { holds, is_essential_in, survives_among, survives_in }
 
 // Each part that survives becomes one node with its id. The nodes that a fallback adds have none.
 pub data Node is Json {
@@ -22,7 +23,9 @@ pub data Node is Json {
 
 // Returns none if the release would lose the screen's root, or an essential part.
 pub fn for_release(screen: Screen, catalog: Catalog, release: Release) -> Node? {
-  claim if result is some(root) { App { catalog, release }.knows_node(root) }
+  spec app = App { catalog, release }
+  claim (result is not none) == can_be_sent(app, screen)
+  claim if result is some(root) { app.knows_node(root) }
   claim if result is some(root) { is_subsequence(node_ids(root), part_ids(screen.root)) }
   claim every part: Part {
     if result is some(root) and is_essential_in(screen.root, part) {
@@ -33,8 +36,22 @@ pub fn for_release(screen: Screen, catalog: Catalog, release: Release) -> Node? 
   claim terminates
 
   plan = Plan(catalog, catalog.reachable_from(screen.components()), release)
+  prove covers(app, plan, screen.root)
+  prove every need: Need {
+    if screen_has_need(screen, need) { is_planned(app, plan.recipes, need.component) }
+  } by {
+    essentials.need_is_of_a_part(screen.root, need)
+  }
+
+  proof essentials.needs_decide(app, screen)
   if not screen.needs().all(it => it.need.is_met(plan, catalog)) { return none }
   rewrite(screen.root, plan)
+}
+
+spec fn covers(app: App, plan: Plan, part: Part) -> Bool {
+  every name: Name {
+    if has_component(part, name) { is_planned(app, plan.recipes, name) }
+  }
 }
 
 // A part that can't be drawn is left out with all that's inside it, since its children may make no
@@ -45,9 +62,10 @@ fn rewrite(part: Part, plan: Plan) -> Node? {
   }
 
   claim if result is some(node) { is_subsequence(node_ids(node), part_ids(part)) }
-  claim every wanted: Part, catalog: Catalog {
-    if has_way_to(plan, part, wanted, catalog) {
-      result is some(node) and survives_in(node, wanted, catalog)
+  claim (result is not none) == plan.recipes.has(part.component)
+  claim every wanted: Part, app: App {
+    if covers(app, plan, part) and keeps_essentials(app, part) and is_essential_in(part, wanted) {
+      result is some(node) and survives_in(node, wanted, app.catalog)
     }
   }
 
@@ -60,10 +78,12 @@ fn rewrite(part: Part, plan: Plan) -> Node? {
 
     // The children that are drawn so far are in the order of those that have been visited.
     invariant is_subsequence(ids_of_nodes(children), ids_of_parts(part.children[..at]))
-    invariant every wanted: Part, catalog: Catalog {
+    invariant every wanted: Part, app: App {
       every i in 0..at {
-        if has_way_to(plan, part.children[i], wanted, catalog) {
-          survives_among(children, wanted, catalog)
+        if covers(app, plan, part.children[i])
+            and keeps_essentials(app, part.children[i])
+            and is_essential_in(part.children[i], wanted) {
+          survives_among(children, wanted, app.catalog)
         }
       }
     }

@@ -2,10 +2,9 @@
 import json { Json }
 import ./catalog { Catalog }
 import ./component { Name, Value }
+import ./essentials { has_component, has_essentials, has_need, screen_has_need }
 import ./need { Aspect, Need }
-import ./plan { Plan }
 import ./refusal
-import ./survival { has_way_to, is_essential_in, meets }
 
 pub const max_bytes = 131_072
 const max_parts = 500
@@ -57,14 +56,29 @@ fn Part.check(self, catalog: Catalog, level: Int, edit ids: Set<Name>) {
 
 // The components that its parts use.
 pub fn Screen.components(self) -> Set<Name> {
+  claim every name: Name { result.has(name) == has_component(@root, name) }
+
   var names = Set<Name>()
   @root.add_components(edit names)
   names
 }
 
 fn Part.add_components(self, edit names: Set<Name>) {
+  claim every name: Name {
+    names.has(name) == ((old names).has(name) or has_component(self, name))
+  }
+
   names.add(@component)
-  for child in @children { child.add_components(edit names) }
+  for at, child in @children {
+    invariant every name: Name {
+      names.has(name)
+        == ((old names).has(name)
+          or name == @component
+          or any i in 0..at { has_component(@children[i], name) })
+    }
+
+    child.add_components(edit names)
+  }
 }
 
 pub fn Part.is_essential(self) -> Bool { @essential or not @essential_properties.is_empty() }
@@ -73,6 +87,13 @@ pub data PartNeed { part: Name, need: Need }
 
 // A screen always needs its root, or there would be nothing to send.
 pub fn Screen.needs(self) -> List<PartNeed> {
+  claim every it in result { screen_has_need(self, it.need) }
+  claim every need: Need {
+    if screen_has_need(self, need) {
+      any it in result { it.need == need }
+    }
+  }
+
   var needs = @root.needs()
   needs.push(@root.need(:presence))
   needs
@@ -81,29 +102,22 @@ pub fn Screen.needs(self) -> List<PartNeed> {
 pub fn Screen.distinct_needs(self) -> List<Need> { Set.of(@needs().map(it => it.need)).keys() }
 
 fn Part.needs(self) -> List<PartNeed> {
-  claim every wanted: Part {
-    if is_essential_in(self, wanted) { result.size > 0 }
-  }
-
-  claim every plan: Plan, catalog: Catalog, wanted: Part {
-    if is_essential_in(self, wanted) and every it in result { meets(plan, it.need, catalog) } {
-      has_way_to(plan, self, wanted, catalog)
+  claim (result.size > 0) == has_essentials(self)
+  claim every it in result { has_need(self, it.need) }
+  claim every need: Need {
+    if has_need(self, need) {
+      any it in result { it.need == need }
     }
   }
 
   var needs = List<PartNeed>()
   for at, child in @children {
-    invariant every wanted: Part {
+    invariant (needs.size > 0) == any i in 0..at { has_essentials(@children[i]) }
+    invariant every it in needs { has_need(self, it.need) }
+    invariant every need: Need {
       every i in 0..at {
-        if is_essential_in(@children[i], wanted) { needs.size > 0 }
-      }
-    }
-
-    invariant every plan: Plan, catalog: Catalog, wanted: Part {
-      every i in 0..at {
-        if is_essential_in(@children[i], wanted)
-            and every it in needs { meets(plan, it.need, catalog) } {
-          has_way_to(plan, @children[i], wanted, catalog)
+        if has_need(@children[i], need) {
+          any it in needs { it.need == need }
         }
       }
     }

@@ -1,0 +1,141 @@
+// What it means for a release to keep a screen's essential parts. Only claims use this.
+import ./catalog { Catalog }
+import ./component { Name }
+import ./drawing { draws, keeps_children, shows }
+import ./known { App }
+import ./need { Need }
+import ./screen { Part, Screen }
+
+// Whether the release draws the screen's root, and loses no essential part.
+pub spec fn can_be_sent(app: App, screen: Screen) -> Bool {
+  draws(app, screen.root.component) and keeps_essentials(app, screen.root)
+}
+
+pub spec fn keeps_essentials(app: App, part: Part) -> Bool {
+  (not is_essential(part) or keeps_vital_properties(app, part)) and every child in part.children {
+    if has_essentials(child) {
+      keeps_children(app, part.component) and keeps_essentials(app, child)
+    }
+  }
+}
+
+pub spec fn keeps_vital_properties(app: App, part: Part) -> Bool {
+  draws(app, part.component) and every name: Name {
+    if is_vital(part, name, app.catalog) { shows(app, part.component, name) }
+  }
+}
+
+pub spec fn is_essential(part: Part) -> Bool {
+  part.essential or part.essential_properties.size > 0
+}
+
+pub spec fn has_essentials(part: Part) -> Bool {
+  is_essential(part) or any child in part.children { has_essentials(child) }
+}
+
+pub spec fn is_vital(part: Part, name: Name, catalog: Catalog) -> Bool {
+  part.essential_properties.has(name) or is_required(part.component, name, catalog)
+}
+
+pub spec fn is_required(owner: Name, name: Name, catalog: Catalog) -> Bool {
+  catalog.components.get(owner) is some(component)
+    and component.properties.get(name) is some(property)
+    and property.required
+}
+
+// The rest says the same in terms of needs, which are what the code checks.
+
+pub spec fn meets(app: App, need: Need) -> Bool {
+  draws(app, need.component) and match need.aspect {
+    :presence => true
+    :required_properties => every name: Name {
+      if is_required(need.component, name, app.catalog) { shows(app, need.component, name) }
+    }
+    :children => keeps_children(app, need.component)
+    :property(name) => shows(app, need.component, name)
+  }
+}
+
+pub spec fn screen_has_need(screen: Screen, need: Need) -> Bool {
+  has_need(screen.root, need)
+    or (need.component == screen.root.component and need.aspect is :presence)
+}
+
+pub spec fn has_need(part: Part, need: Need) -> Bool {
+  has_own_need(part, need) or any child in part.children { has_need(child, need) }
+}
+
+pub spec fn has_own_need(part: Part, need: Need) -> Bool {
+  need.component == part.component and match need.aspect {
+    :presence => false
+    :required_properties => is_essential(part)
+    :children => any child in part.children { has_essentials(child) }
+    :property(name) => part.essential_properties.has(name)
+  }
+}
+
+// Whether the part, or one inside it, is of this component.
+pub spec fn has_component(part: Part, name: Name) -> Bool {
+  part.component == name or any child in part.children { has_component(child, name) }
+}
+
+pub proof fn needs_decide(app: App, screen: Screen) {
+  claim can_be_sent(app, screen) == every need: Need {
+    if screen_has_need(screen, need) { meets(app, need) }
+  }
+
+  prove screen_has_need(screen, Need { component: screen.root.component, aspect: :presence })
+
+  if can_be_sent(app, screen) {
+    prove every need: Need {
+      if has_need(screen.root, need) { meets(app, need) }
+    } by {
+      need_is_necessary(app, screen.root, need)
+    }
+  } else if every need: Need {
+    if screen_has_need(screen, need) { meets(app, need) }
+  } {
+    needs_are_enough(app, screen.root)
+  }
+}
+
+proof fn needs_are_enough(app: App, part: Part) {
+  require every need: Need {
+    if has_need(part, need) { meets(app, need) }
+  }
+
+  claim keeps_essentials(app, part)
+
+  prove every child in part.children { keeps_essentials(app, child) } by {
+    needs_are_enough(app, child)
+  }
+
+  prove if any child in part.children { has_essentials(child) } {
+    has_need(part, Need { component: part.component, aspect: :children })
+  }
+
+  prove if is_essential(part) {
+    has_need(part, Need { component: part.component, aspect: :required_properties })
+  }
+
+  prove every name in part.essential_properties {
+    meets(app, Need { component: part.component, aspect: :property(name) })
+  }
+}
+
+proof fn need_is_necessary(app: App, part: Part, need: Need) {
+  claim if has_need(part, need) { has_essentials(part) }
+  claim if has_need(part, need) and keeps_essentials(app, part) { meets(app, need) }
+
+  prove every child in part.children {
+    if has_need(child, need) {
+      has_essentials(child) and (not keeps_essentials(app, child) or meets(app, need))
+    }
+  } by {
+    need_is_necessary(app, child, need)
+  }
+}
+
+pub proof fn need_is_of_a_part(part: Part, need: Need) {
+  claim if has_need(part, need) { has_component(part, need.component) }
+}

@@ -19,6 +19,29 @@ pub spec fn draws_piece(app: App, piece: Piece) -> Bool {
     and every child in piece.children { child is not :piece(inner) or draws_piece(app, inner) }
 }
 
+pub proof fn draws_all_it_mentions(app: App, piece: Piece) {
+  claim draws_piece(app, piece) == every used in piece.mentions() { draws(app, used) }
+
+  prove every child in piece.children {
+    if child is :piece(inner) {
+      draws_piece(app, inner) == every used in inner.mentions() { draws(app, used) }
+    }
+  } by {
+    if child is :piece(inner) { draws_all_it_mentions(app, inner) }
+  }
+
+  prove every child in piece.children {
+    if child is :piece(inner) {
+      every used in inner.mentions() { piece.mentions().has(used) }
+    }
+  }
+
+  prove every used in piece.mentions() {
+    used == piece.component
+      or any child in piece.children { child is :piece(inner) and inner.mentions().has(used) }
+  }
+}
+
 // The first fallback that the release can draw in full.
 pub spec fn fallback_for(app: App, name: Name) -> Piece? {
   claim if result is some(fallback) { highest_rank(app, fallback) < rank(app, name) }

@@ -6,7 +6,7 @@ import ./fallback { Child, Piece }
 import ./release { Release, Span, Support, Version }
 import ./rewrite { Node }
 
-spec fn is_older(first: Version, second: Version) -> Bool {
+pub spec fn is_older(first: Version, second: Version) -> Bool {
   if first.major != second.major { return first.major < second.major }
   if first.minor != second.minor { return first.minor < second.minor }
   first.patch < second.patch

@@ -37,8 +37,27 @@ pub fn Catalog.empty() -> Catalog { Catalog { components: Map() } }
 
 // Puts the components in order, and fails if their fallbacks loop.
 fn Catalog.of(take components: List<(Name, Component)>) -> Catalog {
+  claim if succeeds {
+    every entry in old components { identical(result.components.get(entry.0), some(entry.1)) }
+  }
+
+  claim if succeeds {
+    every name, _ in result.components {
+      any entry in old components { entry.0 == name }
+    }
+  }
+
   var catalog = Catalog.empty(), waiting = components
   while not waiting.is_empty() {
+    invariant every entry in old components { catalog.has_or_awaits(entry, waiting) }
+    invariant every entry in waiting {
+      any given in old components { given.0 == entry.0 }
+    }
+
+    invariant every name, _ in catalog.components {
+      any entry in old components { entry.0 == name }
+    }
+
     count = waiting.size
     waiting = catalog.add_those_ready(waiting)
     if waiting.size == count {
@@ -50,11 +69,32 @@ fn Catalog.of(take components: List<(Name, Component)>) -> Catalog {
   catalog
 }
 
+spec fn Catalog.has_or_awaits(
+  self,
+  entry: (Name, Component),
+  waiting: [(Name, Component)],
+) -> Bool {
+  identical(@components.get(entry.0), some(entry.1)) or any it in waiting { identical(it, entry) }
+}
+
 // Adds each component whose fallbacks use only what's been added, and returns the others.
 fn Catalog.add_those_ready(
   edit self,
   take candidates: List<(Name, Component)>,
 ) -> List<(Name, Component)> {
+  claim every name, component in old @components {
+    identical(@components.get(name), some(component))
+  }
+
+  claim every entry in old candidates { @has_or_awaits(entry, result) }
+  claim every entry in result {
+    any given in old candidates { given.0 == entry.0 }
+  }
+
+  claim every name, _ in @components {
+    (old @components).has(name) or any entry in old candidates { entry.0 == name }
+  }
+
   var waiting = List<(Name, Component)>()
   for (name, component) in take candidates {
     if not @components.has(name) and component.uses().all(used => @components.has(used)) {
@@ -69,6 +109,15 @@ fn Catalog.add_those_ready(
 
 // Returns a catalog in which `name` is added or replaced.
 pub fn Catalog.including(self, name: Name, component: Component) -> Catalog {
+  claim every other: Name {
+    if succeeds {
+      identical(
+        result.components.get(other),
+        if other == name { some(component) } else { @components.get(other) },
+      )
+    }
+  }
+
   if @user_of(name) is some(user) {
     @components[name].check_extended_by(component, "the fallback of {user}")
   }
@@ -83,6 +132,15 @@ pub fn Catalog.including(self, name: Name, component: Component) -> Catalog {
 }
 
 pub fn Catalog.without(self, name: Name) -> Catalog {
+  claim every other: Name {
+    if succeeds {
+      identical(
+        result.components.get(other),
+        if other == name { none } else { @components.get(other) },
+      )
+    }
+  }
+
   if @user_of(name) is some(user) {
     fail Refusal { reason: :in_use, message: "the fallback of {user} uses {name}" }
   }

@@ -1,6 +1,7 @@
 // What an engineer registers about a component.
 import json { Json }
 import ./fallback { Piece }
+import ./fit { is_extended_by }
 import ./refusal { Refusal }
 import ./release { Support }
 
@@ -72,6 +73,13 @@ pub fn Component.uses(self) -> List<Name> {
 
 // Fails unless this component can be given properties of these kinds. `place` says where it's used.
 pub fn Component.check_use(self, place: Str, kinds: Map<Name, Kind>, has_children: Bool) {
+  claim succeeds
+    == ((@takes_children or not has_children)
+      and (every name, kind in kinds {
+        @properties.get(name) is some(property) and property.kind == kind
+      })
+      and every name, property in @properties { not property.required or kinds.has(name) })
+
   if has_children and not @takes_children { fail refusal.invalid("{place} takes no children") }
 
   for name, kind in kinds {
@@ -88,12 +96,16 @@ pub fn Component.check_use(self, place: Str, kinds: Map<Name, Kind>, has_childre
 
 // Fails unless every use of this component is a valid use of `next` too. `user` is one such use.
 pub fn Component.check_extended_by(self, next: Component, user: Str) {
+  claim if succeeds { is_extended_by(self, next) }
+
   if @breaking_change(next) is some(change) {
     fail Refusal { reason: :in_use, message: "{user} uses this component, so {change}" }
   }
 }
 
 fn Component.breaking_change(self, next: Component) -> Text? {
+  claim if result is none { is_extended_by(self, next) }
+
   if @takes_children and not next.takes_children { return "it has to take children" }
 
   for name, was in @properties {

@@ -26,6 +26,13 @@ pub fn Need.key(self) -> NeedKey {
 
 // Everything that a screen could need of this component.
 pub fn possible_needs(name: Name, component: Component) -> List<Need> {
+  claim every need: Need {
+    if need.component == name
+        and (need.aspect is not :property(key) or component.properties.has(key)) {
+      result.has(need)
+    }
+  }
+
   var aspects: List<Aspect> = [:presence, :required_properties, :children]
   for property, _ in component.properties { aspects.push(:property(property)) }
   aspects.map(aspect => Need { component: name, aspect })

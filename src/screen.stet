@@ -3,6 +3,7 @@ import json { Json }
 import ./catalog { Catalog }
 import ./component { Name, Value }
 import ./essentials { has_component, has_essentials, has_need, screen_has_need }
+import ./fit { fits, fits_component }
 import ./need { Aspect, Need }
 import ./refusal
 
@@ -25,11 +26,15 @@ pub data Screen is Json { root: Part }
 
 // Fails unless every part fits its component, and the screen is within the limits.
 pub fn Screen.check(self, catalog: Catalog) {
+  claim if succeeds { fits(@root, catalog) }
+
   var ids = Set<Name>()
   @root.check(catalog, 1, edit ids)
 }
 
 fn Part.check(self, catalog: Catalog, level: Int, edit ids: Set<Name>) {
+  claim if succeeds { fits(self, catalog) }
+
   if level > max_levels {
     fail refusal.invalid("a screen has at most {max_levels} levels")
   }
@@ -51,6 +56,7 @@ fn Part.check(self, catalog: Catalog, level: Int, edit ids: Set<Name>) {
     }
   }
 
+  prove fits_component(self, used)
   for child in @children { child.check(catalog, level + 1, edit ids) }
 }
 

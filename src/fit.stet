@@ -1,0 +1,63 @@
+// What it means for a screen to fit the components that it uses. Only claims use this.
+import ./catalog { Catalog }
+import ./component { Component, Name }
+import ./essentials { has_component, has_need }
+import ./need { Need }
+import ./screen { Part }
+
+pub spec fn fits(part: Part, catalog: Catalog) -> Bool {
+  catalog.components.get(part.component) is some(used)
+    and fits_component(part, used)
+    and every child in part.children { fits(child, catalog) }
+}
+
+pub spec fn fits_component(part: Part, used: Component) -> Bool {
+  (used.takes_children or part.children.size == 0)
+    and (every name, value in part.properties {
+      used.properties.get(name) is some(property) and property.kind == value.kind()
+    })
+    and (every name, property in used.properties {
+      not property.required or part.properties.has(name)
+    })
+    and every name in part.essential_properties { part.properties.has(name) }
+}
+
+// Whether all that could be asked of `was` can be asked of `now`, which requires nothing more.
+pub spec fn is_extended_by(was: Component, now: Component) -> Bool {
+  (now.takes_children or not was.takes_children)
+    and (every name, property in was.properties {
+      now.properties.get(name) is some(kept) and kept.kind == property.kind
+    })
+    and every name, property in now.properties {
+      not property.required or (was.properties.get(name) is some(earlier) and earlier.required)
+    }
+}
+
+pub proof fn still_fits(part: Part, before: Catalog, after: Catalog) {
+  require fits(part, before)
+  require every name, was in before.components {
+    if has_component(part, name) {
+      after.components.get(name) is some(now) and (identical(was, now) or is_extended_by(was, now))
+    }
+  }
+
+  claim fits(part, after)
+
+  prove every child in part.children { fits(child, after) } by { still_fits(child, before, after) }
+}
+
+// Whether the need is of a component, and of any property, that's registered.
+pub spec fn is_possible(need: Need, catalog: Catalog) -> Bool {
+  catalog.components.get(need.component) is some(component)
+    and (need.aspect is not :property(name) or component.properties.has(name))
+}
+
+pub proof fn need_is_possible(part: Part, catalog: Catalog, need: Need) {
+  claim if fits(part, catalog) and has_need(part, need) { is_possible(need, catalog) }
+
+  prove every child in part.children {
+    if fits(child, catalog) and has_need(child, need) { is_possible(need, catalog) }
+  } by {
+    need_is_possible(child, catalog, need)
+  }
+}

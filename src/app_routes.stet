@@ -4,10 +4,12 @@ import json { Json }
 import server/http { Anyone, Request, Response }
 import server/verbs { Verbs }
 import ./component { Name }
+import ./essentials { can_be_sent }
+import ./known { App }
 import ./release { Platform, Release, Version }
 import ./reply
 import ./rewrite { Node }
-import ./state { database }
+import ./state { State, database }
 
 pub fn add_routes(edit router: http.Router<Text>) {
   router.read("GET /apps/:platform/:version/screens/:name", fetch)
@@ -23,15 +25,29 @@ fn fetch(
   name: Name,
 ) -> Response {
   release = Release { platform, version }
-  root = database.read(request, state => {
-    // Nobody has vouched for what an unrecorded release knows.
-    if not state.releases.has(release.key()) {
-      fail error.new(404, "this release isn't recorded", code: "unknown_release")
-    }
-
-    rewrite.for_release(error.found(state.screens.get(name)), state.catalog, release)
-      else fail error.new(410, "this release can't draw this screen", code: "update_required")
-  })
-
+  root = database.read(request, state => tree_for(state, release, name))
   reply.tree(200, Rewritten { root })
+}
+
+fn tree_for(state: State, release: Release, name: Name) -> Node {
+  spec app = App { catalog: state.catalog, release }
+
+  // A supported release is never refused a stored screen.
+  claim if state.is_valid() and state.supports(release) and state.screens.row(name) is not none {
+    succeeds
+  }
+
+  claim succeeds
+    == (state.releases.row(release.key()) is not none
+      and state.screens.row(name) is some(screen)
+      and can_be_sent(app, screen))
+  claim if succeeds { app.knows_node(result) }
+
+  // Nobody has vouched for what an unrecorded release knows.
+  if not state.releases.has(release.key()) {
+    fail error.new(404, "this release isn't recorded", code: "unknown_release")
+  }
+
+  rewrite.for_release(error.found(state.screens.get(name)), state.catalog, release)
+    else fail error.new(410, "this release can't draw this screen", code: "update_required")
 }

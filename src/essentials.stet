@@ -79,10 +79,14 @@ pub spec fn has_component(part: Part, name: Name) -> Bool {
   part.component == name or any child in part.children { has_component(child, name) }
 }
 
-pub proof fn needs_decide(app: App, screen: Screen) {
-  claim can_be_sent(app, screen) == every need: Need {
+pub spec fn meets_all_needs(app: App, screen: Screen) -> Bool {
+  every need: Need {
     if screen_has_need(screen, need) { meets(app, need) }
   }
+}
+
+pub proof fn needs_decide(app: App, screen: Screen) {
+  claim can_be_sent(app, screen) == meets_all_needs(app, screen)
 
   prove screen_has_need(screen, Need { component: screen.root.component, aspect: :presence })
 
@@ -92,9 +96,7 @@ pub proof fn needs_decide(app: App, screen: Screen) {
     } by {
       need_is_necessary(app, screen.root, need)
     }
-  } else if every need: Need {
-    if screen_has_need(screen, need) { meets(app, need) }
-  } {
+  } else if meets_all_needs(app, screen) {
     needs_are_enough(app, screen.root)
   }
 }

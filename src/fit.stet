@@ -33,17 +33,23 @@ pub spec fn is_extended_by(was: Component, now: Component) -> Bool {
     }
 }
 
-pub proof fn still_fits(part: Part, before: Catalog, after: Catalog) {
-  require fits(part, before)
-  require every name, was in before.components {
+// Whether each component that the part uses is unchanged or extended.
+pub spec fn extends_all_of(part: Part, before: Catalog, after: Catalog) -> Bool {
+  every name, was in before.components {
     if has_component(part, name) {
       after.components.get(name) is some(now) and (identical(was, now) or is_extended_by(was, now))
     }
   }
+}
 
-  claim fits(part, after)
+pub proof fn still_fits(part: Part, before: Catalog, after: Catalog) {
+  claim if fits(part, before) and extends_all_of(part, before, after) { fits(part, after) }
 
-  prove every child in part.children { fits(child, after) } by { still_fits(child, before, after) }
+  prove every child in part.children {
+    if fits(child, before) and extends_all_of(child, before, after) { fits(child, after) }
+  } by {
+    still_fits(child, before, after)
+  }
 }
 
 // Whether the need is of a component, and of any property, that's registered.

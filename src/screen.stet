@@ -105,7 +105,11 @@ pub fn Screen.needs(self) -> List<PartNeed> {
   needs
 }
 
-pub fn Screen.distinct_needs(self) -> List<Need> { Set.of(@needs().map(it => it.need)).keys() }
+pub fn Screen.distinct_needs(self) -> List<Need> {
+  claim every need: Need { result.has(need) == screen_has_need(self, need) }
+
+  Set.of(@needs().map(it => it.need)).keys()
+}
 
 fn Part.needs(self) -> List<PartNeed> {
   claim (result.size > 0) == has_essentials(self)

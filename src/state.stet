@@ -4,10 +4,14 @@ import server/store
 import ./access { Role }
 import ./catalog { Catalog }
 import ./component { Component, Name }
-import ./coverage { find_shortfall }
-import ./need { Need, NeedKey, possible_needs }
+import ./coverage { Shortfall, find_shortfall }
+import ./essentials { can_be_sent, has_component, screen_has_need }
+import ./fit { fits, is_possible }
+import ./known { App }
+import ./need { Need, NeedKey, keys_differ, possible_needs }
 import ./refusal { Refusal }
 import ./release { RecordedRelease, Release, ReleaseKey, Standing }
+import ./removal
 import ./screen { Screen }
 
 // That's almost 20 years of weekly releases on both platforms.
@@ -19,8 +23,31 @@ pub data ScreenIndexes { component: store.Index<Text>, need: store.Index<NeedKey
 
 pub ScreenIndexes is store.Indexes<Text, Screen> {
   fn add_keys(edit self, _name: Text, screen: Screen) {
+    claim every name: Name {
+      @component.has(name) == ((old @component).has(name) or has_component(screen.root, name))
+    }
+
+    claim every need: Need {
+      @need.has(need.key()) == ((old @need).has(need.key()) or screen_has_need(screen, need))
+    }
+
     for name in screen.components() { @component.add(name) }
-    for need in screen.distinct_needs() { @need.add(need.key()) }
+    prove every first: Need, second: Need {
+      (first.key() == second.key()) == (first == second)
+    } by {
+      keys_differ(first, second)
+    }
+
+    spec with_components = self
+    needs = screen.distinct_needs()
+    for at, need in needs {
+      invariant identical(@component, with_components.component)
+      invariant every it: Need {
+        @need.has(it.key()) == ((old @need).has(it.key()) or any i in 0..at { needs[i] == it })
+      }
+
+      @need.add(need.key())
+    }
   }
 }
 
@@ -34,61 +61,189 @@ pub State is store.Tables
 
 pub const database = saved_state.Database<State>.new()
 
+// Each stored screen fits its components, and can be sent to every supported release.
+pub spec fn State.is_valid(self) -> Bool {
+  every name: Text {
+    if @screens.row(name) is some(screen) {
+      fits(screen.root, @catalog) and @suits_supported_releases(screen, @catalog)
+    }
+  }
+}
+
+spec fn State.suits_supported_releases(self, screen: Screen, catalog: Catalog) -> Bool {
+  every release: Release {
+    if @supports(release) { can_be_sent(App { catalog, release }, screen) }
+  }
+}
+
+pub spec fn State.supports(self, release: Release) -> Bool {
+  @releases.row(release.key()) is some(standing) and standing.supported
+}
+
+spec fn State.can_send_all(self, app: App) -> Bool {
+  every name: Text {
+    if @screens.row(name) is some(screen) { can_be_sent(app, screen) }
+  }
+}
+
+pub proof fn new_state_is_valid() { claim State {}.is_valid() }
+
+// Each of these changes checks first and edits last, so a refusal leaves the state as it was.
+
 pub fn State.put_component(edit self, name: Name, component: Component) {
+  claim if (old self).is_valid() { @is_valid() }
+
   if @screen_using(name) is some(user) {
     @catalog.components[name].check_extended_by(component, "screen {user}")
   }
 
-  @catalog = Frozen.of(@catalog.including(name, component))
-  @check_essentials(@all_needs(), @supported_releases())
+  catalog = @catalog.including(name, component)
+  @check_stored_screens(catalog, @supported_releases())
+  prove every key: Text {
+    if @is_valid() and @screens.row(key) is some(screen) { fits(screen.root, catalog) }
+  } by {
+    if @screens.row(key) is some(screen) { fit.still_fits(screen.root, @catalog, catalog) }
+  }
+
+  @catalog = Frozen.of(catalog)
 }
 
 pub fn State.remove_component(edit self, name: Name) {
+  claim if (old self).is_valid() { @is_valid() }
+
   if @screen_using(name) is some(user) {
     fail Refusal { reason: :in_use, message: "screen {user} uses {name}" }
   }
 
-  @catalog = Frozen.of(@catalog.without(name))
+  catalog = @catalog.without(name)
+  prove every key: Text {
+    if @is_valid() and @screens.row(key) is some(screen) {
+      fits(screen.root, catalog) and @suits_supported_releases(screen, catalog)
+    }
+  } by {
+    if @screens.row(key) is some(screen) {
+      fit.still_fits(screen.root, @catalog, catalog)
+      removal.changes_no_screen(screen, @catalog, catalog)
+    }
+  }
+
+  @catalog = Frozen.of(catalog)
 }
 
 fn State.screen_using(self, component: Name) -> Text? {
+  claim every name: Text {
+    if result is none and @screens.row(name) is some(screen) {
+      not has_component(screen.root, component)
+    }
+  }
+
   @screens.all_with_key(it => it.component, component).limit(1).keys().first()
 }
 
 pub fn State.put_screen(edit self, name: Name, screen: Screen) {
+  claim if (old self).is_valid() { @is_valid() }
+  claim if screen.check(old @catalog) succeeds {
+    succeeds == (old self).suits_supported_releases(screen, old @catalog)
+  }
+
+  claim if succeeds { identical(@screens.row(name), some(screen)) }
+
   screen.check(@catalog)
+  prove every release: Release {
+    essentials.meets_all_needs(App { catalog: @catalog, release }, screen)
+      == can_be_sent(App { catalog: @catalog, release }, screen)
+  } by {
+    essentials.needs_decide(App { catalog: @catalog, release }, screen)
+  }
+
+  if find_shortfall(screen.distinct_needs(), @catalog, @supported_releases()) is some(shortfall) {
+    fail essential_lost(name, screen, shortfall)
+  }
+
   @screens.put(name, screen)
-  @check_essentials(screen.distinct_needs(), @supported_releases())
 }
 
 pub fn State.put_release(edit self, release: Release, standing: Standing) {
+  claim if (old self).is_valid() { @is_valid() }
+  claim if (old self).is_valid() {
+    succeeds
+      == (not standing.supported or (old self).can_send_all(App { catalog: old @catalog, release }))
+  }
+
+  claim if succeeds { @supports(release) == standing.supported }
+
+  if standing.supported { @check_stored_screens(@catalog, [release]) }
   @releases.put(release.key(), standing)
-  if standing.supported { @check_essentials(@all_needs(), [release]) }
 }
 
-// Fails if one of these releases doesn't meet one of these needs, which stored screens have.
-fn State.check_essentials(self, needs: [Need], releases: [Release]) {
-  shortfall = find_shortfall(needs, @catalog, releases) else return
-  (name, screen) = @screens.all_with_key(it => it.need, shortfall.need.key()).limit(1).to_list()[0]
-  part = screen.needs().first_where(it => it.need == shortfall.need)?.part
-    else panic("a screen is indexed by a need that it doesn't have")
+// Fails if, with this catalog, one of these releases couldn't be sent some stored screen.
+fn State.check_stored_screens(self, catalog: Catalog, releases: [Release]) {
+  claim if @is_valid() {
+    succeeds == every release in releases { @can_send_all(App { catalog, release }) }
+  }
 
-  fail Refusal {
+  prove every release: Release, screen: Screen {
+    essentials.meets_all_needs(App { catalog, release }, screen)
+      == can_be_sent(App { catalog, release }, screen)
+  } by {
+    essentials.needs_decide(App { catalog, release }, screen)
+  }
+
+  shortfall = find_shortfall(@all_needs(), catalog, releases) else return
+  (name, screen) = @screens.all_with_key(it => it.need, shortfall.need.key()).limit(1).to_list()[0]
+  fail essential_lost(name, screen, shortfall)
+}
+
+fn essential_lost(name: Str, screen: Screen, shortfall: Shortfall) -> Refusal {
+  part = screen.needs().first_where(it => it.need == shortfall.need)?.part
+    else panic("a screen is blamed for a need that it doesn't have")
+
+  Refusal {
     reason: :essential_lost,
     message: "on screen {name}, {shortfall.release} would lose {shortfall.need.describe(part)}",
   }
 }
 
+spec fn State.has_need(self, need: Need) -> Bool {
+  any name: Text {
+    @screens.row(name) is some(screen) and screen_has_need(screen, need)
+  }
+}
+
 // What all of the stored screens need between them.
 fn State.all_needs(self) -> List<Need> {
+  claim every need in result { @has_need(need) }
+  claim every need: Need {
+    if @is_valid() and @has_need(need) { result.has(need) }
+  }
+
+  prove every need: Need, name: Text {
+    if @is_valid() and @screens.row(name) is some(screen) and screen_has_need(screen, need) {
+      is_possible(need, @catalog)
+    }
+  } by {
+    if @screens.row(name) is some(screen) { fit.need_is_possible(screen.root, @catalog, need) }
+  }
+
   var needs = List<Need>()
   for name, component in @catalog.components {
-    for need in possible_needs(name, component) {
-      if @screens.count_by(it => it.need, need.key()) > 0 { needs.push(need) }
+    invariant every need in needs { @has_need(need) }
+    invariant every need: Need {
+      if is_possible(need, @catalog) and not _rest.has(need.component) and @has_need(need) {
+        needs.has(need)
+      }
     }
+
+    needs.append(possible_needs(name, component).filter(need => @is_needed(need)))
   }
 
   needs
+}
+
+fn State.is_needed(self, need: Need) -> Bool {
+  claim result == @has_need(need)
+
+  @screens.count_by(it => it.need, need.key()) > 0
 }
 
 pub fn State.all_releases(self) -> List<RecordedRelease> {
@@ -97,6 +252,8 @@ pub fn State.all_releases(self) -> List<RecordedRelease> {
 }
 
 fn State.supported_releases(self) -> List<Release> {
+  claim every release: Release { result.has(release) == @supports(release) }
+
   @all_releases().filter(it => it.supported).map(it => it.release())
 }
 
@@ -153,5 +310,10 @@ pub State is saved_state.Stored {
       releases.size() <= max_releases,
       message: "there are too many releases",
     )
+
+    // This is proved for every route. Only the tests that break a rule on purpose skip it.
+    if not tx.skips_proof {
+      proved require if before.is_valid() { after.is_valid() }
+    }
   }
 }

@@ -7,8 +7,9 @@ import ./need { Need }
 import ./fallback { Piece, Source }
 import ./known { App }
 import ./order { ids_of_nodes, ids_of_parts, is_subsequence, node_ids, part_ids }
+import ./outline { found_among, found_in, left_among, left_of }
 import ./plan { Plan }
-import ./recipe { binds, has_slot, is_planned }
+import ./recipe { any_has_slot, binds, has_slot, is_planned }
 import ./release { Release }
 import ./screen { Part, Screen }
 import ./survival { holds, is_essential_in, survives_among, survives_in }
@@ -27,6 +28,7 @@ pub fn for_release(screen: Screen, catalog: Catalog, release: Release) -> Node? 
   claim (result is not none) == can_be_sent(app, screen)
   claim if result is some(root) { app.knows_node(root) }
   claim if result is some(root) { is_subsequence(node_ids(root), part_ids(screen.root)) }
+  claim if result is some(root) { found_in(root) == left_of(app, screen.root) }
   claim every part: Part {
     if result is some(root) and is_essential_in(screen.root, part) {
       survives_in(root, part, catalog)
@@ -63,6 +65,12 @@ fn rewrite(part: Part, plan: Plan) -> Node? {
 
   claim if result is some(node) { is_subsequence(node_ids(node), part_ids(part)) }
   claim (result is not none) == plan.recipes.has(part.component)
+  claim every app: App {
+    if covers(app, plan, part) {
+      left_of(app, part) == if result is some(node) { found_in(node) } else { [] }
+    }
+  }
+
   claim every wanted: Part, app: App {
     if covers(app, plan, part) and keeps_essentials(app, part) and is_essential_in(part, wanted) {
       result is some(node) and survives_in(node, wanted, app.catalog)
@@ -78,6 +86,12 @@ fn rewrite(part: Part, plan: Plan) -> Node? {
 
     // The children that are drawn so far are in the order of those that have been visited.
     invariant is_subsequence(ids_of_nodes(children), ids_of_parts(part.children[..at]))
+    invariant every app: App {
+      if covers(app, plan, part) {
+        found_among(children) == left_among(app, part.children[..at])
+      }
+    }
+
     invariant every wanted: Part, app: App {
       every i in 0..at {
         if covers(app, plan, part.children[i])
@@ -113,8 +127,8 @@ fn fill(recipe: Piece, values: Map<Name, Value>, edit unplaced: List<Node>) -> N
 
   claim result.id is none
   claim node_ids(result) + ids_of_nodes(unplaced) == ids_of_nodes(old unplaced)
-  claim unplaced.is_empty() or identical(unplaced, old unplaced)
-  claim if has_slot(recipe) { unplaced.is_empty() }
+  claim found_in(result) == if has_slot(recipe) { found_among(old unplaced) } else { [] }
+  claim if has_slot(recipe) { unplaced.is_empty() } else { identical(unplaced, old unplaced) }
   claim every name, value in values {
     if binds(recipe, name) { holds(result, value) }
   }
@@ -128,6 +142,12 @@ fn fill(recipe: Piece, values: Map<Name, Value>, edit unplaced: List<Node>) -> N
   properties = values_from(recipe.properties, values)
   var children = List<Node>()
   for at, child in recipe.children {
+    invariant if any_has_slot(recipe.children[..at]) {
+      unplaced.is_empty() and found_among(children) == found_among(old unplaced)
+    } else {
+      identical(unplaced, old unplaced) and found_among(children).is_empty()
+    }
+
     invariant every name, value in values {
       every earlier in recipe.children[..at] {
         if earlier is :piece(inner) and binds(inner, name) {

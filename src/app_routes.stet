@@ -10,6 +10,7 @@ import ./release { Platform, Release, Version }
 import ./reply
 import ./rewrite { Node }
 import ./state { State, database }
+import ./tree { part_tree, tree_of }
 
 pub fn add_routes(edit router: http.Router<Text>) {
   router.read("GET /apps/:platform/:version/screens/:name", fetch)
@@ -42,6 +43,10 @@ fn tree_for(state: State, release: Release, name: Name) -> Node {
       and state.screens.row(name) is some(screen)
       and can_be_sent(app, screen))
   claim if succeeds { app.knows_node(result) }
+  claim if succeeds and state.is_valid() {
+    state.screens.row(name) is some(screen)
+      and identical(tree_of(result), part_tree(app, screen.root))
+  }
 
   // Nobody has vouched for what an unrecorded release knows.
   if not state.releases.has(release.key()) {

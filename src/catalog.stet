@@ -2,6 +2,7 @@
 import server/store
 import ./component { Component, Kind, Name }
 import ./fallback { Piece }
+import ./filling { places_children_once, slots_in }
 import ./refusal { Refusal }
 
 // A fallback that uses another multiplies the size of a reply, so these limit how far one component
@@ -109,6 +110,7 @@ fn Catalog.add_those_ready(
 
 // Returns a catalog in which `name` is added or replaced.
 pub fn Catalog.including(self, name: Name, component: Component) -> Catalog {
+  claim if succeeds and places_children_once(self) { places_children_once(result) }
   claim every other: Name {
     if succeeds {
       identical(
@@ -210,6 +212,8 @@ fn Catalog.user_of(self, name: Name) -> Name? {
 }
 
 fn check_fallback(components: Map<Name, Component>, owner: Component, fallback: Piece) {
+  claim if succeeds { slots_in(fallback.children) <= 1 }
+
   slots = fallback.slot_count()
   if slots > 1 {
     fail refusal.invalid("a fallback can place the children only once")

@@ -2,6 +2,7 @@
 // component, which we call its owner, on a release that doesn't know that one.
 import json { Json }
 import ./component { Name, Value }
+import ./filling
 import ./recipe
 
 // A fallback's values are repeated for each part that it rebuilds, so they have to be short.
@@ -40,6 +41,7 @@ pub fn Piece.components(self) -> List<Name> {
 
 pub fn Piece.slot_count(self) -> Int {
   claim result >= 0 and (result > 0) == recipe.has_slot(self)
+  claim result == filling.slots_in(@children)
 
   @children.sum(child => match child {
     :piece(inner) => inner.slot_count()

@@ -3,6 +3,11 @@ import ./catalog { Catalog }
 import ./component { Component, Name }
 import ./drawing { draws_piece, first_drawn, piece_keeps_children, piece_shows }
 import ./fallback { Child, Piece, Source }
+import ./filling {
+  all_build, builds_component, builds_piece, filled, filled_children, filled_content,
+  passes_one_more, passes_the_same, places_children_once, slots_in,
+}
+import ./tree { Content, child_trees, known_content, known_settings, passed_on }
 import ./known { App, understands }
 import ./recipe {
   any_binds, any_has_slot, binds, has_slot, is_planned, is_recipe_for, is_recipe_for_piece,
@@ -18,6 +23,7 @@ pub fn Plan.new(catalog: Catalog, names: [Name], release: Release) -> Plan {
   spec app = App { catalog, release }
   proved require catalog.is_in_order(names)
   claim app.knows_recipes(result.recipes)
+  claim all_build(app, result.recipes)
   claim every name: Name {
     if names.has(name) or not catalog.components.has(name) { is_planned(app, result.recipes, name) }
   }
@@ -26,6 +32,7 @@ pub fn Plan.new(catalog: Catalog, names: [Name], release: Release) -> Plan {
   for at, name in names {
     invariant every planned, recipe in recipes { is_recipe_for(app, recipe, planned) }
     invariant every i in 0..at { is_planned(app, recipes, names[i]) }
+    invariant all_build(app, recipes)
 
     component = catalog.components[name]
     if component.releases.has(release) {
@@ -44,7 +51,9 @@ fn own_recipe(name: Name, component: Component, release: Release) -> Piece {
     if app.release == release
         and app.knows_component(name)
         and identical(app.catalog.components[name], component) {
-      app.knows_piece(result) and is_recipe_for(app, result, name)
+      app.knows_piece(result)
+        and is_recipe_for(app, result, name)
+        and builds_component(app, result, name)
     }
   }
 
@@ -61,9 +70,29 @@ fn own_sources(component: Component, release: Release) -> Map<Name, Source> {
   }
 
   claim every key, source in result { source is :from(origin) and origin == key }
+  claim every app: App, name: Name, given: Content {
+    if app.release == release and identical(app.catalog.components.get(name), some(component)) {
+      identical(
+        passed_on(result.entry_list(), given.settings),
+        known_content(app, name, given).settings,
+      )
+    }
+  }
 
   var properties = Map<Name, Source>()
   for key, property in component.properties {
+    spec done = component.properties.entry_list()[..component.properties.size - _rest.size()]
+
+    invariant every it, _ in properties { not _rest.has(it) }
+    invariant every app: App, name: Name, given: Content {
+      if app.release == release and identical(app.catalog.components.get(name), some(component)) {
+        identical(
+          passed_on(properties.entry_list(), given.settings),
+          known_settings(app, name, done, given.settings),
+        )
+      }
+    }
+
     if property.releases is not some(support) or support.has(release) {
       properties[key] = :from(key)
     }
@@ -82,7 +111,9 @@ fn first_resolved(fallbacks: [Piece], recipes: Map<Name, Piece>) -> Piece? {
       every used in fallback.mentions() { is_planned(app, recipes, used) }
     } {
       if first_drawn(app, fallbacks) is some(first) {
-        result is some(recipe) and is_recipe_for_piece(app, recipe, first)
+        result is some(recipe)
+          and is_recipe_for_piece(app, recipe, first)
+          and (not all_build(app, recipes) or builds_piece(app, recipe, first))
       } else {
         result is none
       }
@@ -112,10 +143,26 @@ fn resolve(piece: Piece, recipes: Map<Name, Piece>) -> Piece? {
     }
   }
 
+  claim every app: App {
+    if all_build(app, recipes) and result is some(recipe) { builds_piece(app, recipe, piece) }
+  }
+
   recipe = try recipes.get(piece.component)
   var children = List<Child>()
   for at, child in piece.children {
     invariant children.size == at
+    invariant every app: App {
+      if all_build(app, recipes) and places_children_once(app.catalog) {
+        slots_in(children) <= slots_in(piece.children[..at])
+      }
+    }
+
+    invariant every app: App, given: Content {
+      if all_build(app, recipes) {
+        identical(filled_children(children, given), child_trees(app, piece, at, given))
+      }
+    }
+
     invariant every app: App {
       if every used in piece.mentions() { is_planned(app, recipes, used) } {
         every i in 0..at {
@@ -152,9 +199,28 @@ fn substitute(recipe: Piece, sources: Map<Name, Source>, placed: [Child]) -> Pie
       })
   }
 
+  claim if slots_in(recipe.children) <= 1 {
+    slots_in(result.children) == if slots_in(recipe.children) == 0 { 0 } else { slots_in(placed) }
+  }
+
+  claim every given: Content {
+    identical(filled(result, given), filled(recipe, filled_content(sources, placed, given)))
+  }
+
   properties = substitute_sources(recipe.properties, sources)
   var children = List<Child>()
   for at, child in recipe.children {
+    invariant if slots_in(recipe.children[..at]) <= 1 {
+      slots_in(children) == if slots_in(recipe.children[..at]) == 0 { 0 } else { slots_in(placed) }
+    }
+
+    invariant every given: Content {
+      identical(
+        filled_children(children, given),
+        filled_children(recipe.children[..at], filled_content(sources, placed, given)),
+      )
+    }
+
     invariant any_has_slot(children)
       == (any_has_slot(recipe.children[..at]) and any_has_slot(placed))
     invariant every property: Name {
@@ -184,11 +250,31 @@ fn substitute_sources(own: Map<Name, Source>, sources: Map<Name, Source>) -> Map
     )
   }
 
+  claim every given: Content {
+    passes_the_same(result.entry_list(), own.entry_list(), sources, given)
+  }
+
   var properties = Map<Name, Source>()
   for name, source in own {
-    match source {
-      :value(_) => properties[name] = source
-      :from(origin) => if sources.get(origin) is some(given) { properties[name] = given }
+    spec done = own.entry_list()[..own.size - _rest.size()]
+
+    invariant every it, _ in properties { not _rest.has(it) }
+    invariant every given: Content {
+      passes_the_same(properties.entry_list(), done, sources, given)
+    }
+
+    spec before = properties.entry_list()
+    replacement = if source is :from(origin) { sources.get(origin) } else { some(source) }
+    if replacement is some(it) { properties[name] = it }
+    prove every given: Content {
+      passes_the_same(
+        properties.entry_list(),
+        done + [MapEntry { key: name, value: source }],
+        sources,
+        given,
+      )
+    } by {
+      passes_one_more(before, done, name, source, sources, given)
     }
   }
 

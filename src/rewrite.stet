@@ -5,6 +5,8 @@ import ./component { Name, Value }
 import ./essentials { can_be_sent, has_component, keeps_essentials, screen_has_need }
 import ./need { Need }
 import ./fallback { Piece, Source }
+import ./filling { all_build, filled, filled_children, places_children_once, slots_in }
+import ./tree { Content, part_tree, part_trees, passed_on, tree_of, trees_of }
 import ./known { App }
 import ./order { ids_of_nodes, ids_of_parts, is_subsequence, node_ids, part_ids }
 import ./outline { found_among, found_in, left_among, left_of }
@@ -29,6 +31,10 @@ pub fn for_release(screen: Screen, catalog: Catalog, release: Release) -> Node? 
   claim if result is some(root) { app.knows_node(root) }
   claim if result is some(root) { is_subsequence(node_ids(root), part_ids(screen.root)) }
   claim if result is some(root) { found_in(root) == left_of(app, screen.root) }
+  claim if result is some(root) and places_children_once(catalog) {
+    identical(tree_of(root), part_tree(app, screen.root))
+  }
+
   claim every part: Part {
     if result is some(root) and is_essential_in(screen.root, part) {
       survives_in(root, part, catalog)
@@ -56,6 +62,10 @@ spec fn covers(app: App, plan: Plan, part: Part) -> Bool {
   }
 }
 
+spec fn is_exact(app: App, plan: Plan, part: Part) -> Bool {
+  covers(app, plan, part) and all_build(app, plan.recipes) and places_children_once(app.catalog)
+}
+
 // A part that can't be drawn is left out with all that's inside it, since its children may make no
 // sense without it.
 fn rewrite(part: Part, plan: Plan) -> Node? {
@@ -65,6 +75,12 @@ fn rewrite(part: Part, plan: Plan) -> Node? {
 
   claim if result is some(node) { is_subsequence(node_ids(node), part_ids(part)) }
   claim (result is not none) == plan.recipes.has(part.component)
+  claim every app: App {
+    if is_exact(app, plan, part) and result is some(node) {
+      identical(tree_of(node), part_tree(app, part))
+    }
+  }
+
   claim every app: App {
     if covers(app, plan, part) {
       left_of(app, part) == if result is some(node) { found_in(node) } else { [] }
@@ -92,6 +108,12 @@ fn rewrite(part: Part, plan: Plan) -> Node? {
       }
     }
 
+    invariant every app: App {
+      if is_exact(app, plan, part) {
+        identical(trees_of(children), part_trees(app, part.children[..at]))
+      }
+    }
+
     invariant every wanted: Part, app: App {
       every i in 0..at {
         if covers(app, plan, part.children[i])
@@ -112,9 +134,21 @@ fn rewrite(part: Part, plan: Plan) -> Node? {
     if drawn is some(node) { children.push(node) }
   }
 
-  filled = fill(recipe, part.properties, edit children)
-  proof order.subsequences_join([part.id], [part.id], node_ids(filled), ids_of_parts(part.children))
-  Node { ..filled, id: part.id }
+  built = fill(recipe, part.properties, edit children)
+  proof order.subsequences_join([part.id], [part.id], node_ids(built), ids_of_parts(part.children))
+  Node { ..built, id: part.id }
+}
+
+// Whether `given` is these values, and also these children if the recipe has its one slot for them.
+spec fn is_given(
+  given: Content,
+  recipe: Piece,
+  values: Map<Name, Value>,
+  children: [Node],
+) -> Bool {
+  identical(given.settings, values.entry_list())
+    and (slots_in(recipe.children) == 0
+      or (slots_in(recipe.children) == 1 and identical(given.children, trees_of(children))))
 }
 
 // Builds a recipe from a part's values. Its slot, if it has one, takes all of `unplaced`.
@@ -125,6 +159,13 @@ fn fill(recipe: Piece, values: Map<Name, Value>, edit unplaced: List<Node>) -> N
     }
   }
 
+  claim every given: Content {
+    if is_given(given, recipe, values, old unplaced) {
+      identical(tree_of(result), filled(recipe, given))
+    }
+  }
+
+  claim has_slot(recipe) == (slots_in(recipe.children) > 0)
   claim result.id is none
   claim node_ids(result) + ids_of_nodes(unplaced) == ids_of_nodes(old unplaced)
   claim found_in(result) == if has_slot(recipe) { found_among(old unplaced) } else { [] }
@@ -142,6 +183,13 @@ fn fill(recipe: Piece, values: Map<Name, Value>, edit unplaced: List<Node>) -> N
   properties = values_from(recipe.properties, values)
   var children = List<Node>()
   for at, child in recipe.children {
+    invariant any_has_slot(recipe.children[..at]) == (slots_in(recipe.children[..at]) > 0)
+    invariant every given: Content {
+      if is_given(given, recipe, values, old unplaced) {
+        identical(trees_of(children), filled_children(recipe.children[..at], given))
+      }
+    }
+
     invariant if any_has_slot(recipe.children[..at]) {
       unplaced.is_empty() and found_among(children) == found_among(old unplaced)
     } else {
@@ -166,6 +214,7 @@ fn fill(recipe: Piece, values: Map<Name, Value>, edit unplaced: List<Node>) -> N
 }
 
 fn values_from(sources: Map<Name, Source>, values: Map<Name, Value>) -> Map<Name, Value> {
+  claim identical(result.entry_list(), passed_on(sources.entry_list(), values.entry_list()))
   claim every name, _ in result { sources.has(name) }
   claim every name, source in sources {
     if source is :from(origin) and values.has(origin) {

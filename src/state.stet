@@ -6,6 +6,7 @@ import ./catalog { Catalog }
 import ./component { Component, Name }
 import ./coverage { Shortfall, find_shortfall }
 import ./essentials { can_be_sent, has_component, screen_has_need }
+import ./filling { places_children_once }
 import ./fit { fits, is_possible }
 import ./known { App }
 import ./need { Need, NeedKey, keys_differ, possible_needs }
@@ -61,9 +62,10 @@ pub State is store.Tables
 
 pub const database = saved_state.Database<State>.new()
 
-// Each stored screen fits its components, and can be sent to every supported release.
+// No fallback repeats the children. Each stored screen fits its components, and can be sent to
+// every supported release.
 pub spec fn State.is_valid(self) -> Bool {
-  every name: Text {
+  places_children_once(@catalog) and every name: Text {
     if @screens.row(name) is some(screen) {
       fits(screen.root, @catalog) and @suits_supported_releases(screen, @catalog)
     }

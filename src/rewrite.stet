@@ -36,9 +36,7 @@ pub fn for_release(screen: Screen, catalog: Catalog, release: Release) -> Node? 
   }
 
   claim every part: Part {
-    if result is some(root) and is_essential_in(screen.root, part) {
-      survives_in(root, part, catalog)
-    }
+    if result is some(root) and is_essential_in(screen.root, part) { survives_in(root, part, app) }
   }
 
   claim terminates
@@ -88,8 +86,11 @@ fn rewrite(part: Part, plan: Plan) -> Node? {
   }
 
   claim every wanted: Part, app: App {
-    if covers(app, plan, part) and keeps_essentials(app, part) and is_essential_in(part, wanted) {
-      result is some(node) and survives_in(node, wanted, app.catalog)
+    if covers(app, plan, part)
+        and all_build(app, plan.recipes)
+        and keeps_essentials(app, part)
+        and is_essential_in(part, wanted) {
+      result is some(node) and survives_in(node, wanted, app)
     }
   }
 
@@ -117,9 +118,10 @@ fn rewrite(part: Part, plan: Plan) -> Node? {
     invariant every wanted: Part, app: App {
       every i in 0..at {
         if covers(app, plan, part.children[i])
+            and all_build(app, plan.recipes)
             and keeps_essentials(app, part.children[i])
             and is_essential_in(part.children[i], wanted) {
-          survives_among(children, wanted, app.catalog)
+          survives_among(children, wanted, app)
         }
       }
     }
@@ -174,9 +176,9 @@ fn fill(recipe: Piece, values: Map<Name, Value>, edit unplaced: List<Node>) -> N
     if binds(recipe, name) { holds(result, value) }
   }
 
-  claim every wanted: Part, catalog: Catalog {
-    if survives_among(old unplaced, wanted, catalog) {
-      survives_among(result.children, wanted, catalog) or survives_among(unplaced, wanted, catalog)
+  claim every wanted: Part, app: App {
+    if survives_among(old unplaced, wanted, app) {
+      survives_among(result.children, wanted, app) or survives_among(unplaced, wanted, app)
     }
   }
 
@@ -199,7 +201,7 @@ fn fill(recipe: Piece, values: Map<Name, Value>, edit unplaced: List<Node>) -> N
     invariant every name, value in values {
       every earlier in recipe.children[..at] {
         if earlier is :piece(inner) and binds(inner, name) {
-          any node in children { holds(node, value) }
+          any node in children { node.id is none and holds(node, value) }
         }
       }
     }

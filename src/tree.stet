@@ -36,6 +36,7 @@ pub spec fn part_trees(app: App, parts: [Part]) -> [Tree] {
 
 pub spec fn component_tree(app: App, name: Name, given: Content) -> Tree {
   decreases (rank(app, name), 0, 0)
+  claim result.id is none
 
   if not app.knows_component(name) and fallback_for(app, name) is some(fallback) {
     return piece_tree(app, fallback, given)
@@ -69,6 +70,7 @@ pub spec fn known_settings(
 // `given` is what the fallback's owner was given.
 pub spec fn piece_tree(app: App, piece: Piece, given: Content) -> Tree {
   decreases (highest_rank(app, piece), 2 * piece_count(piece), 0)
+  claim result.id is none
 
   settings = passed_on(piece.properties.entry_list(), given.settings)
   children = child_trees(app, piece, piece.children.size, given)

@@ -5,6 +5,7 @@ import ./component { Name, Value }
 import ./essentials { has_component, has_essentials, has_need, screen_has_need }
 import ./fit { fits, fits_component }
 import ./need { Aspect, Need }
+import ./order { ids_of_parts, part_ids }
 import ./refusal
 
 pub const max_bytes = 131_072
@@ -27,6 +28,9 @@ pub data Screen is Json { root: Part }
 // Fails unless every part fits its component, and the screen is within the limits.
 pub fn Screen.check(self, catalog: Catalog) {
   claim if succeeds { fits(@root, catalog) }
+  claim every id: Name {
+    if succeeds { part_ids(@root).count_of(id) <= 1 }
+  }
 
   var ids = Set<Name>()
   @root.check(catalog, 1, edit ids)
@@ -34,6 +38,7 @@ pub fn Screen.check(self, catalog: Catalog) {
 
 fn Part.check(self, catalog: Catalog, level: Int, edit ids: Set<Name>) {
   claim if succeeds { fits(self, catalog) }
+  claim if succeeds { adds_once(old ids, part_ids(self), ids) }
 
   if level > max_levels {
     fail refusal.invalid("a screen has at most {max_levels} levels")
@@ -57,7 +62,22 @@ fn Part.check(self, catalog: Catalog, level: Int, edit ids: Set<Name>) {
   }
 
   prove fits_component(self, used)
-  for child in @children { child.check(catalog, level + 1, edit ids) }
+  for at, child in @children {
+    invariant adds_once(old ids, [@id] + ids_of_parts(@children[..at]), ids)
+
+    child.check(catalog, level + 1, edit ids)
+  }
+}
+
+// Whether `after` is `before` with these ids, each of which is new and is listed once.
+spec fn adds_once(before: Set<Name>, added: [Name], after: Set<Name>) -> Bool {
+  every id: Name {
+    if before.has(id) {
+      after.has(id) and added.count_of(id) == 0
+    } else {
+      added.count_of(id) == if after.has(id) { 1 } else { 0 }
+    }
+  }
 }
 
 // The components that its parts use.

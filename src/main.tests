@@ -437,6 +437,11 @@ fn set_up_team(name: Str) -> Customer {
   for (component, definition) in samples.definitions { _ = put_component(component, definition) }
   _ = put_component("{name}Chart", alias_of("Map"))
   _ = put_component("{name}Sheet", `{"releases":{"android":{"from":"1"}},"takes_children":false}`)
+  for (kind, releases) in [("number", ""), ("boolean", ""), ("text", `,"releases":{}`)] {
+    property = `{"type":"` + kind + `"` + releases + "}"
+    _ = put_component("{name}Dial", `{"releases":{},"properties":{"value":` + property + "}}")
+  }
+
   _ = put_release("ios/3")
   _ = put_release("ios/1", supported: false)
   for release in ["ios/2", "android/2"] {
@@ -446,6 +451,7 @@ fn set_up_team(name: Str) -> Customer {
 
   label = `{"id":"a","component":"Label","properties":{"text":"a"},"essential_properties":["text"]}`
   _ = put_screen(name, [essential_map, label])
+  _ = designer().put("/screens/{name}Note", `{"root":` + label + "}")
   _ = designer().post("/previews", samples.column_of([essential_map]))
   _ = fetch("ios/3", name)
   _ = manager().get("/releases/ios/1/losses")

@@ -50,13 +50,10 @@ fn Catalog.of(take components: List<(Name, Component)>) -> Catalog {
 
   var catalog = Catalog.empty(), waiting = components
   while not waiting.is_empty() {
+    // No component is dropped: each has been added, or is still waiting.
     invariant every entry in old components { catalog.has_or_awaits(entry, waiting) }
     invariant every entry in waiting {
       any given in old components { given.0 == entry.0 }
-    }
-
-    invariant every name, _ in catalog.components {
-      any entry in old components { entry.0 == name }
     }
 
     count = waiting.size

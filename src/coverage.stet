@@ -52,11 +52,6 @@ fn coverages_of(names: [Name], catalog: Catalog, timeline: Timeline) -> Map<Name
   var coverages = Map<Name, Coverage>()
   for done, name in names {
     invariant every i in 0..done { coverages.has(names[i]) }
-    invariant every covered, coverage in coverages {
-      every at, release in timeline.releases {
-        coverage.is_right(App { catalog, release }, covered, at)
-      }
-    }
 
     coverages[name] = Coverage(catalog.components[name], timeline, coverages)
   }

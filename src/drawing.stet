@@ -29,17 +29,6 @@ pub proof fn draws_all_it_mentions(app: App, piece: Piece) {
   } by {
     if child is :piece(inner) { draws_all_it_mentions(app, inner) }
   }
-
-  prove every child in piece.children {
-    if child is :piece(inner) {
-      every used in inner.mentions() { piece.mentions().has(used) }
-    }
-  }
-
-  prove every used in piece.mentions() {
-    used == piece.component
-      or any child in piece.children { child is :piece(inner) and inner.mentions().has(used) }
-  }
 }
 
 // The first fallback that the release can draw in full.

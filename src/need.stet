@@ -24,10 +24,6 @@ pub fn Need.key(self) -> NeedKey {
   }
 }
 
-pub proof fn keys_differ(first: Need, second: Need) {
-  claim (first.key() == second.key()) == (first == second)
-}
-
 // Everything that a screen could need of this component.
 pub fn possible_needs(name: Name, component: Component) -> List<Need> {
   claim every need: Need {

@@ -7,12 +7,12 @@ import ./filling {
   all_build, builds_component, builds_piece, filled, filled_children, filled_content,
   passes_one_more, passes_the_same, places_children_once, slots_in,
 }
-import ./tree { Content, child_trees, known_content, known_settings, passed_on }
 import ./known { App, understands }
 import ./recipe {
   any_binds, any_has_slot, binds, has_slot, is_planned, is_recipe_for, is_recipe_for_piece,
 }
 import ./release { Release }
+import ./tree { Content, child_trees, known_content, known_settings, passed_on }
 
 // A recipe is a fallback that has been followed to its end, so the release knows all of it. One for
 // a component that the release knows is a single piece. A component with no recipe can't be drawn.

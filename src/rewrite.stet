@@ -3,11 +3,10 @@ import json { Json }
 import ./catalog { Catalog }
 import ./component { Name, Value }
 import ./essentials { can_be_sent, has_component, keeps_essentials, screen_has_need }
-import ./need { Need }
 import ./fallback { Piece, Source }
 import ./filling { all_build, filled, filled_children, places_children_once, slots_in }
-import ./tree { Content, part_tree, part_trees, passed_on, tree_of, trees_of }
 import ./known { App }
+import ./need { Need }
 import ./order { ids_of_nodes, ids_of_parts, is_subsequence, node_ids, part_ids }
 import ./outline { found_among, found_in, left_among, left_of }
 import ./plan { Plan }
@@ -15,6 +14,7 @@ import ./recipe { any_has_slot, binds, has_slot, is_planned }
 import ./release { Release }
 import ./screen { Part, Screen }
 import ./survival { holds, is_essential_in, survives_among, survives_in }
+import ./tree { Content, part_tree, part_trees, passed_on, tree_of, trees_of }
 
 // Each part that survives becomes one node with its id. The nodes that a fallback adds have none.
 pub data Node is Json {

@@ -143,7 +143,6 @@ fn Part.needs(self) -> List<PartNeed> {
   var needs = List<PartNeed>()
   for at, child in @children {
     invariant (needs.size > 0) == any i in 0..at { has_essentials(@children[i]) }
-    invariant every it in needs { has_need(self, it.need) }
     invariant every need: Need {
       every i in 0..at {
         if has_need(@children[i], need) {

@@ -9,7 +9,7 @@ import ./essentials { can_be_sent, has_component, screen_has_need }
 import ./filling { places_children_once }
 import ./fit { fits, is_possible }
 import ./known { App }
-import ./need { Need, NeedKey, keys_differ, possible_needs }
+import ./need { Need, NeedKey, possible_needs }
 import ./refusal { Refusal }
 import ./release { RecordedRelease, Release, ReleaseKey, Standing }
 import ./removal
@@ -33,16 +33,9 @@ pub ScreenIndexes is store.Indexes<Text, Screen> {
     }
 
     for name in screen.components() { @component.add(name) }
-    prove every first: Need, second: Need {
-      (first.key() == second.key()) == (first == second)
-    } by {
-      keys_differ(first, second)
-    }
 
-    spec with_components = self
     needs = screen.distinct_needs()
     for at, need in needs {
-      invariant identical(@component, with_components.component)
       invariant every it: Need {
         @need.has(it.key()) == ((old @need).has(it.key()) or any i in 0..at { needs[i] == it })
       }
@@ -229,7 +222,6 @@ fn State.all_needs(self) -> List<Need> {
 
   var needs = List<Need>()
   for name, component in @catalog.components {
-    invariant every need in needs { @has_need(need) }
     invariant every need: Need {
       if is_possible(need, @catalog) and not _rest.has(need.component) and @has_need(need) {
         needs.has(need)

@@ -81,12 +81,28 @@ spec fn State.can_send_all(self, app: App) -> Bool {
   }
 }
 
+spec fn State.can_use(self, catalog: Catalog) -> Bool {
+  every release: Release {
+    if @supports(release) { @can_send_all(App { catalog, release }) }
+  }
+}
+
 pub proof fn new_state_is_valid() { claim State {}.is_valid() }
 
 // Each of these changes checks first and edits last, so a refusal leaves the state as it was.
 
 pub fn State.put_component(edit self, name: Name, component: Component) {
   claim if (old self).is_valid() { @is_valid() }
+  claim if fails { identical(self, old self) }
+  claim if succeeds { identical(@catalog.components.get(name), some(component)) }
+
+  // If no screen would be lost, it can only be refused for a fault in its fallbacks, or for being
+  // in use.
+  claim if (old self).is_valid()
+      and (old @catalog).including(name, component) returns next
+      and (old self).can_use(next) {
+    succeeds or fails Refusal { reason: :in_use, .. }
+  }
 
   if @screen_using(name) is some(user) {
     @catalog.components[name].check_extended_by(component, "screen {user}")
@@ -105,6 +121,8 @@ pub fn State.put_component(edit self, name: Name, component: Component) {
 
 pub fn State.remove_component(edit self, name: Name) {
   claim if (old self).is_valid() { @is_valid() }
+  claim if fails { identical(self, old self) }
+  claim if succeeds { not @catalog.components.has(name) }
 
   if @screen_using(name) is some(user) {
     fail Refusal { reason: :in_use, message: "screen {user} uses {name}" }
@@ -137,6 +155,7 @@ fn State.screen_using(self, component: Name) -> Text? {
 
 pub fn State.put_screen(edit self, name: Name, screen: Screen) {
   claim if (old self).is_valid() { @is_valid() }
+  claim if fails { identical(self, old self) }
   claim if screen.check(old @catalog) succeeds {
     succeeds == (old self).suits_supported_releases(screen, old @catalog)
   }
@@ -160,6 +179,7 @@ pub fn State.put_screen(edit self, name: Name, screen: Screen) {
 
 pub fn State.put_release(edit self, release: Release, standing: Standing) {
   claim if (old self).is_valid() { @is_valid() }
+  claim if fails { identical(self, old self) }
   claim if (old self).is_valid() {
     succeeds
       == (not standing.supported or (old self).can_send_all(App { catalog: old @catalog, release }))

@@ -236,6 +236,20 @@ test "a component can't be withdrawn from under another's fallback" with scenari
   })
 }
 
+test "an essential part can't be emptied by making its required property optional" with scenarios {
+  with_server(() => {
+    register_samples()
+    expect put_release("ios/1").status() == 201
+    price = `{"id":"price","component":"Label","properties":{"text":"$5"},"essential":true}`
+    expect put_screen("pay", [price]).status() == 201
+
+    label = engineer().get("/components/Label").body
+    retired = put_component("Label", label.replace(`"required":true`, `"releases":{}`))
+    expect fetch("ios/1", "pay").json_at("root.children.0.properties") == `{"text":"$5"}`
+    expect retired.status() == 409 and retired.text_at("error") == "in_use"
+  })
+}
+
 test "of a screen and a release that clash, only the first to arrive is saved" with scenarios {
   with_server(() => {
     register_samples()

@@ -96,14 +96,20 @@ fn has_value(nodes: [Node], value: Value) -> Bool {
   nodes.any(node => node.properties.values().has(value))
 }
 
+// The properties that the part has to reach the app with.
+fn Model.vital_keys(self, part: Part) -> List<Name> {
+  if not part.essential and part.essential_properties.is_empty() { return [] }
+  required = @components[part.component].properties.filter((_, it) => it.required).keys()
+  part.essential_properties + required
+}
+
 // Returns none if an essential part is missing from what would be drawn.
 fn Model.reply(self, release: Release, screen: Screen) -> Node? {
   nodes = @labeled_nodes(release, screen)
   for part in parts_in(screen.root) {
     if not part.essential and part.essential_properties.is_empty() { continue }
     if not nodes.any(node => node.id == part.id) { return none }
-    required = @components[part.component].properties.filter((_, it) => it.required).keys()
-    for key in part.essential_properties + required {
+    for key in @vital_keys(part) {
       if not has_value(nodes, label(part.id, key)) { return none }
     }
   }
@@ -210,6 +216,18 @@ fn only_extends(was: Component, now: Component) -> Bool {
     })
 }
 
+// Each value of a stored screen that has to reach the app.
+fn Model.vital_values(self) -> Set<(Name, Name, Name)> {
+  var values = Set<(Name, Name, Name)>()
+  for name, screen in @screens {
+    for part in parts_in(screen.root) {
+      for key in @vital_keys(part) { values.add((name, part.id, key)) }
+    }
+  }
+
+  values
+}
+
 // Makes the change, and returns why it should be refused.
 fn Model.apply(edit self, change: Change) -> Reason? {
   match change {
@@ -219,7 +237,9 @@ fn Model.apply(edit self, change: Change) -> Reason? {
     :remove_screen(name) => @screens.swap_remove(name)
     :put_component(name, component) => {
       if @is_used(name) and not only_extends(@components[name], component) { return :in_use }
+      promised = @vital_values()
       @components[name] = component
+      if not @vital_values().has_all(promised) { return :in_use }
     }
     :remove_component(name) => {
       if @is_used(name) { return :in_use }

@@ -5,7 +5,7 @@ import ./access { Role }
 import ./catalog { Catalog }
 import ./component { Component, Name }
 import ./coverage { Shortfall, find_shortfall }
-import ./essentials { can_be_sent, has_component, screen_has_need }
+import ./essentials { can_be_sent, has_component, is_vital, screen_has_need }
 import ./filling { places_children_once }
 import ./fit { fits, is_possible }
 import ./known { App }
@@ -13,7 +13,8 @@ import ./need { Need, NeedKey, possible_needs }
 import ./refusal { Refusal }
 import ./release { RecordedRelease, Release, ReleaseKey, Standing }
 import ./removal
-import ./screen { Screen }
+import ./screen { Part, Screen }
+import ./survival { is_essential_in }
 
 // That's almost 20 years of weekly releases on both platforms.
 const max_releases = 2_000
@@ -87,12 +88,25 @@ spec fn State.can_use(self, catalog: Catalog) -> Bool {
   }
 }
 
+// Whether each value that a stored essential part has to keep would be as vital with this catalog.
+// Otherwise a change could stay valid by lowering the bar that it's judged by.
+spec fn State.stays_protected_by(self, catalog: Catalog) -> Bool {
+  every name: Text, part: Part, property: Name {
+    if @screens.row(name) is some(screen)
+        and is_essential_in(screen.root, part)
+        and is_vital(part, property, @catalog) {
+      is_vital(part, property, catalog)
+    }
+  }
+}
+
 pub proof fn new_state_is_valid() { claim State {}.is_valid() }
 
 // Each of these changes checks first and edits last, so a refusal leaves the state as it was.
 
 pub fn State.put_component(edit self, name: Name, component: Component) {
   claim if (old self).is_valid() { @is_valid() }
+  claim (old self).stays_protected_by(@catalog)
   claim if fails { identical(self, old self) }
   claim if succeeds { identical(@catalog.components.get(name), some(component)) }
 
@@ -121,6 +135,7 @@ pub fn State.put_component(edit self, name: Name, component: Component) {
 
 pub fn State.remove_component(edit self, name: Name) {
   claim if (old self).is_valid() { @is_valid() }
+  claim (old self).stays_protected_by(@catalog)
   claim if fails { identical(self, old self) }
   claim if succeeds { not @catalog.components.has(name) }
 
@@ -325,9 +340,10 @@ pub State is saved_state.Stored {
       message: "there are too many releases",
     )
 
-    // This is proved for every route. Only the tests that break a rule on purpose skip it.
+    // These are proved for every route. Only the tests that break a rule on purpose skip them.
     if not tx.skips_proof {
       proved require if before.is_valid() { after.is_valid() }
+      proved require before.stays_protected_by(catalog)
     }
   }
 }

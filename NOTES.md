@@ -14,7 +14,7 @@
 ## Rules that must always hold
 1. My app is never sent a component or a property that its release doesn't know.
 2. No stored screen loses an essential part on a supported release, and no app is ever sent a screen
-   without one.
+   without one. No change to a component lets my essential part go without a value that it needed.
 3. Fallbacks never loop.
 4. The parts that survive are in the order that I designed, and none appears twice.
 5. Only engineers change components, only designers change screens, and only release managers
@@ -30,6 +30,8 @@
 - While it's used, a component can't be removed, stop taking children, lose a property, change a
   property's type or make one required. A new property has to be optional and list its releases. To
   retire a property, give it `"releases": {}`.
+- A required property can become optional only once every essential part of that component lists it
+  in `essential_properties`.
 - A fallback can place the children at most once, and can't fill a required property from an
   optional one.
 - Which fallback a release gets doesn't depend on the screen. So if the first that it can draw loses

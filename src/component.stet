@@ -103,6 +103,17 @@ pub fn Component.check_extended_by(self, next: Component, user: Str) {
   }
 }
 
+// The properties that this component requires, and `next` doesn't.
+pub fn Component.relaxed_by(self, next: Component) -> List<Name> {
+  claim every name, was in @properties {
+    if was.required and next.properties.get(name)?.required != true { result.has(name) }
+  }
+
+  @properties
+    .filter((name, was) => was.required and next.properties.get(name)?.required != true)
+    .keys()
+}
+
 fn Component.breaking_change(self, next: Component) -> Text? {
   claim if result is none { is_extended_by(self, next) }
 

@@ -1,9 +1,10 @@
 // What it means for an essential part to survive. Only claims use this.
 import ./component { Name, Value }
 import ./drawing { shows }
-import ./essentials { has_essentials, is_essential, is_vital }
+import ./essentials { has_component, has_essentials, has_need, is_essential, is_vital }
 import ./filling { places_children_once }
 import ./known { App }
+import ./need { Need }
 import ./rewrite { Node }
 import ./screen { Part }
 import ./telling
@@ -56,4 +57,12 @@ pub proof fn vital_value_matters(node: Node, part: Part, edited: Part, name: Nam
 pub proof fn essential_is_noticed(tree: Part, wanted: Part) {
   about is_essential_in(tree, wanted)
   claim if is_essential_in(tree, wanted) { has_essentials(tree) }
+}
+
+pub proof fn essential_is_indexed(tree: Part, wanted: Part) {
+  about is_essential_in(tree, wanted)
+  claim if is_essential_in(tree, wanted) {
+    has_component(tree, wanted.component)
+      and has_need(tree, Need { component: wanted.component, aspect: :required_properties })
+  }
 }

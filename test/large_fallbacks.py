@@ -1,42 +1,73 @@
 #!/usr/bin/env python3
-"""Asks the built server what 2,000 releases lose of a screen whose components have large fallbacks."""
-import http.client
-import json
-import os
-import subprocess
-import time
+"""Calls each route that follows fallbacks, with 2,000 releases and each way that a fallback can be large."""
+import sys
 
-TOKENS = {role: f"{role}-0123456789abcdef" for role in ("designer", "engineer", "manager")}
-settings = {f"{role.upper()}_TOKENS": f"{role}:{token}" for role, token in TOKENS.items()}
-server = subprocess.Popen(
-    os.environ["PROGRAM"], env=os.environ | settings, stdout=subprocess.PIPE, stderr=open("server.log", "a"))
+sys.dont_write_bytecode = True
+from harness import PLATFORMS, call, running_server, since
+
+WEEKS, COMPONENTS = 1000, 150
+KEYS = [f"p{number}" for number in range(32)]
+BOX = {"takes_children": True, "properties": {key: {"type": "number"} for key in KEYS}}
 
 
-def call(role, method, path, body=None, status=201):
-    headers = {"content-type": "application/json", "authorization": f"Bearer {TOKENS[role]}"}
-    began = time.monotonic()
-    connection.request(method, path, body and json.dumps(body), headers)
-    response = connection.getresponse()
-    reply = response.read()
-    assert response.status == status, f"{method} {path}: {response.status} {reply[:300]}"
-    assert time.monotonic() - began < 10, f"{method} {path} took over 10 s"
+def box(children):
+    return {"component": "Box", "children": children}
 
 
-try:
-    assert server.stdout.readline(), "the server didn't start"
-    connection = http.client.HTTPConnection("127.0.0.1", int(os.environ["PORT"]))
-    for week in range(2000):
-        call("manager", "PUT", f"/releases/ios/{week}", {"supported": True, "customers": 1})
-    call("engineer", "PUT", "/components/Box", {"releases": {"ios": {"from": "0"}}, "takes_children": True})
-    call("engineer", "PUT", "/components/Never", {"releases": {}})
-    fallbacks = [{"component": "Box", "children": [{"component": "Box"}] * 198 + [{"component": last}]}
-                 for last in ("Never", "Never", "Never", "Box")]
-    for number in range(200):
-        definition = {"releases": {"ios": {"from": str(1800 + number)}}, "fallbacks": fallbacks}
-        call("engineer", "PUT", f"/components/C{number}", definition)
-    parts = [{"id": f"part{number}", "component": f"C{number}"} for number in range(200)]
-    call("designer", "PUT", "/screens/home", {"root": {"id": "page", "component": "Box", "children": parts}})
-    call("manager", "GET", "/screens/home/losses", status=200)
-finally:
-    server.kill()
-    server.wait()
+def wide(_number):
+    """Four fallbacks of 200 pieces. Only the last piece of each says whether it can be drawn."""
+    return [box([box([])] * 198 + [{"component": last}]) for last in ("Never", "Never", "Never", "Box")]
+
+
+def deep(_number):
+    """12 levels, with the children at the bottom."""
+    tower = "children"
+    for _ in range(11):
+        tower = box([box([])] * 17 + [tower])
+    return [tower]
+
+
+def chained(number):
+    """Each is rebuilt as the one before it, and the first is wide."""
+    return [{"component": f"C{number - 1}"}] if number else wide(number)
+
+
+def full_of_properties(_number):
+    piece = {"component": "Box", "properties": {key: {"from": key} for key in KEYS}}
+    return [box([piece] * 6)]
+
+
+def call_each_route(shape):
+    def call_as(kind, *rest, **options):
+        return call(f"{shape.__name__}: {kind}", *rest, **options)
+
+    # Each component arrives in a different week, so few releases are alike.
+    definitions = [BOX | {"releases": since(WEEKS - 1 - number), "fallbacks": shape(number)}
+                   for number in range(COMPONENTS)]
+    for number, definition in enumerate(definitions):
+        call_as("add component", "engineer", "PUT", f"/components/C{number}", definition, 201)
+
+    parts = [{"id": f"part{number}", "component": f"C{number}", "essential": True} for number in range(COMPONENTS)]
+    screen = {"root": {"id": "page", "component": "Box", "children": parts}}
+    preview = call_as("preview", "designer", "POST", "/previews", screen)
+    assert len(preview["groups"]) == COMPONENTS + 1
+    call_as("publish", "designer", "PUT", "/screens/home", screen, 201)
+    assert call_as("screen's losses", "manager", "GET", "/screens/home/losses") == preview
+    call_as("release's losses", "manager", "GET", "/releases/ios/0/losses?limit=200")
+    call_as("fetch", None, "GET", "/apps/ios/0/screens/home")
+    call_as("change component", "engineer", "PUT", "/components/C0", definitions[0] | {"releases": {}})
+    call_as("change release", "manager", "PUT", "/releases/ios/0", {"supported": True, "customers": 2})
+
+    call_as("delete", "designer", "DELETE", "/screens/home", status=204)
+    for number in reversed(range(COMPONENTS)):
+        call_as("delete", "engineer", "DELETE", f"/components/C{number}", status=204)
+
+
+with running_server():
+    for week in range(WEEKS):
+        for platform in PLATFORMS:
+            call("add release", "manager", "PUT", f"/releases/{platform}/{week}", {"supported": True, "customers": 1}, 201)
+    call("add component", "engineer", "PUT", "/components/Box", BOX | {"releases": since(0)}, 201)
+    call("add component", "engineer", "PUT", "/components/Never", {"releases": {}}, 201)
+    for shape in (wide, deep, chained, full_of_properties):
+        call_each_route(shape)

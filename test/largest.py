@@ -1,44 +1,13 @@
 #!/usr/bin/env python3
 """Fills the built server to its quotas, and calls each route. Prints the slowest call of each kind."""
-import http.client
-import json
-import os
 import random
-import subprocess
-import time
+import sys
+
+sys.dont_write_bytecode = True
+from harness import PLATFORMS, call, running_server, since
 
 RELEASES_PER_PLATFORM, COMPONENTS, SCREENS, PARTS = 1000, 500, 2000, 500
-TOKENS = {role: f"{role}-0123456789abcdef" for role in ("designer", "engineer", "manager")}
-PLATFORMS = ("ios", "android")
 rng = random.Random(1)
-slowest = {}
-
-
-def start():
-    settings = {f"{role.upper()}_TOKENS": f"{role}:{token}" for role, token in TOKENS.items()}
-    server = subprocess.Popen(
-        os.environ["PROGRAM"], env=os.environ | settings,
-        stdout=subprocess.PIPE, stderr=open("server.log", "a"))
-    assert server.stdout.readline(), "the server didn't start"
-    return server, http.client.HTTPConnection("127.0.0.1", int(os.environ["PORT"]))
-
-
-def call(kind, role, method, path, body=None, status=200):
-    headers = {"content-type": "application/json"}
-    if role:
-        headers["authorization"] = f"Bearer {TOKENS[role]}"
-    text = body and json.dumps(body, separators=(",", ":"))
-    began = time.monotonic()
-    connection.request(method, path, text, headers)
-    response = connection.getresponse()
-    reply = response.read()
-    slowest[kind] = max(slowest.get(kind, 0), time.monotonic() - began)
-    assert response.status == status, f"{method} {path}: {response.status} {reply[:300]}"
-    return reply and json.loads(reply)
-
-
-def since(week):
-    return {platform: {"from": str(week)} for platform in PLATFORMS}
 
 
 def piece(name, children=()):
@@ -124,13 +93,7 @@ def fetch_most_grown():
         call("delete", "engineer", "DELETE", f"/components/{name}", status=204)
 
 
-server, connection = start()
-try:
+with running_server():
     fetch_most_grown()
     fill()
     call_each_route()
-finally:
-    server.kill()
-    server.wait()
-    for kind, seconds in slowest.items():
-        print(f"{kind}: {seconds * 1000:.1f} ms")

@@ -1,0 +1,50 @@
+"""Starts the built server for a script, and holds every call to one limit on its time."""
+import contextlib
+import http.client
+import json
+import os
+import subprocess
+import time
+
+MAX_SECONDS = 10
+TOKENS = {role: f"{role}-0123456789abcdef" for role in ("designer", "engineer", "manager")}
+PLATFORMS = ("ios", "android")
+connection = http.client.HTTPConnection("127.0.0.1", int(os.environ["PORT"]))
+slowest = {}
+
+
+@contextlib.contextmanager
+def running_server():
+    """Prints the slowest call of each kind at the end."""
+    settings = {f"{role.upper()}_TOKENS": f"{role}:{token}" for role, token in TOKENS.items()}
+    server = subprocess.Popen(
+        os.environ["PROGRAM"], env=os.environ | settings,
+        stdout=subprocess.PIPE, stderr=open("server.log", "a"))
+    try:
+        assert server.stdout.readline(), "the server didn't start"
+        yield
+    finally:
+        server.kill()
+        server.wait()
+        for kind, seconds in slowest.items():
+            print(f"{kind}: {seconds * 1000:.1f} ms")
+
+
+def call(kind, role, method, path, body=None, status=200):
+    headers = {"content-type": "application/json"}
+    if role:
+        headers["authorization"] = f"Bearer {TOKENS[role]}"
+    text = body and json.dumps(body, separators=(",", ":"))
+    began = time.monotonic()
+    connection.request(method, path, text, headers)
+    response = connection.getresponse()
+    reply = response.read()
+    seconds = time.monotonic() - began
+    slowest[kind] = max(slowest.get(kind, 0), seconds)
+    assert response.status == status, f"{method} {path}: {response.status} {reply[:300]}"
+    assert seconds < MAX_SECONDS, f"{method} {path} took {seconds:.0f} s"
+    return reply and json.loads(reply)
+
+
+def since(week):
+    return {platform: {"from": str(week)} for platform in PLATFORMS}

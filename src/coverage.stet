@@ -26,21 +26,60 @@ pub fn find_shortfall(needs: [Need], catalog: Catalog, releases: [Release]) -> S
     }
   }
 
-  timeline = Timeline(releases)
-  names = catalog.reachable_from(Set.of(needs.map(need => need.component)))
-  coverages = coverages_of(names, catalog, timeline)
+  survey = Survey(catalog, Set.of(needs.map(need => need.component)), releases)
   for done, need in needs {
     invariant every i in 0..done {
-      every release in timeline.releases { meets(App { catalog, release }, needs[i]) }
+      every release in survey.timeline.releases { meets(App { catalog, release }, needs[i]) }
     }
 
-    met = coverages[need.component].meeting(need.aspect, catalog.components[need.component])
-    if met.complement(releases.size).first_from(0) is some(at) {
-      return Shortfall { need, release: timeline.releases[at] }
+    if survey.all_but(survey.meeting(need)).first_from(0) is some(at) {
+      return Shortfall { need, release: survey.timeline.releases[at] }
     }
   }
 
   none
+}
+
+// What some releases can draw of some components. It answers with sets of the releases' positions.
+pub type Survey { catalog: read Catalog, timeline: Timeline, coverages: Map<Name, Coverage> }
+  claim every name, coverage in @coverages {
+    every at, release in @timeline.releases {
+      coverage.is_right(App { catalog: @catalog, release }, name, at)
+    }
+  }
+
+pub fn Survey.new(catalog: Catalog, take components: Set<Name>, releases: [Release]) -> Survey {
+  timeline = Timeline(releases)
+  coverages = coverages_of(catalog.reachable_from(components), catalog, timeline)
+  Survey { catalog, timeline, coverages }
+}
+
+// Surveys every component, for one release.
+pub fn Survey.of_all(catalog: Catalog, release: Release) -> Survey {
+  Survey(catalog, Set.of(catalog.components.keys()), [release])
+}
+
+pub fn Survey.position(self, release: Release) -> Size {
+  at = @timeline.count_before(release.platform, release.version)
+  if @timeline.releases.get(at) != release { panic("this release wasn't surveyed") }
+  at
+}
+
+pub fn Survey.all_but(self, releases: BitSet) -> BitSet {
+  releases.complement(@timeline.releases.size)
+}
+
+pub fn Survey.meeting(self, need: Need) -> BitSet {
+  claim every at, release in @timeline.releases {
+    result.has(at) == meets(App { catalog: @catalog, release }, need)
+  }
+
+  @coverages[need.component].meeting(need.aspect, @catalog.components[need.component])
+}
+
+// The releases that know the component itself, and so need no fallback for it.
+pub fn Survey.knowing(self, component: Name) -> BitSet {
+  @timeline.within(@catalog.components[component].releases)
 }
 
 fn coverages_of(names: [Name], catalog: Catalog, timeline: Timeline) -> Map<Name, Coverage> {
@@ -366,7 +405,7 @@ fn Coverage.meeting(self, aspect: Aspect, component: Component) -> BitSet {
   }
 }
 
-fn intersection(first: BitSet, second: BitSet) -> BitSet {
+pub fn intersection(first: BitSet, second: BitSet) -> BitSet {
   claim every at: Int { result.has(at) == (first.has(at) and second.has(at)) }
 
   var both = copy first

@@ -4,6 +4,7 @@ import json { Json }
 import server/http { Request, Response, SignedIn }
 import server/verbs { Verbs }
 import ./component { Name }
+import ./coverage { Survey }
 import ./losses { Group, Losses }
 import ./refusal { Refusal }
 import ./release { Platform, Release, Version }
@@ -57,8 +58,9 @@ fn of_release(
   release = Release { platform, version }
   database.read(request, state => {
     if not state.releases.has(release.key()) { fail error.not_found() }
+    survey = Survey.of_all(state.catalog, release)
     page = state.screens.all().page(wanted.from, wanted.limit, (name, stored) => {
-      ScreenLosses { screen: name, losses: losses.for_release(stored, state.catalog, release) }
+      ScreenLosses { screen: name, losses: losses.for_release(stored, survey, release) }
     })
 
     ReleaseReport { screens: page.items, next: page.next }

@@ -1,8 +1,10 @@
 // What releases would lose of a screen.
+import bitset { BitSet }
 import json { Json }
 import ./catalog { Catalog }
 import ./component { Name }
-import ./plan { Plan }
+import ./coverage { Survey, intersection }
+import ./need { Need }
 import ./release { RecordedRelease, Release }
 import ./screen { Part, Screen }
 
@@ -17,33 +19,9 @@ pub data Losses is Json {
   dropped_properties: List<DroppedProperty> = [],
 }
 
-pub fn for_release(screen: Screen, catalog: Catalog, release: Release) -> Losses {
-  plan = Plan(catalog, catalog.reachable_from(screen.components()), release)
-  unmet = screen.needs().filter(it => not it.need.is_met(plan, catalog))
-  var losses = Losses { essential: unmet.map(it => it.need.describe(it.part)) }
-  losses.add(screen.root, plan)
-  losses
-}
-
-fn Losses.add(edit self, part: Part, plan: Plan) {
-  recipe = plan.recipes.get(part.component) else return @drop(part)
-  if recipe.component != part.component { @rebuilt_parts.push(part.id) }
-
-  for property, _ in part.properties {
-    if not recipe.shows(property) {
-      @dropped_properties.push(DroppedProperty { part: part.id, property })
-    }
-  }
-
-  keeps_children = recipe.slot_count() > 0
-  for child in part.children {
-    if keeps_children { @add(child, plan) } else { @drop(child) }
-  }
-}
-
-fn Losses.drop(edit self, part: Part) {
-  @dropped_parts.push(part.id)
-  for child in part.children { @drop(child) }
+// `survey` has to cover the release, and the screen's components.
+pub fn for_release(screen: Screen, survey: Survey, release: Release) -> Losses {
+  losses_at(risks_of(screen, survey), survey.position(release))
 }
 
 // The customers whose releases would all lose the same things.
@@ -51,11 +29,74 @@ pub data Group is Json { customers: Int, releases: List<RecordedRelease>, losses
 
 // The largest group comes first.
 pub fn by_group(screen: Screen, catalog: Catalog, releases: [RecordedRelease]) -> List<Group> {
-  by_losses = releases.group_by(it => for_release(screen, catalog, it.release()))
-  var groups = by_losses.map((losses, members) => {
-    Group { customers: members.sum(it => Int(it.customers)), releases: members, losses }
+  survey = Survey(catalog, screen.components(), releases.map(it => it.release()))
+  risks = risks_of(screen, survey)
+  alike = releases.group_by(it => {
+    at = survey.position(it.release())
+    risks.map(risk => risk.releases.has(at))
+  })
+
+  var groups = alike.map((_, members) => Group {
+    customers: members.sum(it => Int(it.customers)),
+    releases: members,
+    losses: losses_at(risks, survey.position(members[0].release())),
   })
 
   groups.sort_by(group => -group.customers)
   groups
+}
+
+type Loss =
+  | essential(Text)
+  | dropped_part(Name)
+  | rebuilt_part(Name)
+  | dropped_property(DroppedProperty)
+
+// Something that could be lost, and the positions in a survey of the releases that do lose it.
+data Risk { loss: Loss, releases: BitSet }
+
+fn losses_at(risks: [Risk], position: Size) -> Losses {
+  var losses = Losses {}
+  for risk in risks {
+    if not risk.releases.has(position) { continue }
+    match risk.loss {
+      :essential(what) => losses.essential.push(what)
+      :dropped_part(id) => losses.dropped_parts.push(id)
+      :rebuilt_part(id) => losses.rebuilt_parts.push(id)
+      :dropped_property(property) => losses.dropped_properties.push(property)
+    }
+  }
+
+  losses
+}
+
+fn risks_of(screen: Screen, survey: Survey) -> List<Risk> {
+  var risks = screen.needs().map(it => Risk {
+    loss: :essential(it.need.describe(it.part)),
+    releases: survey.all_but(survey.meeting(it.need)),
+  })
+
+  add_risks(edit risks, screen.root, survey.all_but(BitSet()), survey)
+  risks
+}
+
+// `placed` is the releases that have a place for this part.
+fn add_risks(edit risks: List<Risk>, part: Part, placed: BitSet, survey: Survey) {
+  component = part.component
+  kept = intersection(placed, survey.meeting(Need { component, aspect: :presence }))
+  risks.push(Risk { loss: :dropped_part(part.id), releases: survey.all_but(kept) })
+
+  rebuilt = intersection(kept, survey.all_but(survey.knowing(component)))
+  risks.push(Risk { loss: :rebuilt_part(part.id), releases: rebuilt })
+
+  for property, _ in part.properties {
+    showing = survey.meeting(Need { component, aspect: :property(property) })
+    risks.push(Risk {
+      loss: :dropped_property(DroppedProperty { part: part.id, property }),
+      releases: intersection(kept, survey.all_but(showing)),
+    })
+  }
+
+  with_children = intersection(kept, survey.meeting(Need { component, aspect: :children }))
+  for child in part.children { add_risks(edit risks, child, with_children, survey) }
 }

@@ -10,12 +10,15 @@ fn shop() -> Screen {
   ]))
 }
 
-test "the newest release loses nothing" {
-  expect for_release(shop(), sample_catalog(), ios(4)) == Losses {}
+fn losses_on(major: Int, screen: Screen) -> Losses {
+  samples = sample_catalog()
+  for_release(screen, Survey.of_all(samples, ios(major)), ios(major))
 }
 
+test "the newest release loses nothing" { expect losses_on(4, shop()) == Losses {} }
+
 test "each kind of loss is listed, in the screen's order" {
-  expect for_release(shop(), sample_catalog(), ios(2)) == Losses {
+  expect losses_on(2, shop()) == Losses {
     essential: ["part map or a required property of it"],
     dropped_parts: ["box", "inner", "map"],
     rebuilt_parts: ["offer", "teaser"],

@@ -2,7 +2,7 @@
 // The model shares the program's data types, and calls none of its functions.
 import random
 import ./component { Component, Kind, Name, Value }
-import ./coverage
+import ./coverage { Survey }
 import ./random_changes { Change, every_release, random_change, versions }
 import ./fallback { Piece }
 import ./losses
@@ -274,6 +274,7 @@ fn check_screen(state: State, model: Model, screen: Screen) {
     every_release().map(it => RecordedRelease(it, Standing { supported: false, customers: 1 }))
   groups = losses.by_group(screen, state.catalog, releases)
   expect groups.sum(group => group.customers) == releases.size
+  expect groups.all(group => groups.count(other => other.losses == group.losses) == 1)
   parts = parts_in(labeled(screen.root))
 
   for group in groups {
@@ -281,6 +282,8 @@ fn check_screen(state: State, model: Model, screen: Screen) {
       release = Release { platform: member.platform, version: member.version }
       expected = model.reply(release, screen)
       expect rewrite.for_release(screen, state.catalog, release) == expected
+      expect losses.for_release(screen, Survey.of_all(state.catalog, release), release)
+        == group.losses
       expect group.losses.essential.is_empty() == (expected is not none)
       expect (coverage.find_shortfall(screen.distinct_needs(), state.catalog, [release]) is none)
         == (expected is not none)

@@ -37,3 +37,9 @@ test "releases that lose the same things are one group, and the largest is first
   expect groups.map(group => group.customers) == [101, 30, 25]
   expect groups[1].releases.map(it => it.version.major) == [1, 2]
 }
+
+test "a property that's named twice as essential is lost once" {
+  label = `{"id":"a","component":"Label","properties":{"text":"a","size":2},`
+  screen = screen_of(column_of([label + `"essential_properties":["size","size"]}`]))
+  expect losses_on(1, screen).essential == ["the essential size of part a"]
+}

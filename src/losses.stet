@@ -71,7 +71,7 @@ fn losses_at(risks: [Risk], position: Size) -> Losses {
 }
 
 fn risks_of(screen: Screen, survey: Survey) -> List<Risk> {
-  var risks = screen.needs().map(it => Risk {
+  var risks = Set.of(screen.needs()).map(it => Risk {
     loss: :essential(it.need.describe(it.part)),
     releases: survey.all_but(survey.meeting(it.need)),
   })

@@ -10,6 +10,7 @@ import ./filling { places_children_once }
 import ./fit { fits, is_possible }
 import ./known { App }
 import ./need { Need, NeedKey, possible_needs }
+import ./order { part_ids }
 import ./refusal { Refusal }
 import ./release { RecordedRelease, Release, ReleaseKey, Standing }
 import ./removal
@@ -203,6 +204,9 @@ pub fn State.put_screen(edit self, name: Name, screen: Screen) {
   }
 
   claim if succeeds { identical(@screens.row(name), some(screen)) }
+  claim every id: Name {
+    if succeeds { part_ids(screen.root).count_of(id) <= 1 }
+  }
 
   screen.check(@catalog)
   prove every release: Release {

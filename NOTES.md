@@ -10,6 +10,21 @@
 - **What is a group of customers?** Taken as those whose releases would lose the same things.
 - **Are screens secret?** Taken as no, since an installed app can't keep a credential. Anyone may
   fetch one, so a screen shouldn't hold anything private.
+- **May a component that's in use start taking children, or stop requiring a property?** Taken as
+  yes, and that every release that knows it can cope. Neither can be limited to newer releases, so an
+  old app may be sent children that it ignores, even essential ones, or a part without a property
+  that it expects. Refusing both would be safer, but each would then take a new component.
+- **Should a later fallback be tried if the first loses something essential?** Taken as no, so the
+  screen is refused. Trying the next would accept more screens, but two parts of one component could
+  then look different on the same release.
+- **Does marking a container as essential protect what's inside it?** Taken as no. An essential form
+  whose fallback has no place for children is sent empty, unless its fields are marked too.
+- **What does a release that nobody recorded get?** No screen, so a hotfix has to be recorded before
+  it ships. It could instead be served by the components' version ranges alone.
+- **Should a reply's size be limited?** Only through the limits below. A screen that's built to reach
+  them makes a reply of 15 to 130 MB, which anyone may fetch, and many such fetches slow other apps.
+  A screen's loss report isn't paged, and gets 507 if it runs to millions of entries. A cap would
+  refuse some screens, and pages would change the API.
 
 ## Rules that must always hold
 1. My app is never sent a component or a property that its release doesn't know.
@@ -31,13 +46,11 @@
   property's type or make one required. A new property has to be optional and list its releases. To
   retire a property, give it `"releases": {}`.
 - A required property can become optional only once every essential part of that component lists it
-  in `essential_properties`.
+  in `essential_properties`. Checking that reads those screens, and gets 422 `over_cpu` if nearly all
+  2,000 are packed with properties.
 - A fallback can place the children at most once, and can't fill a required property from an
   optional one.
-- Which fallback a release gets doesn't depend on the screen. So if the first that it can draw loses
-  something essential, the screen is refused even if a later one wouldn't.
-- Listing `essential_properties` makes a part essential. The parts inside an essential one aren't
-  essential unless they're marked too.
+- Listing `essential_properties` makes a part essential.
 - A refusal names one loss. `POST /previews` shows them all.
 - A `PUT` replaces the whole record, and the last one wins. There are no drafts and no history.
 - A token has one role, so someone with two roles needs two tokens. A change of tokens takes a
@@ -47,3 +60,5 @@
 - A screen has at most 500 parts, 20 levels and 128 KiB.
 - A component has at most 32 properties, 4 fallbacks and 32 KiB. Followed to their end, its fallbacks
   can grow to at most 12 levels, and 200 pieces and properties. A fixed value has at most 256 bytes.
+- The limits in KiB count what's sent. A record is shown with its defaults filled in, so a large one
+  may need those taken out before it can be sent back.

@@ -456,7 +456,6 @@ test "a change that was refused leaves nothing behind" with scenarios {
     paths = ["/components/Map", "/releases/ios/2.0.0", "/screens/home"]
     before = paths.map(path => stored_at(path))
 
-    // Each of these edits the state before it finds the loss.
     teaser = `{"id":"t","component":"Teaser","properties":{"place":"Oslo"},"essential":true}`
     expect put_screen("home", [teaser]).status() == 409
     expect put_component("Map", `{"releases":{}}`).status() == 409

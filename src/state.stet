@@ -119,6 +119,7 @@ pub fn State.put_component(edit self, name: Name, component: Component) {
     succeeds or fails Refusal { reason: :in_use, .. }
   }
 
+  proof survival.essentials_are_indexed()
   if @screen_using(name) is some(user) {
     @catalog.components[name].check_extended_by(component, "screen {user}")
     @check_can_be_optional(name, @catalog.components[name].relaxed_by(component))
@@ -149,6 +150,7 @@ fn State.check_can_be_optional(self, component: Name, properties: [Name]) {
   }
 
   if properties.is_empty() { return }
+  proof survival.essentials_are_indexed()
   need = Need { component, aspect: :required_properties }
   for name in @screens.all_with_key(it => it.need, need.key()).keys() {
     screen = @screens.get(name) else panic("an index lists a screen that isn't stored")
@@ -171,6 +173,7 @@ pub fn State.remove_component(edit self, name: Name) {
     fail Refusal { reason: :in_use, message: "screen {user} uses {name}" }
   }
 
+  proof survival.essentials_are_indexed()
   catalog = @catalog.without(name)
   prove every key: Text {
     if @is_valid() and @screens.row(key) is some(screen) {

@@ -59,8 +59,19 @@ pub proof fn essential_is_noticed(tree: Part, wanted: Part) {
   claim if is_essential_in(tree, wanted) { has_essentials(tree) }
 }
 
-pub proof fn essential_is_indexed(tree: Part, wanted: Part) {
-  about is_essential_in(tree, wanted)
+// The screens' indexes find every essential part.
+pub proof fn essentials_are_indexed() {
+  claim every tree: Part, wanted: Part {
+    if is_essential_in(tree, wanted) {
+      has_component(tree, wanted.component)
+        and has_need(tree, Need { component: wanted.component, aspect: :required_properties })
+    }
+  } by {
+    essential_is_indexed(tree, wanted)
+  }
+}
+
+proof fn essential_is_indexed(tree: Part, wanted: Part) {
   claim if is_essential_in(tree, wanted) {
     has_component(tree, wanted.component)
       and has_need(tree, Need { component: wanted.component, aspect: :required_properties })

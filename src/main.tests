@@ -273,6 +273,73 @@ test "a required property can become optional once each essential part lists it"
   })
 }
 
+const banner = `{"releases":{"ios":{"from":"1.0"}},"takes_children":false,`
+  + `"properties":{"title":{"type":"text","required":true}}}`
+
+const sale = `{"root":{"id":"sale","component":"Banner","properties":{"title":"Sale"}}}`
+
+const promo = `{"releases":{"ios":{"from":"3.0"}},`
+  + `"fallbacks":[{"component":"Banner","properties":{"title":{"value":"Sale"}}}]}`
+
+// Releases 1.0 and 3.0 are supported, and both know a Column, a Label and a Banner.
+fn with_banner(scene: fn()) {
+  with_server(() => {
+    for release in ["ios/1.0", "ios/3.0"] { expect put_release(release).status() == 201 }
+    column = `{"releases":{"ios":{"from":"1.0"}},"takes_children":true}`
+    expect put_component("Column", column).status() == 201
+    expect put_component("Label", banner.replace("title", "text")).status() == 201
+    expect put_component("Banner", banner).status() == 201
+    scene()
+  })
+}
+
+// Expects this change to Banner to be refused, because of the screen or the component `user`.
+fn check_banner_is_kept(changed: Str, user: Str) {
+  before = engineer().get("/components/Banner").body
+  refused = put_component("Banner", changed)
+  expect refused.status() == 409 and refused.text_at("error") == "in_use"
+  expect refused.text_at("message").contains("Banner") and refused.text_at("message").contains(user)
+  expect engineer().get("/components/Banner").body == before
+}
+
+const banner_with_children = banner.replace(`"takes_children":false`, `"takes_children":true`)
+
+test "a component can't start taking children while a screen uses it" with scenarios {
+  with_banner(() => {
+    expect designer().put("/screens/home", sale).status() == 201
+    check_banner_is_kept(banner_with_children, "home")
+
+    expect designer().delete("/screens/home").status() == 204
+    expect put_component("Banner", banner_with_children).status() == 200
+  })
+}
+
+test "a component can't start taking children while a fallback uses it" with scenarios {
+  with_banner(() => {
+    expect put_component("Promo", promo).status() == 201
+    check_banner_is_kept(banner_with_children, "Promo")
+  })
+}
+
+test "a new component can take children in place of one that's used" with scenarios {
+  with_banner(() => {
+    expect designer().put("/screens/home", sale).status() == 201
+    banner2 = `{"releases":{"ios":{"from":"3.0"}},"takes_children":true,`
+      + `"properties":{"title":{"type":"text","required":true}},`
+      + `"fallbacks":[{"component":"Column","children":[`
+      + `{"component":"Banner","properties":{"title":{"from":"title"}}},"children"]}]}`
+    expect put_component("Banner2", banner2).status() == 201
+
+    deal = `{"root":{"id":"deal","component":"Banner2","properties":{"title":"Sale"},"children":[`
+      + `{"id":"price","component":"Label","properties":{"text":"$5"},"essential":true}]}}`
+    expect designer().put("/screens/deal", deal).status() == 201
+    expect fetch("ios/1.0", "deal").json_at("root")
+      == `{"id":"deal","component":"Column","properties":{},"children":[`
+        + `{"component":"Banner","properties":{"title":"Sale"},"children":[]},`
+        + `{"id":"price","component":"Label","properties":{"text":"$5"},"children":[]}]}`
+  })
+}
+
 test "of a screen and a release that clash, only the first to arrive is saved" with scenarios {
   with_server(() => {
     register_samples()

@@ -3,6 +3,7 @@ import server/store
 import ./component { Component, Kind, Name }
 import ./fallback { Piece }
 import ./filling { places_children_once, slots_in }
+import ./fit { has_same_shape }
 import ./refusal { Refusal }
 
 // A fallback that uses another multiplies the size of a reply, so these limit how far one component
@@ -117,6 +118,10 @@ pub fn Catalog.including(self, name: Name, component: Component) -> Catalog {
     }
   }
 
+  claim every user: Name {
+    if succeeds and @falls_back_on(user, name) { has_same_shape(@components[name], component) }
+  }
+
   if @user_of(name) is some(user) {
     @components[name].check_extended_by(component, "the fallback of {user}")
   }
@@ -138,6 +143,10 @@ pub fn Catalog.without(self, name: Name) -> Catalog {
         if other == name { none } else { @components.get(other) },
       )
     }
+  }
+
+  claim every user: Name {
+    if succeeds { not @falls_back_on(user, name) }
   }
 
   if @user_of(name) is some(user) {
@@ -201,6 +210,10 @@ pub fn Catalog.reachable_from(self, take names: Set<Name>) -> List<Name> {
 
 // Returns a component that has `name` in one of its fallbacks.
 fn Catalog.user_of(self, name: Name) -> Name? {
+  claim every user: Name {
+    if result is none { not @falls_back_on(user, name) }
+  }
+
   for user, component in @components {
     if component.uses().has(name) { return user }
   }

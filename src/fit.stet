@@ -33,6 +33,11 @@ pub spec fn is_extended_by(was: Component, now: Component) -> Bool {
     }
 }
 
+// What an installed app was built to count on, and no later release can change.
+pub spec fn has_same_shape(was: Component, now: Component) -> Bool {
+  now.takes_children == was.takes_children
+}
+
 // Whether each component that the part uses is unchanged or extended.
 pub spec fn extends_all_of(part: Part, before: Catalog, after: Catalog) -> Bool {
   every name, was in before.components {

@@ -208,7 +208,7 @@ fn Model.is_used(self, name: Name) -> Bool {
 
 // What NOTES.md allows while a component is used.
 fn only_extends(was: Component, now: Component) -> Bool {
-  (now.takes_children or not was.takes_children)
+  now.takes_children == was.takes_children
     and was.properties.all((key, _) => now.properties.has(key))
     and now.properties.all((key, property) => {
       earlier = was.properties.get(key) else return property.releases is not none

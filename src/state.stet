@@ -7,7 +7,7 @@ import ./component { Component, Name }
 import ./coverage { Shortfall, find_shortfall }
 import ./essentials { can_be_sent, has_component, is_vital, screen_has_need }
 import ./filling { places_children_once }
-import ./fit { fits, is_possible }
+import ./fit { fits, has_same_shape, is_possible }
 import ./known { App }
 import ./need { Need, NeedKey, possible_needs }
 import ./order { part_ids }
@@ -101,6 +101,22 @@ spec fn State.stays_protected_by(self, catalog: Catalog) -> Bool {
   }
 }
 
+// Whether a stored screen or a fallback uses the component.
+spec fn State.is_using(self, component: Name) -> Bool {
+  (any name: Text {
+    @screens.row(name) is some(screen) and has_component(screen.root, component)
+  }) or any user: Name { @catalog.falls_back_on(user, component) }
+}
+
+// Whether each component that's used is in this catalog too, with the same shape.
+spec fn State.keeps_used_shapes_in(self, catalog: Catalog) -> Bool {
+  every name, was in @catalog.components {
+    if @is_using(name) {
+      catalog.components.get(name) is some(now) and has_same_shape(was, now)
+    }
+  }
+}
+
 pub proof fn new_state_is_valid() { claim State {}.is_valid() }
 
 // Each of these changes checks first and edits last, so a refusal leaves the state as it was.
@@ -108,6 +124,7 @@ pub proof fn new_state_is_valid() { claim State {}.is_valid() }
 pub fn State.put_component(edit self, name: Name, component: Component) {
   claim if (old self).is_valid() { @is_valid() }
   claim (old self).stays_protected_by(@catalog)
+  claim (old self).keeps_used_shapes_in(@catalog)
   claim if fails { identical(self, old self) }
   claim if succeeds { identical(@catalog.components.get(name), some(component)) }
 
@@ -166,6 +183,7 @@ fn State.check_can_be_optional(self, component: Name, properties: [Name]) {
 pub fn State.remove_component(edit self, name: Name) {
   claim if (old self).is_valid() { @is_valid() }
   claim (old self).stays_protected_by(@catalog)
+  claim (old self).keeps_used_shapes_in(@catalog)
   claim if fails { identical(self, old self) }
   claim if succeeds { not @catalog.components.has(name) }
 
@@ -378,6 +396,7 @@ pub State is saved_state.Stored {
     if not tx.skips_proof {
       proved require if before.is_valid() { after.is_valid() }
       proved require before.stays_protected_by(catalog)
+      proved require before.keeps_used_shapes_in(catalog)
     }
   }
 }

@@ -123,7 +123,7 @@ pub fn Catalog.including(self, name: Name, component: Component) -> Catalog {
   }
 
   if @user_of(name) is some(user) {
-    @components[name].check_extended_by(component, "the fallback of {user}")
+    @components[name].check_extended_by(component, name, "the fallback of {user}")
   }
 
   var components = copy @components

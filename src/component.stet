@@ -1,7 +1,7 @@
 // What an engineer registers about a component.
 import json { Json }
 import ./fallback { Piece }
-import ./fit { is_extended_by }
+import ./fit { has_same_shape, is_extended_by }
 import ./refusal { Refusal }
 import ./release { Support }
 
@@ -94,11 +94,12 @@ pub fn Component.check_use(self, place: Str, kinds: Map<Name, Kind>, has_childre
   }
 }
 
-// Fails unless every use of this component is a valid use of `next` too. `user` is one such use.
-pub fn Component.check_extended_by(self, next: Component, user: Str) {
-  claim if succeeds { is_extended_by(self, next) }
+// Fails unless `next` suits every use of this component, and every app that was built for it.
+// `user` is one such use.
+pub fn Component.check_extended_by(self, next: Component, own_name: Name, user: Str) {
+  claim if succeeds { is_extended_by(self, next) and has_same_shape(self, next) }
 
-  if @breaking_change(next) is some(change) {
+  if @breaking_change(next, own_name) is some(change) {
     fail Refusal { reason: :in_use, message: "{user} uses this component, so {change}" }
   }
 }
@@ -114,10 +115,11 @@ pub fn Component.relaxed_by(self, next: Component) -> List<Name> {
     .keys()
 }
 
-fn Component.breaking_change(self, next: Component) -> Text? {
-  claim if result is none { is_extended_by(self, next) }
+fn Component.breaking_change(self, next: Component, own_name: Name) -> Text? {
+  claim if result is none { is_extended_by(self, next) and has_same_shape(self, next) }
 
   if @takes_children and not next.takes_children { return "it has to take children" }
+  if next.takes_children and not @takes_children { return "{own_name} can't start taking children" }
 
   for name, was in @properties {
     now = next.properties.get(name) else return "{name} can't be removed"

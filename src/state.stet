@@ -138,7 +138,7 @@ pub fn State.put_component(edit self, name: Name, component: Component) {
 
   proof survival.essentials_are_indexed()
   if @screen_using(name) is some(user) {
-    @catalog.components[name].check_extended_by(component, "screen {user}")
+    @catalog.components[name].check_extended_by(component, name, "screen {user}")
     @check_can_be_optional(name, @catalog.components[name].relaxed_by(component))
   }
 

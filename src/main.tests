@@ -321,6 +321,37 @@ test "a component can't start taking children while a fallback uses it" with sce
   })
 }
 
+const banner_with_optional_title = banner.replace(`"required":true`, `"required":false`)
+
+test "a required property stays required while a screen uses its component" with scenarios {
+  with_banner(() => {
+    expect designer().put("/screens/home", sale).status() == 201
+    check_banner_is_kept(banner_with_optional_title, "home")
+
+    listed = sale.replace(`"properties"`, `"essential_properties":["title"],"properties"`)
+    expect designer().put("/screens/home", listed).status() == 200
+    check_banner_is_kept(banner_with_optional_title, "home")
+
+    expect designer().delete("/screens/home").status() == 204
+    expect put_component("Banner", banner_with_optional_title).status() == 200
+  })
+}
+
+test "a required property stays required while a fallback uses its component" with scenarios {
+  with_banner(() => {
+    expect put_component("Promo", promo).status() == 201
+    check_banner_is_kept(banner_with_optional_title, "Promo")
+  })
+}
+
+test "a component that's used can gain an optional property for newer releases" with scenarios {
+  with_banner(() => {
+    expect designer().put("/screens/home", sale).status() == 201
+    subtitle = `"subtitle":{"type":"text","releases":{"ios":{"from":"3.0"}}}`
+    expect put_component("Banner", banner.replace(`"title"`, subtitle + `,"title"`)).status() == 200
+  })
+}
+
 test "a new component can take children in place of one that's used" with scenarios {
   with_banner(() => {
     expect designer().put("/screens/home", sale).status() == 201

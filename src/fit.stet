@@ -36,6 +36,11 @@ pub spec fn is_extended_by(was: Component, now: Component) -> Bool {
 // What an installed app was built to count on, and no later release can change.
 pub spec fn has_same_shape(was: Component, now: Component) -> Bool {
   now.takes_children == was.takes_children
+    and every name: Name { requires(now, name) == requires(was, name) }
+}
+
+spec fn requires(component: Component, name: Name) -> Bool {
+  component.properties.get(name) is some(property) and property.required
 }
 
 // Whether each component that the part uses is unchanged or extended.

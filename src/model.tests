@@ -212,7 +212,7 @@ fn only_extends(was: Component, now: Component) -> Bool {
     and was.properties.all((key, _) => now.properties.has(key))
     and now.properties.all((key, property) => {
       earlier = was.properties.get(key) else return property.releases is not none
-      property.kind == earlier.kind and (earlier.required or not property.required)
+      property.kind == earlier.kind and property.required == earlier.required
     })
 }
 

@@ -10,8 +10,6 @@
 - **What is a group of customers?** Taken as those whose releases would lose the same things.
 - **Are screens secret?** Taken as no, since an installed app can't keep a credential. Anyone may
   fetch one, so a screen shouldn't hold anything private.
-- **May a component that's in use stop requiring a property?** Taken as yes, so an old app may be
-  sent a part without a property that it expects.
 - **Should a later fallback be tried if the first loses something essential?** Taken as no, so the
   screen is refused. Trying the next would accept more screens, but two parts of one component could
   then look different on the same release.
@@ -33,7 +31,8 @@
 5. Only engineers change components, only designers change screens, and only release managers
    change releases.
 6. A change that I was told is saved survives a crash.
-7. However a component is changed while it's used, whether it takes children stays the same.
+7. However a component is changed while it's used, whether it takes children and which properties it
+   requires stay the same.
 
 ## Other rules
 - A name or an id is 1 to 64 letters, digits, underscores or hyphens, and its case matters. Each part
@@ -42,12 +41,9 @@
 - Versions 4, 4.0 and 4.0.0 are the same release.
 - A component has to be registered before a fallback or a screen uses it.
 - A component is used while a stored screen or another component's fallback has it. Then it can't be
-  removed, start or stop taking children, lose a property, change a property's type or make one
-  required. A new property has to be optional and list its releases. To retire a property, give it
-  `"releases": {}`.
-- A required property can become optional only once every essential part of that component lists it
-  in `essential_properties`. Checking that reads those screens, and gets 422 `over_cpu` if nearly all
-  2,000 are packed with properties.
+  removed, start or stop taking children, lose a property, or change a property's type or whether
+  it's required. A new property has to be optional and list its releases. To retire an optional
+  property, give it `"releases": {}`.
 - A fallback can place the children at most once, and can't fill a required property from an
   optional one.
 - Listing `essential_properties` makes a part essential.

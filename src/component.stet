@@ -104,17 +104,6 @@ pub fn Component.check_extended_by(self, next: Component, own_name: Name, user: 
   }
 }
 
-// The properties that this component requires, and `next` doesn't.
-pub fn Component.relaxed_by(self, next: Component) -> List<Name> {
-  claim every name, was in @properties {
-    if was.required and next.properties.get(name)?.required != true { result.has(name) }
-  }
-
-  @properties
-    .filter((name, was) => was.required and next.properties.get(name)?.required != true)
-    .keys()
-}
-
 fn Component.breaking_change(self, next: Component, own_name: Name) -> Text? {
   claim if result is none { is_extended_by(self, next) and has_same_shape(self, next) }
 
@@ -125,6 +114,7 @@ fn Component.breaking_change(self, next: Component, own_name: Name) -> Text? {
     now = next.properties.get(name) else return "{name} can't be removed"
     if now.kind != was.kind { return "{name} can't change its type" }
     if now.required and not was.required { return "{name} can't become required" }
+    if was.required and not now.required { return "{own_name}'s {name} can't become optional" }
   }
 
   // Otherwise the apps that are already installed would be taken to know the new property.

@@ -250,25 +250,15 @@ test "an essential part can't be emptied by making its required property optiona
   })
 }
 
-test "a required property can become optional once each essential part lists it" with scenarios {
+test "an optional property can't be retired while a part lists it as essential" with scenarios {
   with_server(() => {
     register_samples()
-    expect put_release("ios/1").status() == 201
-    label = `"component":"Label","properties":{"text":"$5"}`
-    plain = `{"id":"plain",` + label + "}"
-    listed = `{"id":"listed",` + label + `,"essential_properties":["text"]}`
-    marked = `{"id":"marked",` + label + `,"essential":true}`
-    expect put_screen("a", [plain, listed]).status() == 201
-    expect put_screen("b", [listed, marked]).status() == 201
+    expect put_release("ios/2").status() == 201
+    label = `{"id":"a","component":"Label","properties":{"text":"$5","size":2},`
+      + `"essential_properties":["size"]}`
+    expect put_screen("pay", [label]).status() == 201
 
-    optional = engineer().get("/components/Label").body.replace(`,"required":true`, "")
-    expect put_component("Label", optional).text_at("message")
-      == "part marked of screen b is essential, so text has to stay required "
-        + "until the part lists it in essential_properties"
-
-    expect put_screen("b", [listed]).status() == 200
-    expect put_component("Label", optional).status() == 200
-    retired = optional.replace(`"type":"text"`, `"type":"text","releases":{}`)
+    retired = engineer().get("/components/Label").body.replace(`{"ios":{"from":"2.0.0"}}`, `{}`)
     expect put_component("Label", retired).text_at("error") == "essential_lost"
   })
 }

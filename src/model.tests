@@ -216,18 +216,6 @@ fn only_extends(was: Component, now: Component) -> Bool {
     })
 }
 
-// Each value of a stored screen that has to reach the app.
-fn Model.vital_values(self) -> Set<(Name, Name, Name)> {
-  var values = Set<(Name, Name, Name)>()
-  for name, screen in @screens {
-    for part in parts_in(screen.root) {
-      for key in @vital_keys(part) { values.add((name, part.id, key)) }
-    }
-  }
-
-  values
-}
-
 // Makes the change, and returns why it should be refused.
 fn Model.apply(edit self, change: Change) -> Reason? {
   match change {
@@ -237,9 +225,7 @@ fn Model.apply(edit self, change: Change) -> Reason? {
     :remove_screen(name) => @screens.swap_remove(name)
     :put_component(name, component) => {
       if @is_used(name) and not only_extends(@components[name], component) { return :in_use }
-      promised = @vital_values()
       @components[name] = component
-      if not @vital_values().has_all(promised) { return :in_use }
     }
     :remove_component(name) => {
       if @is_used(name) { return :in_use }

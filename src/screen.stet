@@ -7,7 +7,6 @@ import ./fit { fits, fits_component }
 import ./need { Aspect, Need }
 import ./order { ids_of_parts, part_ids }
 import ./refusal
-import ./survival { is_essential_in }
 
 pub const max_bytes = 131_072
 const max_parts = 500
@@ -109,28 +108,6 @@ fn Part.add_components(self, edit names: Set<Name>) {
 }
 
 pub fn Part.is_essential(self) -> Bool { @essential or not @essential_properties.is_empty() }
-
-// Finds an essential part of this component that doesn't list one of these properties as essential.
-// Returns the part's id and that property.
-pub fn Part.find_unlisted(self, component: Name, properties: [Name]) -> (Name, Name)? {
-  claim every part: Part {
-    if result is none and is_essential_in(self, part) and part.component == component {
-      every name in properties { part.essential_properties.has(name) }
-    }
-  }
-
-  if @component == component and @is_essential() {
-    for name in properties {
-      if not @essential_properties.has(name) { return (@id, name) }
-    }
-  }
-
-  for child in @children {
-    if child.find_unlisted(component, properties) is some(found) { return found }
-  }
-
-  none
-}
 
 pub data PartNeed { part: Name, need: Need }
 

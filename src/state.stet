@@ -139,7 +139,6 @@ pub fn State.put_component(edit self, name: Name, component: Component) {
   proof survival.essentials_are_indexed()
   if @screen_using(name) is some(user) {
     @catalog.components[name].check_extended_by(component, name, "screen {user}")
-    @check_can_be_optional(name, @catalog.components[name].relaxed_by(component))
   }
 
   catalog = @catalog.including(name, component)
@@ -151,33 +150,6 @@ pub fn State.put_component(edit self, name: Name, component: Component) {
   }
 
   @catalog = Frozen.of(catalog)
-}
-
-// An essential part is only sure of a property that's required, or that it lists. So one can stop
-// being required only once every essential part of the component lists it.
-fn State.check_can_be_optional(self, component: Name, properties: [Name]) {
-  claim if fails { fails Refusal { reason: :in_use, .. } }
-  claim every name: Text, part: Part {
-    if succeeds
-        and @screens.row(name) is some(screen)
-        and is_essential_in(screen.root, part)
-        and part.component == component {
-      every property in properties { part.essential_properties.has(property) }
-    }
-  }
-
-  if properties.is_empty() { return }
-  proof survival.essentials_are_indexed()
-  need = Need { component, aspect: :required_properties }
-  for name in @screens.all_with_key(it => it.need, need.key()).keys() {
-    screen = @screens.get(name) else panic("an index lists a screen that isn't stored")
-    (part, property) = screen.root.find_unlisted(component, properties) else continue
-    fail Refusal {
-      reason: :in_use,
-      message: "part {part} of screen {name} is essential, so {property} has to stay required "
-        + "until the part lists it in essential_properties",
-    }
-  }
 }
 
 pub fn State.remove_component(edit self, name: Name) {

@@ -1,10 +1,9 @@
 // What it means for an essential part to survive. Only claims use this.
 import ./component { Name, Value }
 import ./drawing { shows }
-import ./essentials { has_component, has_essentials, has_need, is_essential, is_vital }
+import ./essentials { has_component, has_essentials, is_essential, is_vital }
 import ./filling { places_children_once }
 import ./known { App }
-import ./need { Need }
 import ./rewrite { Node }
 import ./screen { Part }
 import ./telling
@@ -59,21 +58,15 @@ pub proof fn essential_is_noticed(tree: Part, wanted: Part) {
   claim if is_essential_in(tree, wanted) { has_essentials(tree) }
 }
 
-// The screens' indexes find every essential part.
+// The screens' index of components finds every essential part.
 pub proof fn essentials_are_indexed() {
   claim every tree: Part, wanted: Part {
-    if is_essential_in(tree, wanted) {
-      has_component(tree, wanted.component)
-        and has_need(tree, Need { component: wanted.component, aspect: :required_properties })
-    }
+    if is_essential_in(tree, wanted) { has_component(tree, wanted.component) }
   } by {
     essential_is_indexed(tree, wanted)
   }
 }
 
 proof fn essential_is_indexed(tree: Part, wanted: Part) {
-  claim if is_essential_in(tree, wanted) {
-    has_component(tree, wanted.component)
-      and has_need(tree, Need { component: wanted.component, aspect: :required_properties })
-  }
+  claim if is_essential_in(tree, wanted) { has_component(tree, wanted.component) }
 }

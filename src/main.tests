@@ -361,6 +361,50 @@ test "a new component can take children in place of one that's used" with scenar
   })
 }
 
+// Sends the record at this path back as it's shown, and expects it to read the same afterwards.
+fn check_sent_back(by: TestClient, path: Str) {
+  shown = by.get(path).body
+  if path.starts_with("/screens/") { expect by.post("/previews", shown).status() == 200 }
+  expect by.put(path, shown).status() == 200
+  expect by.get(path).body == shown
+
+  kill()
+  start([])
+  expect by.get(path).body == shown
+}
+
+// Publishes a Column of 499 Labels, each with this many letters.
+fn put_terms(letters: Int) -> Reply {
+  label = `{"id":"ID","component":"Label","properties":{"text":"` + "x".repeat(letters) + `"}}`
+  labels = List.filled_by(499, number => label.replace("ID", "p{number}"))
+  put_screen("terms", [labels.join(",")])
+}
+
+test "a large screen can be previewed and saved as it's shown" with scenarios {
+  with_banner(() => {
+    expect put_terms(letters: 190).status() == 201
+    check_sent_back(designer(), "/screens/terms")
+  })
+}
+
+test "a large component can be saved as it's shown" with scenarios {
+  with_banner(() => {
+    columns = List<Text>.filled(199, `{"component":"Column"}`).join(",")
+    fallbacks = List.filled(4, `{"component":"Column","children":[` + columns + "]}").join(",")
+    grid = `{"releases":{"ios":{"from":"3.0"}},"fallbacks":[` + fallbacks + "]}"
+    expect put_component("Grid", grid).status() == 201
+    check_sent_back(engineer(), "/components/Grid")
+  })
+}
+
+test "a screen that's too large isn't saved" with scenarios {
+  with_banner(() => {
+    refused = put_terms(letters: 2_000)
+    expect refused.status() == 413 and refused.text_at("error") == "too_large"
+    expect designer().get("/screens/terms").status() == 404
+  })
+}
+
 test "of a screen and a release that clash, only the first to arrive is saved" with scenarios {
   with_server(() => {
     register_samples()

@@ -405,6 +405,84 @@ test "a screen that's too large isn't saved" with scenarios {
   })
 }
 
+// Saves `padded(letters)` with as many letters as the server takes, which has to be fewer than
+// `too_many`. Returns the size of the smallest body that it refused.
+fn put_largest(by: TestClient, path: Str, too_many: Int, padded: fn(Int) -> Text) -> Int {
+  expect by.put(path, padded(0)).status() == 201
+  expect by.put(path, padded(too_many)).status() == 413
+  var accepted = 0, refused = too_many
+  while refused - accepted > 1 {
+    letters = (accepted + refused) / 2
+    reply = by.put(path, padded(letters))
+    if reply.status() == 200 {
+      accepted = letters
+    } else {
+      expect reply.status() == 413 and reply.text_at("error") == "too_large"
+      refused = letters
+    }
+  }
+
+  padded(refused).size
+}
+
+type ColumnCount = Int where 0 <= it <= 498
+
+test "the largest screen of any shape can be sent back, and 128 KiB is never too large" (
+  columns: ColumnCount,
+  letter: Char,
+) with scenarios {
+  set_time_limit(120s)
+  empty = List.filled_by(columns, i => `{"id":"ID","component":"Column"}`.replace("ID", "p{i}"))
+  with_banner(() => {
+    refused_size = put_largest(designer(), "/screens/home", 300_000, letters => {
+      text = json.quote("{letter}".repeat(letters))
+      label = `{"id":"text","component":"Label","properties":{"text":` + text + "}}"
+      samples.column_of([(empty + [label]).join(",")])
+    })
+
+    expect refused_size > 128 * 1024
+    check_sent_back(designer(), "/screens/home")
+  })
+}
+
+// With fewer Labels in each fallback, a component couldn't be made too large.
+type LabelCount = Int where 30 <= it <= 99
+type PropertyCount = Int where 0 <= it <= 32
+
+// Has four fallbacks, each of as many Columns as fit beside its Labels, which share the letters.
+fn padded_component(labels: Int, properties: Int, letters: Int) -> Text {
+  fallbacks = List.filled_by(4, fallback => {
+    pieces = List.filled_by(labels, label => {
+      text = "x".repeat((letters + fallback * labels + label) / (4 * labels))
+      `{"component":"Label","properties":{"text":{"value":"` + text + `"}}}`
+    }) + List<Text>.filled(199 - 2 * labels, `{"component":"Column"}`)
+
+    `{"component":"Column","children":[` + pieces.join(",") + "]}"
+  })
+
+  listed = List.filled_by(properties, number => json.quote("p{number}") + `:{"type":"text"}`)
+  `{"releases":{},"properties":{`
+    + listed.join(",")
+    + `},"fallbacks":[`
+    + fallbacks.join(",")
+    + "]}"
+}
+
+test "the largest component of any shape can be sent back, and 32 KiB is never too large" (
+  labels: LabelCount,
+  properties: PropertyCount,
+) with scenarios {
+  set_time_limit(120s)
+  with_banner(() => {
+    refused_size = put_largest(engineer(), "/components/Grid", 4 * labels * 256, letters => {
+      padded_component(labels, properties, letters)
+    })
+
+    expect refused_size > 32 * 1024
+    check_sent_back(engineer(), "/components/Grid")
+  })
+}
+
 test "of a screen and a release that clash, only the first to arrive is saved" with scenarios {
   with_server(() => {
     register_samples()

@@ -1,5 +1,6 @@
 // Makes random changes to a State, and compares it with a slow model that's written from the spec.
 // The model shares the program's data types, and calls none of its functions.
+import json
 import random
 import ./component { Component, Kind, Name, Value }
 import ./coverage { Survey }
@@ -290,6 +291,21 @@ fn check_screen(state: State, model: Model, screen: Screen) {
   }
 }
 
+// Each record, read back from the JSON that it's shown as, is accepted and is shown the same.
+fn check_sent_back(take state: State, model: Model) {
+  for name, component in model.components {
+    shown = json.encode_deep(component)
+    state.put_component(name, json.decode_strict<Component>(shown))
+    expect json.encode_deep(state.catalog.components[name]) == shown
+  }
+
+  for name, screen in model.screens {
+    shown = json.encode_deep(screen)
+    state.put_screen(name, json.decode_strict<Screen>(shown))
+    expect state.screens.get(name) is some(stored) and json.encode_deep(stored) == shown
+  }
+}
+
 // Tries 80 changes on both, and returns how each ended, as in "put_screen invalid".
 fn compare_with_model(seed: u64) -> List<Text> {
   var rng = random.new(seed), state = State {}, model = Model {}, outcomes = List<Text>()
@@ -303,6 +319,7 @@ fn compare_with_model(seed: u64) -> List<Text> {
 
     expect state.catalog.components == model.components
     if step % 20 == 0 {
+      check_sent_back(copy state, model)
       for name, screen in model.screens {
         expect state.screens.get(name) == screen
         check_screen(state, model, screen)

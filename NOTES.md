@@ -33,6 +33,8 @@
 6. A change that I was told is saved survives a crash.
 7. However a component is changed while it's used, whether it takes children and which properties it
    requires stay the same.
+8. A screen or a component that I read and send back unchanged is accepted, and reads the same
+   afterwards.
 
 ## Other rules
 - A name or an id is 1 to 64 letters, digits, underscores or hyphens, and its case matters. Each part
@@ -53,8 +55,8 @@
   restart.
 - The server holds at most 2,000 releases, 500 components and 2,000 screens, and answers 409 past
   those.
-- A screen has at most 500 parts, 20 levels and 128 KiB.
-- A component has at most 32 properties, 4 fallbacks and 32 KiB. Followed to their end, its fallbacks
-  can grow to at most 12 levels, and 200 pieces and properties. A fixed value has at most 256 bytes.
-- The limits in KiB count what's sent. A record is shown with its defaults filled in, so a large one
-  may need those taken out before it can be sent back.
+- A screen has at most 500 parts and 20 levels.
+- A component has at most 32 properties and 4 fallbacks. Followed to their end, its fallbacks can grow
+  to at most 12 levels, and 200 pieces and properties. A fixed value has at most 256 bytes.
+- A screen has at most 192 KiB and a component 64 KiB, both as it's sent and as it's shown, with its
+  defaults filled in. Past that, saving or previewing it gets 413 `too_large`.

@@ -1,10 +1,11 @@
 // All of the registered components, and the rules for changing them.
 import server/store
-import ./component { Component, Kind, Name }
+import ./component { Component, Kind, Name, max_bytes }
 import ./fallback { Piece }
 import ./filling { places_children_once, slots_in }
 import ./fit { has_same_shape }
 import ./refusal { Refusal }
+import ./reply
 
 // A fallback that uses another multiplies the size of a reply, so these limit how far one component
 // can grow. With the limit on a screen's depth, a reply is at most 240 components deep.
@@ -132,6 +133,7 @@ pub fn Catalog.including(self, name: Name, component: Component) -> Catalog {
 
   catalog = Catalog.of(components.into_list())
   catalog.check_growth()
+  reply.check_size(component, max_bytes)
   catalog
 }
 

@@ -5,6 +5,9 @@ import ./fit { has_same_shape, is_extended_by }
 import ./refusal { Refusal }
 import ./release { Support }
 
+// Both as it's sent and as it's shown. Defaults add up to 26 KB, so a body of 32 KiB always fits.
+pub const max_bytes = 64 * 1024
+
 // The name of a component, a property, a screen or a part.
 pub type Name = Text where is_name(it), "must be 1 to 64 letters, digits, underscores or hyphens"
 

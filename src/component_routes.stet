@@ -4,7 +4,7 @@ import json { Json }
 import server/http { Request, Response, SignedIn }
 import server/verbs { Verbs }
 import ./access { Engineer }
-import ./component { Component, Name }
+import ./component { Component, Name, max_bytes }
 import ./refusal { Refusal }
 import ./reply
 import ./state { database }
@@ -12,10 +12,12 @@ import ./state { database }
 pub fn add_routes(edit router: http.Router<Text>) {
   router.read("GET /components", list)
   router.read("GET /components/:name", show)
-
-  // allow(mass-assignment): an engineer sets every field of a component.
-  router.write("PUT /components/:name", put)
   router.write("DELETE /components/:name", delete)
+
+  router.with(http.Options { max_body: max_bytes }, group => {
+    // allow(mass-assignment): an engineer sets every field of a component.
+    group.write("PUT /components/:name", put)
+  })
 }
 
 data ComponentList is Json { components: List<Name> }

@@ -7,8 +7,10 @@ import ./fit { fits, fits_component }
 import ./need { Aspect, Need }
 import ./order { ids_of_parts, part_ids }
 import ./refusal
+import ./reply
 
-pub const max_bytes = 131_072
+// Both as it's sent and as it's shown. Defaults add up to 37 KB, so a body of 128 KiB always fits.
+pub const max_bytes = 192 * 1024
 const max_parts = 500
 const max_levels = 20
 
@@ -34,6 +36,7 @@ pub fn Screen.check(self, catalog: Catalog) {
 
   var ids = Set<Name>()
   @root.check(catalog, 1, edit ids)
+  reply.check_size(self, max_bytes)
 }
 
 fn Part.check(self, catalog: Catalog, level: Int, edit ids: Set<Name>) {

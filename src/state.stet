@@ -128,8 +128,8 @@ pub fn State.put_component(edit self, name: Name, component: Component) {
   claim if fails { identical(self, old self) }
   claim if succeeds { identical(@catalog.components.get(name), some(component)) }
 
-  // If no screen would be lost, it can only be refused for a fault in its fallbacks, or for being
-  // in use.
+  // If no screen would be lost, it can only be refused for its size, for a fault in its fallbacks,
+  // or for being in use.
   claim if (old self).is_valid()
       and (old @catalog).including(name, component) returns next
       and (old self).can_use(next) {

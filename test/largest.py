@@ -83,7 +83,7 @@ def fetch_most_grown():
         tower = {"id": f"level{level}", "component": "Deep", "children": [tower]}
     row = [{"id": f"part{i}", "component": "Wide"} for i in range(PARTS - 1)]
     for root in (tower, {"id": "row", "component": "Box", "children": row},
-                 {"id": "long", "component": "Echo", "properties": {"text": "x" * 130_000}}):
+                 {"id": "long", "component": "Echo", "properties": {"text": "x" * 196_000}}):
         call("publish", "designer", "PUT", "/screens/grown", {"root": root}, 201)
         call("fetch most grown", None, "GET", "/apps/ios/0/screens/grown")
         call("delete", "designer", "DELETE", "/screens/grown", status=204)

@@ -1,27 +1,5 @@
 # Notes
 
-## Open questions about the spec
-- **Is a part lost if it appears without its content?** Taken as yes. An essential part needs its
-  required properties, and any that the designer names, to reach the app.
-- **What if a later change would break a screen that was accepted?** The change is refused, whether
-  it edits a component or starts supporting a release.
-- **What does a release that's no longer supported get?** The screen if its essential parts all
-  survive, and otherwise an answer that tells it to update.
-- **What is a group of customers?** Taken as those whose releases would lose the same things.
-- **Are screens secret?** Taken as no, since an installed app can't keep a credential. Anyone may
-  fetch one, so a screen shouldn't hold anything private.
-- **Should a later fallback be tried if the first loses something essential?** Taken as no, so the
-  screen is refused. Trying the next would accept more screens, but two parts of one component could
-  then look different on the same release.
-- **Does marking a container as essential protect what's inside it?** Taken as no. An essential form
-  whose fallback has no place for children is sent empty, unless its fields are marked too.
-- **What does a release that nobody recorded get?** No screen, so a hotfix has to be recorded before
-  it ships. It could instead be served by the components' version ranges alone.
-- **Should a reply's size be limited?** Only through the limits below. A screen that's built to reach
-  them makes a reply of 15 to 130 MB, which anyone may fetch, and many such fetches slow other apps.
-  A screen's loss report isn't paged, and gets 507 if it runs to millions of entries. A cap would
-  refuse some screens, and pages would change the API.
-
 ## Rules that must always hold
 1. My app is never sent a component or a property that its release doesn't know.
 2. No stored screen loses an essential part on a supported release, and no app is ever sent a screen
@@ -48,7 +26,18 @@
   property, give it `"releases": {}`.
 - A fallback can place the children at most once, and can't fill a required property from an
   optional one.
-- Listing `essential_properties` makes a part essential.
+- An essential part counts as lost unless its required properties, and any that it lists in
+  `essential_properties`, reach the app. Listing any makes a part essential.
+- Marking a container as essential doesn't protect the parts inside it.
+- A release gets the first fallback that it can draw. If that loses something essential, a later one
+  isn't tried, so the screen is refused.
+- A change that would break a stored screen is refused, whether it edits a component or starts
+  supporting a release.
+- A release that's no longer supported gets a screen if its essential parts all survive, and is
+  otherwise told to update.
+- A release that nobody recorded gets no screen, so a hotfix has to be recorded before it ships.
+- Anyone may fetch a screen, so it shouldn't hold anything private.
+- A group of customers is those whose releases would lose the same things.
 - A refusal names one loss. `POST /previews` shows them all.
 - A `PUT` replaces the whole record, and the last one wins. There are no drafts and no history.
 - A token has one role, so someone with two roles needs two tokens. A change of tokens takes a
@@ -56,7 +45,10 @@
 - The server holds at most 2,000 releases, 500 components and 2,000 screens, and answers 409 past
   those.
 - A screen has at most 500 parts and 20 levels.
-- A component has at most 32 properties and 4 fallbacks. Followed to their end, its fallbacks can grow
-  to at most 12 levels, and 200 pieces and properties. A fixed value has at most 256 bytes.
+- A component has at most 32 properties and 4 fallbacks. Followed to their end, its fallbacks can
+  grow to at most 12 levels, and 200 pieces and properties. A fixed value has at most 256 bytes.
 - A screen has at most 192 KiB and a component 64 KiB, both as it's sent and as it's shown, with its
   defaults filled in. Past that, saving or previewing it gets 413 `too_large`.
+- A reply's size has no limit but those above. A screen that's built to reach them makes a reply of 15
+  to 130 MB, or gets 500 `over_cpu`, and many such fetches slow other apps. A screen's loss report
+  isn't paged, and gets 507 if it runs to millions of entries.

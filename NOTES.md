@@ -4,6 +4,7 @@
 1. My app is never sent a component or a property that its release doesn't know.
 2. No stored screen loses an essential part on a supported release, and no app is ever sent a screen
    without one. No change to a component lets my essential part go without a value that it needed.
+   An essential part is kept if its alternative reaches the app, which never goes for a part inside it.
 3. Fallbacks never loop.
 4. The parts that survive are in the order that I designed, and none appears twice.
 5. Only engineers change components, only designers change screens, and only release managers
@@ -13,26 +14,33 @@
    requires stay the same.
 8. A screen or a component that I read and send back unchanged is accepted, and reads the same
    afterwards.
+9. In my part's place an app gets the part, one whole alternative, or nothing: never two of them, and
+   never a piece of an alternative.
+10. A release that can draw my part and keep what's essential in it never gets its alternative.
 
 ## Other rules
 - A name or an id is 1 to 64 letters, digits, underscores or hyphens, and its case matters. Each part
-  has an id that's unique in its screen. A rebuilt part keeps its id, and the nodes that its fallback
-  adds have none.
+  has an id that's unique in its screen, even among the parts of alternatives. A rebuilt part keeps
+  its id, and the nodes that its fallback adds have none.
 - Versions 4, 4.0 and 4.0.0 are the same release.
 - A component has to be registered before a fallback or a screen uses it.
-- A component is used while a stored screen or another component's fallback has it. Then it can't be
-  removed, start or stop taking children, lose a property, or change a property's type or whether
-  it's required. A new property has to be optional and list its releases. To retire an optional
-  property, give it `"releases": {}`.
+- A component is used while a stored screen or another component's fallback has it, even in an
+  alternative that no release gets. Then it can't be removed, start or stop taking children, lose a
+  property, or change a property's type or whether it's required. A new property has to be optional
+  and list its releases. To retire an optional property, give it `"releases": {}`.
 - A fallback can place the children at most once, and can't fill a required property from an
   optional one.
 - An essential part counts as lost unless its required properties, and any that it lists in
   `essential_properties`, reach the app. Listing any makes a part essential.
 - Marking a container as essential doesn't protect the parts inside it.
 - A release gets the first fallback that it can draw. If that loses something essential, a later one
-  isn't tried, so the screen is refused.
+  isn't tried, so the screen is refused unless one of the part's alternatives will do.
+- An alternative is still whole if a fallback leaves out just its `"children"` marker. The part's
+  children are then dropped, so that alternative is passed over if any part among them is essential.
+- `"children"` can only stand among the children of an alternative's part. Anywhere else, even as a
+  whole alternative, it's malformed and gets 400. The marker isn't a part, and has no level of its own.
 - A change that would break a stored screen is refused, whether it edits a component or starts
-  supporting a release.
+  supporting a release. One that only moves a release to an alternative, or between two, is accepted.
 - A release that's no longer supported gets a screen if its essential parts all survive, and is
   otherwise told to update.
 - A release that nobody recorded gets no screen, so a hotfix has to be recorded before it ships.
@@ -44,7 +52,8 @@
   restart.
 - The server holds at most 2,000 releases, 500 components and 2,000 screens, and answers 409 past
   those.
-- A screen has at most 500 parts and 20 levels.
+- A screen has at most 500 parts, counting those of its alternatives, and 20 levels whichever
+  alternatives are chosen. A part has at most 3 alternatives.
 - A component has at most 32 properties and 4 fallbacks. Followed to their end, its fallbacks can
   grow to at most 12 levels, and 200 pieces and properties. A fixed value has at most 256 bytes.
 - A screen has at most 192 KiB and a component 64 KiB, both as it's sent and as it's shown, with its

@@ -483,6 +483,160 @@ test "the largest component of any shape can be sent back, and 32 KiB is never t
   })
 }
 
+// Releases 1.0, 2.0 and 3.0 are supported, and each knows more of these components than the last.
+fn with_checkout(scene: fn()) {
+  with_server(() => {
+    for major in 1..=3 { expect put_release("ios/{major}.0").status() == 201 }
+    for (name, definition) in [
+      ("Column", known_from("1.0", `"takes_children":true`)),
+      ("Button", known_from("1.0", titled)),
+      ("Label", known_from("1.0", bold_text)),
+      ("Image", known_from("2.0")),
+      ("Map", known_from("3.0")),
+      ("Wallet", known_from("3.0")),
+      ("Tabs", known_from("3.0", `"takes_children":true`)),
+      ("Rating", known_from("3.0", rated)),
+    ] {
+      expect put_component(name, definition).status() == 201
+    }
+
+    scene()
+  })
+}
+
+fn known_from(version: Str, fields: Str = `"fallbacks":[]`) -> Text {
+  `{"releases":{"ios":{"from":"` + version + `"}},` + fields + "}"
+}
+
+const titled = `"properties":{"title":{"type":"text","required":true}}`
+
+const bold_text = `"properties":{"text":{"type":"text","required":true},`
+  + `"bold":{"type":"boolean","releases":{"ios":{"from":"2.0"}}}}`
+
+const rated = `"properties":{"stars":{"type":"number","required":true}},`
+  + `"fallbacks":[{"component":"Label","properties":{"text":{"value":"Rated"}}}]`
+
+// These write a part's JSON, and its fields.
+fn part_of(id: Str, component: Str, fields: [Str] = []) -> Text {
+  `{"id":"` + id + `","component":"` + component + `"` + fields.map(it => ",{it}").join("") + "}"
+}
+
+fn label_of(id: Str, fields: [Str] = []) -> Text {
+  part_of(id, "Label", [`"properties":{"text":"Hi"}`] + fields)
+}
+
+fn holding(children: [Str]) -> Text { `"children":[` + children.join(",") + "]" }
+fn offering(alternatives: [Str]) -> Text { `"alternatives":[` + alternatives.join(",") + "]" }
+
+const essential = `"essential":true`
+const marker = `"children"`
+
+fn put_home(root: Str) -> Reply { designer().put("/screens/home", `{"root":` + root + "}") }
+fn preview_of(root: Str) -> Reply { designer().post("/previews", `{"root":` + root + "}") }
+
+fn is_refused(reply: Reply, status: Int, code: Str) -> Bool {
+  reply.status() == status and reply.text_at("error") == code
+}
+
+const delivery = `{"id":"page","component":"Column","children":[`
+  + `{"id":"map","component":"Map","alternatives":[{"id":"photo","component":"Image"},`
+  + `{"id":"street","component":"Label","properties":{"text":"12 High St"}}]},`
+  + `{"id":"eta","component":"Label","properties":{"text":"Due at 6"}}]}`
+
+test "alternatives are shown in a form that can be sent back" with scenarios {
+  with_checkout(() => {
+    expect put_home(delivery).status() == 201
+    shown = designer().get("/screens/home")
+    expect shown.text_at("root.children.0.alternatives.1.properties.text") == "12 High St"
+    expect shown.body.count("alternatives") == 1
+    check_sent_back(designer(), "/screens/home")
+  })
+}
+
+test "a part with no alternatives is shown without the field" with scenarios {
+  with_checkout(() => {
+    expect put_home(part_of("page", "Column", [offering([])])).body
+      == `{"root":{"id":"page","component":"Column","properties":{},"essential":false,`
+        + `"essential_properties":[],"children":[]}}`
+  })
+}
+
+// A Column of this many Labels.
+fn column_of_labels(count: Int) -> Text {
+  part_of("list", "Column", [holding([List.filled_by(count, i => label_of("p{i}")).join(",")])])
+}
+
+test "an alternative that breaks a rule is neither saved nor previewed" with scenarios {
+  with_checkout(() => {
+    for alternatives in [
+      ["a", "b", "c", "d"].map(id => label_of(id)).join(","),
+      label_of("map"),
+      part_of("a", "Label"),
+      label_of("a", [essential]),
+      label_of("a", [`"essential_properties":["text"]`]),
+      label_of("a", [offering([label_of("b")])]),
+      part_of("a", "Column", [holding([marker])]),
+      column_of_labels(499),
+    ] {
+      map = part_of("map", "Map", [offering([alternatives])])
+      expect is_refused(put_home(map), 422, "invalid")
+      expect is_refused(preview_of(map), 422, "invalid")
+    }
+
+    expect designer().get("/screens/home").status() == 404
+    expect preview_of(part_of("map", "Map", [offering([column_of_labels(498)])])).status() == 200
+  })
+}
+
+test "the marker is malformed anywhere but among an alternative's children" with scenarios {
+  with_checkout(() => {
+    for field in [holding([marker]), offering([marker])] {
+      expect put_home(part_of("page", "Column", [field])).status() == 400
+    }
+  })
+}
+
+test "alternatives count toward a screen's size as it's shown" with scenarios {
+  with_checkout(() => {
+    refused_size = put_largest(designer(), "/screens/home", 300_000, letters => {
+      long = column_of_labels(497)
+      text = label_of("text").replace("Hi", "x".repeat(letters))
+      `{"root":` + part_of("page", "Column", [offering([long, text])]) + "}"
+    })
+
+    expect 128 * 1024 < refused_size < 192 * 1024
+    check_sent_back(designer(), "/screens/home")
+  })
+}
+
+// Columns inside each other, to this many levels.
+fn tower(levels: Int) -> Text {
+  if levels == 0 {
+    ""
+  } else {
+    part_of("p{levels}", "Column", [holding([tower(levels - 1)])])
+  }
+}
+
+test "a screen has at most 20 levels, whichever alternatives are chosen" with scenarios {
+  with_checkout(() => {
+    inner = part_of("inner", "Column", [holding([marker])])
+    nested = offering([part_of("outer", "Column", [holding([inner])])])
+    expect preview_of(part_of("tabs", "Tabs", [nested, holding([tower(18)])])).status() == 200
+    too_deep = put_home(part_of("tabs", "Tabs", [nested, holding([tower(19)])]))
+    expect is_refused(too_deep, 422, "invalid")
+  })
+}
+
+test "a component in an alternative is used, even if no release gets it" with scenarios {
+  with_checkout(() => {
+    expect put_home(label_of("a", [offering([part_of("b", "Image")])])).status() == 201
+    expect is_refused(engineer().delete("/components/Image"), 409, "in_use")
+    container = known_from("2.0", `"takes_children":true`)
+    expect is_refused(put_component("Image", container), 409, "in_use")
+  })
+}
+
 test "of a screen and a release that clash, only the first to arrive is saved" with scenarios {
   with_server(() => {
     register_samples()
@@ -698,6 +852,10 @@ fn set_up_team(name: Str) -> Customer {
   label = `{"id":"a","component":"Label","properties":{"text":"a"},"essential_properties":["text"]}`
   _ = put_screen(name, [essential_map, label])
   _ = designer().put("/screens/{name}Note", `{"root":` + label + "}")
+  box = `{"id":"box","component":"Column","properties":{},"essential":false,`
+    + `"essential_properties":[],"children":["children"],"alternatives":[]}`
+  _ = designer()
+    .put("/screens/{name}Page", `{"root":` + part_of("page", "Column", [offering([box])]) + "}")
   _ = designer().post("/previews", samples.column_of([essential_map]))
   _ = fetch("ios/3", name)
   _ = manager().get("/releases/ios/1/losses")

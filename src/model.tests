@@ -2,6 +2,7 @@
 // The model shares the program's data types, and calls none of its functions.
 import json
 import random
+import ./alternative { Alternative }
 import ./component { Component, Kind, Name, Value }
 import ./coverage { Survey }
 import ./random_changes { Change, every_release, random_change, versions }
@@ -79,6 +80,18 @@ fn nodes_in(node: Node) -> List<Node> { [node] + node.children.flat_map(child =>
 
 fn pieces_in(piece: Piece) -> List<Piece> {
   [piece] + piece.children.flat_map(child => if child is :piece(it) { pieces_in(it) } else { [] })
+}
+
+fn offered(part: Part) -> [Alternative] { part.offer.value.alternatives }
+
+// An alternative's own parts.
+fn own_parts(part: Alternative) -> List<Alternative> {
+  [part] + part.children.flat_map(child => if child is :part(it) { own_parts(it) } else { [] })
+}
+
+// The parts of all of the screen's alternatives.
+fn spare_parts(screen: Screen) -> List<Alternative> {
+  parts_in(screen.root).flat_map(part => offered(part).flat_map(it => own_parts(it)))
 }
 
 fn label(part: Name, key: Name) -> Value { :text("{part}.{key}") }
@@ -160,11 +173,25 @@ fn Model.accepts(self, name: Name, settings: [Setting], child_count: Int) -> Boo
 
 fn Model.fits_screen(self, screen: Screen) -> Bool {
   parts = parts_in(screen.root)
-  parts.all(part => {
+  ids = parts.map(it => it.id) + spare_parts(screen).map(it => it.id)
+  ids.all(id => ids.count(other => other == id) == 1) and parts.all(part => {
     settings = part.properties.map((key, value) => fixed_setting(key, value))
     @accepts(part.component, settings, part.children.size)
       and part.essential_properties.all(key => part.properties.has(key))
-      and parts.count(other => other.id == part.id) == 1
+      and offered(part).size <= 3
+      and offered(part).all(it => @fits_alternative(@components[part.component], it))
+  })
+}
+
+fn Model.fits_alternative(self, original: Component, alternative: Alternative) -> Bool {
+  parts = own_parts(alternative)
+  markers = parts.sum(part => part.children.count(child => child is :marker(_)))
+  markers <= (if original.takes_children { 1 } else { 0 }) and parts.all(part => {
+    settings = part.properties.map((key, value) => fixed_setting(key, value))
+    @accepts(part.component, settings, part.children.size)
+      and not part.essential
+      and part.essential_properties.is_empty()
+      and part.offer.value.alternatives.is_empty()
   })
 }
 
@@ -204,7 +231,10 @@ fn Model.fault(self) -> Reason? {
 fn Model.is_used(self, name: Name) -> Bool {
   pieces = @components.values().flat_map(it => it.fallbacks).flat_map(it => pieces_in(it))
   parts = @screens.values().flat_map(it => parts_in(it.root))
-  pieces.any(it => it.component == name) or parts.any(it => it.component == name)
+  spares = @screens.values().flat_map(it => spare_parts(it))
+  pieces.any(it => it.component == name)
+    or parts.any(it => it.component == name)
+    or spares.any(it => it.component == name)
 }
 
 // What NOTES.md allows while a component is used.

@@ -1,7 +1,9 @@
 // Draws random changes for model.tests. Most fit what's already registered, so that many are
 // accepted, and the rest have one thing wrong.
+import format
 import json
 import random { Rng }
+import ./alternative { Alternative, Item, Offer }
 import ./component { Component, Kind, Name, Property, Value }
 import ./fallback { Child, Piece, Source }
 import ./release { Platform, Release, Span, Support, Version }
@@ -190,7 +192,66 @@ fn Palette.part(self, edit rng: Rng, id: Name) -> Part {
     }
   }
 
+  if one_in(edit rng, 3) {
+    count = if one_in(edit rng, 40) { 4 } else { 1 + rng.below(3) }
+    alternatives = List.filled_by(count, number => {
+      @alternative(edit rng, "{id}-{number}", used.takes_children)
+    })
+
+    part.offer = format.Flat(Offer { alternatives })
+  }
+
   part
+}
+
+// Has up to three parts, and usually a marker if its original takes children.
+fn Palette.alternative(self, edit rng: Rng, id: Name, takes_children: Bool) -> Alternative {
+  var root = @alternative_part(edit rng, id)
+  for number in 0..rng.below(3) {
+    inner = @alternative_part(edit rng, "{id}{number}")
+    @insert(edit rng, edit root, :part(inner))
+  }
+
+  usual = if takes_children and not one_in(edit rng, 5) { 1 } else { 0 }
+  markers = if one_in(edit rng, 60) { usual + 1 } else { usual }
+  for _ in 0..markers { @insert(edit rng, edit root, :marker(:children)) }
+  root
+}
+
+// A screen has many of these, so each is seldom wrong.
+fn Palette.alternative_part(self, edit rng: Rng, id: Name) -> Alternative {
+  component = pick(edit rng, if @components.is_empty() { names } else { @components.keys() })
+  var part = Alternative { id, component }
+  for key, property in @components.get(component)?.properties else Map() {
+    if property.required or one_in(edit rng, 2) {
+      part.properties[key] = random_value(edit rng, property.kind)
+    }
+  }
+
+  match rng.below(300) {
+    0 => part.properties[pick(edit rng, keys)] = :text("x")
+    1 => part.properties.clear()
+    2 => part.component = pick(edit rng, names)
+    3 => part.id = "p0"
+    4 => part.essential = true
+    5 => part.essential_properties = part.properties.keys()
+    6 => part.offer = format.Flat(Offer { alternatives: [Alternative { ..part, id: "{id}-" }] })
+    else => {}
+  }
+
+  part
+}
+
+// Puts the item somewhere in the alternative, nearly always inside a part that takes children.
+fn Palette.insert(self, edit rng: Rng, edit part: Alternative, item: Item) {
+  at = rng.below(part.children.size + 1)
+  if at < part.children.size and edit part.children[at] is :part(inner) and one_in(edit rng, 2) {
+    return @insert(edit rng, edit inner, item)
+  }
+
+  if @components.get(part.component)?.takes_children == true or one_in(edit rng, 60) {
+    part.children.insert(at, item)
+  }
 }
 
 pub fn random_change(edit rng: Rng, components: Map<Name, Component>) -> Change {

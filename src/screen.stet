@@ -1,7 +1,9 @@
 // A screen as its designer composed it.
+import format
 import json { Json }
+import ./alternative { Alternative, Offer }
 import ./catalog { Catalog }
-import ./component { Name, Value }
+import ./component { Component, Name, Value }
 import ./essentials { has_component, has_essentials, has_need, screen_has_need }
 import ./fit { fits, fits_component }
 import ./need { Aspect, Need }
@@ -13,6 +15,7 @@ import ./reply
 pub const max_bytes = 192 * 1024
 const max_parts = 500
 const max_levels = 20
+const max_alternatives = 3
 
 pub data Part {
   id: Name,
@@ -23,7 +26,11 @@ pub data Part {
   // These have to reach the app too. Listing any makes the part essential.
   essential_properties: List<Name> = [],
   children: List<Part> = [],
+  offer: format.Flat<Offer> = format.Flat(Offer {}),
 }
+
+// A release that can't be sent the part gets the first of these that will do.
+pub fn Part.alternatives(self) -> [Alternative] { @offer.value.alternatives }
 
 pub data Screen is Json { root: Part }
 
@@ -43,20 +50,9 @@ fn Part.check(self, catalog: Catalog, level: Int, edit ids: Set<Name>) {
   claim if succeeds { fits(self, catalog) }
   claim if succeeds { adds_once(old ids, part_ids(self), ids) }
 
-  if level > max_levels {
-    fail refusal.invalid("a screen has at most {max_levels} levels")
-  }
-
-  if ids.has(@id) { fail refusal.invalid("two parts have the id {@id}") }
-  ids.add(@id)
-  if ids.size > max_parts {
-    fail refusal.invalid("a screen has at most {max_parts} parts")
-  }
-
+  count_part(@id, level, edit ids)
   place = "part {@id}'s {@component}"
-  used = catalog.components.get(@component) else fail refusal.invalid("{place} isn't registered")
-  kinds = Map.of_pairs(@properties.map((name, value) => (name, value.kind())))
-  used.check_use(place, kinds, has_children: not @children.is_empty())
+  used = check_use(catalog, place, @component, @properties, not @children.is_empty())
 
   for name in @essential_properties {
     if not @properties.has(name) {
@@ -65,11 +61,85 @@ fn Part.check(self, catalog: Catalog, level: Int, edit ids: Set<Name>) {
   }
 
   prove fits_component(self, used)
+  @check_alternatives(catalog, used.takes_children, level, edit ids)
+
+  // The children stand at the deepest level that any alternative would put them.
+  depth = @alternatives().filter_map(it => it.marker_depth()).max() else 1
   for at, child in @children {
     invariant adds_once(old ids, [@id] + ids_of_parts(@children[..at]), ids)
 
-    child.check(catalog, level + 1, edit ids)
+    child.check(catalog, level + depth, edit ids)
   }
+}
+
+fn Part.check_alternatives(
+  self,
+  catalog: Catalog,
+  takes_children: Bool,
+  level: Int,
+  edit ids: Set<Name>,
+) {
+  if @alternatives().size > max_alternatives {
+    fail refusal.invalid("part {@id} has more than {max_alternatives} alternatives")
+  }
+
+  for offered in @alternatives() {
+    markers = offered.marker_count()
+    if markers > 1 {
+      fail refusal.invalid("alternative {offered.id} can place the children only once")
+    }
+
+    if markers == 1 and not takes_children {
+      fail refusal.invalid("alternative {offered.id} places children, but part {@id} takes none")
+    }
+
+    check_alternative(offered, catalog, level, edit ids)
+  }
+}
+
+fn check_alternative(part: Alternative, catalog: Catalog, level: Int, edit ids: Set<Name>) {
+  count_part(part.id, level, edit ids)
+  place = "part {part.id}'s {part.component}"
+  _ = check_use(catalog, place, part.component, part.properties, not part.children.is_empty())
+
+  if part.essential or not part.essential_properties.is_empty() {
+    fail refusal.invalid("part {part.id} is in an alternative, so it can't be essential")
+  }
+
+  if not part.offer.value.alternatives.is_empty() {
+    fail refusal.invalid("part {part.id} is in an alternative, so it can't have any of its own")
+  }
+
+  for child in part.children {
+    if child is :part(inner) { check_alternative(inner, catalog, level + 1, edit ids) }
+  }
+}
+
+// Adds a part's id, and fails unless it's new and the screen has room for it at this level.
+fn count_part(id: Name, level: Int, edit ids: Set<Name>) {
+  if level > max_levels {
+    fail refusal.invalid("a screen has at most {max_levels} levels")
+  }
+
+  if ids.has(id) { fail refusal.invalid("two parts have the id {id}") }
+  ids.add(id)
+  if ids.size > max_parts {
+    fail refusal.invalid("a screen has at most {max_parts} parts")
+  }
+}
+
+// Returns the component, and fails unless it can be given these values.
+fn check_use(
+  catalog: Catalog,
+  place: Str,
+  name: Name,
+  values: Map<Name, Value>,
+  has_children: Bool,
+) -> read Component {
+  used = catalog.components.get(name) else fail refusal.invalid("{place} isn't registered")
+  kinds = Map.of_pairs(values.map((key, value) => (key, value.kind())))
+  used.check_use(place, kinds, has_children)
+  used
 }
 
 // Whether `after` is `before` with these ids, each of which is new and is listed once.
@@ -83,7 +153,7 @@ spec fn adds_once(before: Set<Name>, added: [Name], after: Set<Name>) -> Bool {
   }
 }
 
-// The components that its parts use.
+// The components that its parts and their alternatives use.
 pub fn Screen.components(self) -> Set<Name> {
   claim every name: Name { result.has(name) == has_component(@root, name) }
 
@@ -98,6 +168,7 @@ fn Part.add_components(self, edit names: Set<Name>) {
   }
 
   names.add(@component)
+  for offered in @alternatives() { offered.add_components(edit names) }
   for at, child in @children {
     invariant every name: Name {
       names.has(name)

@@ -1,3 +1,4 @@
+import ./alternative { Item }
 import ./refusal { Refusal }
 import ./samples { column_of, sample_catalog, screen_of }
 
@@ -48,4 +49,51 @@ test "a screen has at most 20 levels" {
   expect problem_with(Screen { root }) is none
   root = Part { id: "page", component: "Column", children: [root] }
   expect problem_with(Screen { root }) == "a screen has at most 20 levels"
+}
+
+test "each part of an alternative has to fit its component, and the marker its original" {
+  (alternative, problem) = each(
+    (`{"id":"b","component":"Video"}`, "part b's Video isn't registered"),
+    (`{"id":"b","component":"Map","children":["children"]}`, "part b's Map takes no children"),
+    (
+      `{"id":"b","component":"Column","children":[{"id":"c","component":"Map","essential":true}]}`,
+      "part c is in an alternative, so it can't be essential",
+    ),
+    (
+      `{"id":"b","component":"Column","children":["children",`
+        + `{"id":"c","component":"Column","children":["children"]}]}`,
+      "alternative b can place the children only once",
+    ),
+    (`{"id":"b","component":"Map"},{"id":"b","component":"Map"}`, "two parts have the id b"),
+  )
+  part = `{"id":"a","component":"Column","alternatives":[` + alternative + "]}"
+  expect problem_with(screen_of(column_of([part]))) == problem
+}
+
+// Columns inside each other, to this many levels, with `innermost` in the last.
+fn tower(name: Str, levels: Int, innermost: List<Item> = []) -> Alternative {
+  children: List<Item> = if levels == 1 {
+    innermost
+  } else {
+    [:part(tower(name, levels - 1, innermost))]
+  }
+
+  Alternative { id: "{name}{levels}", component: "Column", children }
+}
+
+fn column(id: Name, alternatives: List<Alternative>, children: List<Part>) -> Part {
+  Part { id, component: "Column", children, offer: format.Flat(Offer { alternatives }) }
+}
+
+test "an alternative stands at its part's level, as the deepest choices around it would put that" {
+  // The child is at level 6, under the second alternative's marker.
+  around = [
+    tower("a", 2, [:marker(:children)]),
+    tower("b", 5, [:marker(:children)]),
+    tower("c", 20),
+  ]
+  (levels, innermost) = (each(15, 16), each(List<Item>(), [:marker(:children)]))
+  child = column("child", [tower("d", levels, innermost)], [])
+  expect problem_with(Screen { root: column("page", around, [child]) })
+    == if levels == 15 { none } else { "a screen has at most 20 levels" }
 }

@@ -5,6 +5,7 @@ import server/access_test { Customer }
 import server/request_search
 import server/scenarios { Reply, TestClient, anonymous, as_user, kill, power_loss, start }
 import ./release { RecordedRelease, Standing }
+import ./rewrite { Node }
 import ./samples
 
 fn with_server(scene: fn()) {
@@ -542,6 +543,27 @@ const delivery = `{"id":"page","component":"Column","children":[`
   + `{"id":"map","component":"Map","alternatives":[{"id":"photo","component":"Image"},`
   + `{"id":"street","component":"Label","properties":{"text":"12 High St"}}]},`
   + `{"id":"eta","component":"Label","properties":{"text":"Due at 6"}}]}`
+
+// The ids that this release is sent for home, as in `page[map eta]`.
+fn ids_sent(major: Int) -> Text {
+  reply = fetch("ios/{major}.0", "home")
+  expect reply.status() == 200 and not reply.contains("alternatives")
+  ids_in(json.decode_strict<Node>(reply.json_at("root")))
+}
+
+fn ids_in(node: Node) -> Text {
+  inside = node.children.map(child => ids_in(child)).join(" ")
+  "{node.id else "?"}" + if inside.is_empty() { "" } else { "[{inside}]" }
+}
+
+test "each release gets a part, or else the first alternative that it can draw" with scenarios {
+  with_checkout(() => {
+    expect put_home(delivery).status() == 201
+    expect ids_sent(3) == "page[map eta]"
+    expect ids_sent(2) == "page[photo eta]"
+    expect ids_sent(1) == "page[street eta]"
+  })
+}
 
 test "alternatives are shown in a form that can be sent back" with scenarios {
   with_checkout(() => {

@@ -1,8 +1,9 @@
 // Makes random changes to a State, and compares it with a slow model that's written from the spec.
 // The model shares the program's data types, and calls none of its functions.
+import format
 import json
 import random
-import ./alternative { Alternative }
+import ./alternative { Alternative, Item, Offer }
 import ./component { Component, Kind, Name, Value }
 import ./coverage { Survey }
 import ./random_changes { Change, every_release, random_change, versions }
@@ -72,7 +73,42 @@ fn Model.draw_piece(
 
 fn Model.draw_part(self, release: Release, part: Part) -> Node? {
   children = part.children.filter_map(child => @draw_part(release, child))
+  if @choose(release, part) is some(at) {
+    return @draw_alternative(release, offered(part)[at], children)
+  }
+
   Node { ..try @draw(release, part.component, part.properties, children), id: part.id }
+}
+
+// Draws as much of it as the release can.
+fn Model.draw_alternative(self, release: Release, part: Alternative, placed: [Node]) -> Node? {
+  var children = List<Node>()
+  for child in part.children {
+    if child is :marker(_) { children.extend(placed) }
+    if child is :part(inner) and @draw_alternative(release, inner, placed) is some(node) {
+      children.push(node)
+    }
+  }
+
+  Node { ..try @draw(release, part.component, part.properties, children), id: part.id }
+}
+
+// Which alternative the release gets, if any. It draws each in turn, and looks at what arrives.
+fn Model.choose(self, release: Release, original: Part) -> Int? {
+  if offered(original).is_empty() { return none }
+  part = labeled(original)
+  children = part.children.filter_map(child => @draw_part(release, child))
+  if @draw(release, part.component, part.properties, children) is some(itself)
+      and @keeps_essentials(part, nodes_in(Node { ..itself, id: part.id })) {
+    return none
+  }
+
+  try offered(part).find_where(alternative => {
+    nodes = nodes_in(@draw_alternative(release, alternative, children) else return false)
+    own_parts(alternative).all(it => {
+      has_id(nodes, it.id) and it.properties.values().all(value => has_value(nodes, value))
+    }) and part.children.all(child => @keeps_essentials(child, nodes))
+  })
 }
 
 fn parts_in(part: Part) -> List<Part> { [part] + part.children.flat_map(child => parts_in(child)) }
@@ -99,12 +135,32 @@ fn label(part: Name, key: Name) -> Value { :text("{part}.{key}") }
 // Replaces each value with a label of its own, so that an equal value can't pass for a lost one.
 fn labeled(part: Part) -> Part {
   properties = Map.of(part.properties.keys(), key => (key, label(part.id, key)))
-  Part { ..part, properties, children: part.children.map(child => labeled(child)) }
+  children = part.children.map(child => labeled(child))
+  alternatives = offered(part).map(it => labeled_alternative(it))
+  Part { ..part, properties, children, offer: format.Flat(Offer { alternatives }) }
+}
+
+fn labeled_alternative(part: Alternative) -> Alternative {
+  properties = Map.of(part.properties.keys(), key => (key, label(part.id, key)))
+  children = part.children.map(child => {
+    if child is :part(inner) { Item.part(labeled_alternative(inner)) } else { child }
+  })
+
+  Alternative { ..part, properties, children }
+}
+
+// Reports and refusals don't take alternatives into account yet.
+fn plain(screen: Screen) -> Screen { Screen { root: plain_part(screen.root) } }
+
+fn plain_part(part: Part) -> Part {
+  Part { ..part, children: part.children.map(it => plain_part(it)), offer: format.Flat(Offer {}) }
 }
 
 fn Model.labeled_nodes(self, release: Release, screen: Screen) -> List<Node> {
   @draw_part(release, labeled(screen.root)).map(root => nodes_in(root)) else []
 }
+
+fn has_id(nodes: [Node], id: Name) -> Bool { nodes.any(node => node.id == id) }
 
 fn has_value(nodes: [Node], value: Value) -> Bool {
   nodes.any(node => node.properties.values().has(value))
@@ -117,17 +173,19 @@ fn Model.vital_keys(self, part: Part) -> List<Name> {
   part.essential_properties + required
 }
 
+// Whether these labeled nodes have each essential part in `tree`, or else an alternative of it.
+fn Model.keeps_essentials(self, tree: Part, nodes: [Node]) -> Bool {
+  parts_in(tree).all(part => {
+    (not part.essential and part.essential_properties.is_empty())
+      or offered(part).any(it => has_id(nodes, it.id))
+      or (has_id(nodes, part.id)
+        and @vital_keys(part).all(key => has_value(nodes, label(part.id, key))))
+  })
+}
+
 // Returns none if an essential part is missing from what would be drawn.
 fn Model.reply(self, release: Release, screen: Screen) -> Node? {
-  nodes = @labeled_nodes(release, screen)
-  for part in parts_in(screen.root) {
-    if not part.essential and part.essential_properties.is_empty() { continue }
-    if not nodes.any(node => node.id == part.id) { return none }
-    for key in @vital_keys(part) {
-      if not has_value(nodes, label(part.id, key)) { return none }
-    }
-  }
-
+  if not @keeps_essentials(screen.root, @labeled_nodes(release, screen)) { return none }
   @draw_part(release, screen.root)
 }
 
@@ -220,7 +278,7 @@ fn Model.fault(self) -> Reason? {
   if @components.any((name, _) => @depth(name) > 12) { return :invalid }
 
   for release, is_supported in @supported {
-    if is_supported and @screens.any((_, screen) => @reply(release, screen) is none) {
+    if is_supported and @screens.any((_, screen) => @reply(release, plain(screen)) is none) {
       return :essential_lost
     }
   }
@@ -297,15 +355,15 @@ fn check_screen(state: State, model: Model, screen: Screen) {
   for group in groups {
     for member in group.releases {
       release = Release { platform: member.platform, version: member.version }
-      expected = model.reply(release, screen)
-      expect rewrite.for_release(screen, state.catalog, release) == expected
+      expect rewrite.for_release(screen, state.catalog, release) == model.reply(release, screen)
+      expected = model.reply(release, plain(screen))
       expect losses.for_release(screen, Survey.of_all(state.catalog, release), release)
         == group.losses
       expect group.losses.essential.is_empty() == (expected is not none)
       expect (coverage.find_shortfall(screen.distinct_needs(), state.catalog, [release]) is none)
         == (expected is not none)
 
-      nodes = model.labeled_nodes(release, screen)
+      nodes = model.labeled_nodes(release, plain(screen))
       kept = parts.filter(part => nodes.any(node => node.id == part.id))
       expect group.losses.dropped_parts
         == parts.filter(part => not kept.has(part)).map(part => part.id)

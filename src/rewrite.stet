@@ -1,6 +1,8 @@
 // Rewrites a screen into the tree that one release is sent.
 import json { Json }
+import ./alternative { Alternative }
 import ./catalog { Catalog }
+import ./choice
 import ./component { Name, Value }
 import ./essentials { can_be_sent, has_component, keeps_essentials, screen_has_need }
 import ./fallback { Piece, Source }
@@ -43,15 +45,8 @@ pub fn for_release(screen: Screen, catalog: Catalog, release: Release) -> Node? 
 
   plan = Plan(catalog, catalog.reachable_from(screen.components()), release)
   prove covers(app, plan, screen.root)
-  prove every need: Need {
-    if screen_has_need(screen, need) { is_planned(app, plan.recipes, need.component) }
-  } by {
-    essentials.need_is_of_a_part(screen.root, need)
-  }
-
-  proof essentials.needs_decide(app, screen)
-  if not screen.needs().all(it => it.need.is_met(plan, catalog)) { return none }
-  rewrite(screen.root, plan)
+  if not choice.can_send(screen, plan, catalog) { return none }
+  rewrite(screen.root, plan, catalog)
 }
 
 spec fn covers(app: App, plan: Plan, part: Part) -> Bool {
@@ -64,9 +59,9 @@ spec fn is_exact(app: App, plan: Plan, part: Part) -> Bool {
   covers(app, plan, part) and all_build(app, plan.recipes) and places_children_once(app.catalog)
 }
 
-// A part that can't be drawn is left out with all that's inside it, since its children may make no
-// sense without it.
-fn rewrite(part: Part, plan: Plan) -> Node? {
+// A part that can't be drawn or replaced is left out with all that's inside it, since its children
+// may make no sense without it.
+fn rewrite(part: Part, plan: Plan, catalog: Catalog) -> Node? {
   claim every app: App {
     if app.knows_recipes(plan.recipes) and result is some(node) { app.knows_node(node) }
   }
@@ -94,7 +89,9 @@ fn rewrite(part: Part, plan: Plan) -> Node? {
     }
   }
 
-  recipe = try plan.recipes.get(part.component)
+  chosen = choice.alternative_for(part, plan, catalog)
+  if chosen is none and not plan.recipes.has(part.component) { return none }
+
   var children = List<Node>()
   for at, child in part.children {
     invariant every app: App {
@@ -126,7 +123,7 @@ fn rewrite(part: Part, plan: Plan) -> Node? {
       }
     }
 
-    drawn = rewrite(child, plan)
+    drawn = rewrite(child, plan, catalog)
     proof order.subsequences_join(
       ids_of_nodes(children),
       ids_of_parts(part.children[..at]),
@@ -136,8 +133,24 @@ fn rewrite(part: Part, plan: Plan) -> Node? {
     if drawn is some(node) { children.push(node) }
   }
 
-  built = fill(recipe, part.properties, edit children)
+  if chosen is some(alternative) { return build(alternative, plan, edit children) }
+
+  built = fill(plan.recipes[part.component], part.properties, edit children)
   proof order.subsequences_join([part.id], [part.id], node_ids(built), ids_of_parts(part.children))
+  Node { ..built, id: part.id }
+}
+
+// Builds an alternative that arrives whole. Its marker, if it has one, takes all of `unplaced`.
+fn build(part: Alternative, plan: Plan, edit unplaced: List<Node>) -> Node {
+  var children = List<Node>()
+  for child in part.children {
+    match child {
+      :part(inner) => children.push(build(inner, plan, edit unplaced))
+      :marker(_) => children.append(replace(edit unplaced, []))
+    }
+  }
+
+  built = fill(plan.recipes[part.component], part.properties, edit children)
   Node { ..built, id: part.id }
 }
 

@@ -89,3 +89,48 @@ test "an essential part needs all of the parts around it to keep their children"
   expect oldest_release(`{"id":"a","component":"Teaser","properties":{"place":"Oslo"},` + inside)
     == 4
 }
+
+// Adds fields to a part's JSON.
+fn with_fields(part: Str, fields: Str) -> Text { part[..part.size - 1] + "," + fields + "}" }
+
+fn offering(part: Str, alternatives: [Str]) -> Text {
+  with_fields(part, `"alternatives":[` + alternatives.join(",") + "]")
+}
+
+test "a release that can't draw a part gets the first alternative with all of its values" {
+  part = offering(map, [first, last])
+  expect sent(3, [part]) == `Map#map`
+  expect sent(2, [part]) == `Label#first(text="1" size=1.50)`
+  expect sent(1, [part]) == `Label#last(text="2")`
+  expect sent(1, [offering(map, [first])]) == ""
+}
+
+test "an alternative may arrive by fallbacks, but never without one of its parts" {
+  card = `{"id":"card","component":"Card","properties":{"title":"T"},"children":[` + "{first}]}"
+  expect sent(2, [offering(map, [card])])
+    == `Column#card[Label(text="T") Label#first(text="1" size=1.50)]`
+  expect sent(1, [offering(map, [card])]) == ""
+}
+
+const oslo = `{"id":"t","component":"Teaser","properties":{"place":"Oslo"}}`
+
+test "a part is rebuilt by its fallback, unless that loses something essential" {
+  expect sent(3, [offering(oslo, [last])]) == `Map#t`
+  expect sent(3, [offering(with_fields(oslo, `"essential":true`), [last])])
+    == `Label#last(text="2")`
+}
+
+test "an alternative has to place the essential parts inside its original" {
+  part = with_fields(oslo, `"children":[` + "{map},{with_fields(last, `"essential":true`)}]")
+  empty = `{"id":"empty","component":"Column"}`
+  list = `{"id":"list","component":"Column","children":["children",` + "{first}]}"
+  expect sent(2, [offering(part, [empty, list])])
+    == `Column#list[Label#last(text="2") Label#first(text="1" size=1.50)]`
+  expect oldest_release(offering(part, [empty])) == 4
+}
+
+test "an alternative never stands in for an essential part inside its original" {
+  part = with_fields(oslo, `"children":[` + with_fields(map, `"essential":true`) + "]")
+  list = `{"id":"list","component":"Column","children":["children"]}`
+  expect oldest_release(offering(part, [list])) == 3
+}

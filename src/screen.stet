@@ -183,6 +183,13 @@ fn Part.add_components(self, edit names: Set<Name>) {
 
 pub fn Part.is_essential(self) -> Bool { @essential or not @essential_properties.is_empty() }
 
+// Whether the part is essential, or one inside it is.
+pub fn Part.has_essentials(self) -> Bool {
+  @is_essential() or @children.any(child => child.has_essentials())
+}
+
+pub fn Part.holds_essentials(self) -> Bool { @children.any(child => child.has_essentials()) }
+
 pub data PartNeed { part: Name, need: Need }
 
 // A screen always needs its root, or there would be nothing to send.

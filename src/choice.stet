@@ -1,0 +1,66 @@
+// Whether one release gets a part itself, or one of its alternatives.
+import ./alternative { Alternative }
+import ./catalog { Catalog }
+import ./need { Need }
+import ./plan { Plan }
+import ./screen { Part, Screen }
+
+// Whether the release gets something for the screen's root, and loses no essential part.
+pub fn can_send(screen: Screen, plan: Plan, catalog: Catalog) -> Bool {
+  can_serve(screen.root, plan, catalog) and can_keep(screen.root.children, plan, catalog)
+}
+
+fn can_keep(parts: [Part], plan: Plan, catalog: Catalog) -> Bool {
+  for part in parts {
+    if not part.has_essentials() { continue }
+    if not can_serve(part, plan, catalog) { return false }
+    if not can_keep(part.children, plan, catalog) { return false }
+  }
+
+  true
+}
+
+fn can_serve(part: Part, plan: Plan, catalog: Catalog) -> Bool {
+  will_do(part, plan, catalog) or first_that_will_do(part, plan) is not none
+}
+
+// The alternative that the release gets in the part's place, on a screen that it can be sent. On
+// such a screen nothing essential is lost further in, so this needn't decide the parts inside.
+pub fn alternative_for(part: Part, plan: Plan, catalog: Catalog) -> read Alternative? {
+  if part.alternatives().is_empty() or will_do(part, plan, catalog) { return none }
+  first_that_will_do(part, plan)
+}
+
+// Whether the part itself is drawn, with its vital values and a place for any essential part
+// inside.
+fn will_do(part: Part, plan: Plan, catalog: Catalog) -> Bool {
+  component = part.component
+  plan.recipes.has(component)
+    and (not part.is_essential()
+      or Need { component, aspect: :required_properties }.is_met(plan, catalog))
+    and part.essential_properties.all(name => plan.recipes[component].shows(name))
+    and (not part.holds_essentials() or plan.recipes[component].slot_count() > 0)
+}
+
+fn first_that_will_do(part: Part, plan: Plan) -> read Alternative? {
+  needs_place = part.holds_essentials()
+  part.alternatives().first_where(it => {
+    is_whole(it, plan) and (not needs_place or has_place(it, plan))
+  })
+}
+
+fn is_whole(part: Alternative, plan: Plan) -> Bool {
+  recipe = plan.recipes.get(part.component) else return false
+  has_slot = recipe.slot_count() > 0
+  part.properties.all((name, _) => recipe.shows(name))
+    and part.children.all(
+      child => child is not :part(inner) or (has_slot and is_whole(inner, plan))
+    )
+}
+
+// Whether the original's children would reach the app, at the marker.
+fn has_place(part: Alternative, plan: Plan) -> Bool {
+  recipe = plan.recipes.get(part.component) else return false
+  part.children.any(child => child is not :part(inner) or has_place(inner, plan))
+    and recipe.slot_count() > 0
+}

@@ -41,7 +41,11 @@ pub fn find_shortfall(needs: [Need], catalog: Catalog, releases: [Release]) -> S
 }
 
 // What some releases can draw of some components. It answers with sets of the releases' positions.
-pub type Survey { catalog: read Catalog, timeline: Timeline, coverages: Map<Name, Coverage> }
+pub type Survey {
+  pub readonly catalog: read Catalog,
+  timeline: Timeline,
+  coverages: Map<Name, Coverage>,
+}
   claim every name, coverage in @coverages {
     every at, release in @timeline.releases {
       coverage.is_right(App { catalog: @catalog, release }, name, at)
@@ -58,6 +62,8 @@ pub fn Survey.new(catalog: Catalog, take components: Set<Name>, releases: [Relea
 pub fn Survey.of_all(catalog: Catalog, release: Release) -> Survey {
   Survey(catalog, Set.of(catalog.components.keys()), [release])
 }
+
+pub fn Survey.coverage(self, component: Name) -> read Coverage { @coverages[component] }
 
 pub fn Survey.position(self, release: Release) -> Size {
   at = @timeline.count_before(release.platform, release.version)
@@ -140,7 +146,11 @@ fn Timeline.count_before(self, platform: Platform, version: Version?) -> Size {
 }
 
 // The releases that draw a component, that keep its children, and that show each of its properties.
-type Coverage { drawn: BitSet, children: BitSet, properties: Map<Name, BitSet> }
+pub type Coverage {
+  pub readonly drawn: BitSet,
+  pub readonly children: BitSet,
+  pub readonly properties: Map<Name, BitSet>,
+}
 
 // Whether it gives the right answers about `name` for the app's release, whose position is `at`.
 spec fn Coverage.is_right(self, app: App, name: Name, at: Int) -> Bool {
@@ -368,7 +378,7 @@ fn add_sources(
   }
 }
 
-fn Coverage.meeting(self, aspect: Aspect, component: Component) -> BitSet {
+pub fn Coverage.meeting(self, aspect: Aspect, component: Component) -> BitSet {
   claim every app: App, need: Need, at: Size {
     if need.aspect == aspect
         and identical(app.catalog.components.get(need.component), some(component))

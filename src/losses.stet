@@ -2,6 +2,7 @@
 import bitset { BitSet }
 import json { Json }
 import ./catalog { Catalog }
+import ./choices
 import ./component { Name }
 import ./coverage { Survey, intersection }
 import ./need { Need }
@@ -9,6 +10,7 @@ import ./release { RecordedRelease, Release }
 import ./screen { Part, Screen }
 
 pub data DroppedProperty { part: Name, property: Name }
+pub data ReplacedPart { part: Name, by: Name }
 
 pub data Losses is Json {
   // The release isn't sent the screen at all unless this is empty.
@@ -17,6 +19,8 @@ pub data Losses is Json {
   // These parts are drawn by a fallback.
   rebuilt_parts: List<Name> = [],
   dropped_properties: List<DroppedProperty> = [],
+  // An alternative reaches the app in place of each of these. They're in no other list.
+  replaced_parts: List<ReplacedPart> = [],
 }
 
 // `survey` has to cover the release, and the screen's components.
@@ -51,6 +55,7 @@ type Loss =
   | dropped_part(Name)
   | rebuilt_part(Name)
   | dropped_property(DroppedProperty)
+  | replaced_part(ReplacedPart)
 
 // Something that could be lost, and the positions in a survey of the releases that do lose it.
 data Risk { loss: Loss, releases: BitSet }
@@ -64,6 +69,7 @@ fn losses_at(risks: [Risk], position: Size) -> Losses {
       :dropped_part(id) => losses.dropped_parts.push(id)
       :rebuilt_part(id) => losses.rebuilt_parts.push(id)
       :dropped_property(property) => losses.dropped_properties.push(property)
+      :replaced_part(replaced) => losses.replaced_parts.push(replaced)
     }
   }
 
@@ -71,20 +77,52 @@ fn losses_at(risks: [Risk], position: Size) -> Losses {
 }
 
 fn risks_of(screen: Screen, survey: Survey) -> List<Risk> {
-  var risks = Set.of(screen.needs()).map(it => Risk {
-    loss: :essential(it.need.describe(it.part)),
-    releases: survey.all_but(survey.meeting(it.need)),
-  })
-
-  add_risks(edit risks, screen.root, survey.all_but(BitSet()), survey)
+  var replacements = Replacements()
+  add_replacements(edit replacements, screen.root, survey)
+  var risks = essential_risks(screen, replacements, survey)
+  add_risks(edit risks, screen.root, survey.all_but(BitSet()), replacements, survey)
   risks
 }
 
+// For the id of each part that has alternatives, the releases that choose each of them.
+type Replacements = Map<Name, List<BitSet>>
+
+fn add_replacements(edit replacements: Replacements, part: Part, survey: Survey) {
+  if not part.alternatives().is_empty() { replacements[part.id] = choices.replacing(part, survey) }
+  for child in part.children { add_replacements(edit replacements, child, survey) }
+}
+
+fn essential_risks(screen: Screen, replacements: Replacements, survey: Survey) -> List<Risk> {
+  Set.of(screen.needs()).map(it => {
+    var losing = survey.all_but(survey.meeting(it.need))
+    for choosing in replacements.get(it.part) else [] { losing.remove_all(choosing) }
+    Risk { loss: :essential(it.need.describe(it.part)), releases: losing }
+  })
+}
+
 // `placed` is the releases that have a place for this part.
-fn add_risks(edit risks: List<Risk>, part: Part, placed: BitSet, survey: Survey) {
+fn add_risks(
+  edit risks: List<Risk>,
+  part: Part,
+  placed: BitSet,
+  replacements: Replacements,
+  survey: Survey,
+) {
   component = part.component
-  kept = intersection(placed, survey.meeting(Need { component, aspect: :presence }))
-  risks.push(Risk { loss: :dropped_part(part.id), releases: survey.all_but(kept) })
+  var kept = intersection(placed, survey.meeting(Need { component, aspect: :presence }))
+  var dropped = survey.all_but(kept), with_children = BitSet()
+  for at, offered in part.alternatives() {
+    replaced = intersection(placed, replacements[part.id][at])
+    kept.remove_all(replaced)
+    dropped.remove_all(replaced)
+    with_children.add_all(intersection(replaced, choices.placing(offered, survey)))
+    risks.push(Risk {
+      loss: :replaced_part(ReplacedPart { part: part.id, by: offered.id }),
+      releases: replaced,
+    })
+  }
+
+  risks.push(Risk { loss: :dropped_part(part.id), releases: dropped })
 
   rebuilt = intersection(kept, survey.all_but(survey.knowing(component)))
   risks.push(Risk { loss: :rebuilt_part(part.id), releases: rebuilt })
@@ -97,6 +135,8 @@ fn add_risks(edit risks: List<Risk>, part: Part, placed: BitSet, survey: Survey)
     })
   }
 
-  with_children = intersection(kept, survey.meeting(Need { component, aspect: :children }))
-  for child in part.children { add_risks(edit risks, child, with_children, survey) }
+  with_children.add_all(intersection(kept, survey.meeting(Need { component, aspect: :children })))
+  for child in part.children {
+    add_risks(edit risks, child, with_children, replacements, survey)
+  }
 }

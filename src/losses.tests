@@ -43,3 +43,45 @@ test "a property that's named twice as essential is lost once" {
   screen = screen_of(column_of([label + `"essential_properties":["size","size"]}`]))
   expect losses_on(1, screen).essential == ["the essential size of part a"]
 }
+
+const essential_map = `{"id":"map","component":"Map","essential":true,`
+  + `"alternatives":[{"id":"note","component":"Label","properties":{"text":"Oslo","size":2}}]}`
+
+// A Teaser that holds these parts. No fallback of it keeps them.
+fn teaser_of(children: Str, alternatives: Str = "") -> Screen {
+  screen_of(column_of([
+    `{"id":"t","component":"Teaser","properties":{"place":"Oslo"},`
+      + `"children":[`
+      + children
+      + `],"alternatives":[`
+      + alternatives
+      + "]}",
+  ]))
+}
+
+const list = `{"id":"list","component":"Column","children":["children"]}`
+
+test "a part that's replaced is in no other list" {
+  expect losses_on(2, teaser_of(essential_map, list)) == Losses {
+    replaced_parts: [
+      ReplacedPart { part: "t", by: "list" },
+      ReplacedPart { part: "map", by: "note" },
+    ],
+  }
+}
+
+test "a part that's left out with something around it is only dropped" {
+  expect losses_on(2, teaser_of(essential_map)) == Losses {
+    essential: ["the essential parts inside part t"],
+    dropped_parts: ["map"],
+    rebuilt_parts: ["t"],
+    dropped_properties: [DroppedProperty { part: "t", property: "place" }],
+  }
+}
+
+test "if no alternative will do, the losses are as if there were none" {
+  bare_map = `{"id":"map","component":"Map","essential":true}`
+  losses = losses_on(1, teaser_of(essential_map, list))
+  expect losses == losses_on(1, teaser_of(bare_map))
+  expect losses.essential.size == 2
+}

@@ -565,6 +565,47 @@ test "each release gets a part, or else the first alternative that it can draw" 
   })
 }
 
+// What this release loses of home, as JSON.
+fn losses_of(major: Int) -> Text {
+  manager().get("/releases/ios/{major}.0/losses").json_at("screens.0.losses")
+}
+
+// Losses with just these two lists, each of which is given as its JSON's items.
+fn just(dropped: Str = "", replaced: Str = "") -> Text {
+  `{"essential":[],"dropped_parts":[`
+    + dropped
+    + `],"rebuilt_parts":[],"dropped_properties":[],"replaced_parts":[`
+    + replaced
+    + "]}"
+}
+
+test "releases that get different alternatives are in different groups" with scenarios {
+  with_checkout(() => {
+    expect put_home(delivery).status() == 201
+    report = manager().get("/screens/home/losses")
+    expect report.body == preview_of(delivery).body
+    expect report.int_at("groups.size") == 3
+    for at, losses in [
+      just(replaced: `{"part":"map","by":"street"}`),
+      just(replaced: `{"part":"map","by":"photo"}`),
+      just(),
+    ] {
+      expect report.text_at("groups.{at}.releases.0.version") == "{at + 1}.0.0"
+      expect report.json_at("groups.{at}.losses") == losses and losses_of(at + 1) == losses
+    }
+  })
+}
+
+test "no release gets a piece of an alternative" with scenarios {
+  with_checkout(() => {
+    both = part_of("both", "Column", [holding([label_of("street"), part_of("photo", "Image")])])
+    map = part_of("map", "Map", [offering([both])])
+    expect put_home(part_of("page", "Column", [holding([map])])).status() == 201
+    expect ids_sent(2) == "page[both[street photo]]"
+    expect ids_sent(1) == "page" and losses_of(1) == just(dropped: `"map"`)
+  })
+}
+
 test "alternatives are shown in a form that can be sent back" with scenarios {
   with_checkout(() => {
     expect put_home(delivery).status() == 201

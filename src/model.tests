@@ -8,7 +8,7 @@ import ./component { Component, Kind, Name, Value }
 import ./coverage { Survey }
 import ./random_changes { Change, every_release, random_change, versions }
 import ./fallback { Piece }
-import ./losses
+import ./losses { ReplacedPart }
 import ./refusal { Reason, Refusal }
 import ./release { RecordedRelease, Release, Standing, Support, Version }
 import ./rewrite { Node }
@@ -149,7 +149,7 @@ fn labeled_alternative(part: Alternative) -> Alternative {
   Alternative { ..part, properties, children }
 }
 
-// Reports and refusals don't take alternatives into account yet.
+// Refusals don't take alternatives into account yet.
 fn plain(screen: Screen) -> Screen { Screen { root: plain_part(screen.root) } }
 
 fn plain_part(part: Part) -> Part {
@@ -355,18 +355,26 @@ fn check_screen(state: State, model: Model, screen: Screen) {
   for group in groups {
     for member in group.releases {
       release = Release { platform: member.platform, version: member.version }
-      expect rewrite.for_release(screen, state.catalog, release) == model.reply(release, screen)
-      expected = model.reply(release, plain(screen))
+      expected = model.reply(release, screen)
+      expect rewrite.for_release(screen, state.catalog, release) == expected
       expect losses.for_release(screen, Survey.of_all(state.catalog, release), release)
         == group.losses
       expect group.losses.essential.is_empty() == (expected is not none)
       expect (coverage.find_shortfall(screen.distinct_needs(), state.catalog, [release]) is none)
-        == (expected is not none)
+        == (model.reply(release, plain(screen)) is not none)
 
-      nodes = model.labeled_nodes(release, plain(screen))
+      nodes = model.labeled_nodes(release, screen)
       kept = parts.filter(part => nodes.any(node => node.id == part.id))
+      replaced = parts.flat_map(part => {
+        arrived = offered(part).filter(it => has_id(nodes, it.id))
+        arrived.map(it => ReplacedPart { part: part.id, by: it.id })
+      })
+
+      expect group.losses.replaced_parts == replaced
       expect group.losses.dropped_parts
-        == parts.filter(part => not kept.has(part)).map(part => part.id)
+        == parts
+          .filter(part => not kept.has(part) and not replaced.any(it => it.part == part.id))
+          .map(part => part.id)
       expect group.losses.rebuilt_parts
         == kept
           .filter(part => not understands(model.components[part.component].releases, release))

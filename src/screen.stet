@@ -192,7 +192,8 @@ pub fn Part.holds_essentials(self) -> Bool { @children.any(child => child.has_es
 
 pub data PartNeed { part: Name, need: Need }
 
-// A screen always needs its root, or there would be nothing to send.
+// What the screen needs if no alternative is used. It always needs its root, or there would be
+// nothing to send.
 pub fn Screen.needs(self) -> List<PartNeed> {
   claim every it in result { screen_has_need(self, it.need) }
   claim every need: Need {

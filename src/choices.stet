@@ -3,7 +3,15 @@
 import bitset { BitSet }
 import ./alternative { Alternative }
 import ./coverage { Survey, intersection }
-import ./screen { Part }
+import ./screen { Part, Screen }
+
+// Whether each release gets something for the screen's root, and loses no essential part.
+pub fn can_all_be_sent(screen: Screen, survey: Survey) -> Bool {
+  var releases = survey.all_but(BitSet())
+  needs_place = retain_keeping(edit releases, screen.root.children, survey)
+  releases.retain_all(serving(screen.root, needs_place, survey))
+  survey.all_but(releases).first_from(0) is none
+}
 
 // For each of the part's alternatives, the releases that get it, if they've a place for the part.
 pub fn replacing(part: Part, survey: Survey) -> List<BitSet> {

@@ -58,10 +58,13 @@ pub fn Survey.new(catalog: Catalog, take components: Set<Name>, releases: [Relea
   Survey { catalog, timeline, coverages }
 }
 
-// Surveys every component, for one release.
-pub fn Survey.of_all(catalog: Catalog, release: Release) -> Survey {
-  Survey(catalog, Set.of(catalog.components.keys()), [release])
+// Surveys every component.
+pub fn Survey.of_all(catalog: Catalog, releases: [Release]) -> Survey {
+  Survey(catalog, Set.of(catalog.components.keys()), releases)
 }
+
+// The releases, by their positions.
+pub fn Survey.releases(self) -> [Release] { @timeline.releases }
 
 pub fn Survey.coverage(self, component: Name) -> read Coverage { @coverages[component] }
 

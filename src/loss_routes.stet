@@ -58,7 +58,7 @@ fn of_release(
   release = Release { platform, version }
   database.read(request, state => {
     if not state.releases.has(release.key()) { fail error.not_found() }
-    survey = Survey.of_all(state.catalog, release)
+    survey = Survey.of_all(state.catalog, [release])
     page = state.screens.all().page(wanted.from, wanted.limit, (name, stored) => {
       ScreenLosses { screen: name, losses: losses.for_release(stored, survey, release) }
     })

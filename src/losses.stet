@@ -50,6 +50,17 @@ pub fn by_group(screen: Screen, catalog: Catalog, releases: [RecordedRelease]) -
   groups
 }
 
+// Names one essential loss, on a screen that some release in the survey can't be sent.
+pub fn first_essential(screen: Screen, survey: Survey) -> (Release, Text) {
+  for risk in risks_of(screen, survey) {
+    if risk.loss is :essential(what) and risk.releases.first_from(0) is some(at) {
+      return (survey.releases()[at], what)
+    }
+  }
+
+  panic("a screen is refused, though no release loses anything essential")
+}
+
 type Loss =
   | essential(Text)
   | dropped_part(Name)

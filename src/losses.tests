@@ -12,7 +12,7 @@ fn shop() -> Screen {
 
 fn losses_on(major: Int, screen: Screen) -> Losses {
   samples = sample_catalog()
-  for_release(screen, Survey.of_all(samples, ios(major)), ios(major))
+  for_release(screen, Survey.of_all(samples, [ios(major)]), ios(major))
 }
 
 test "the newest release loses nothing" { expect losses_on(4, shop()) == Losses {} }

@@ -606,6 +606,101 @@ test "no release gets a piece of an alternative" with scenarios {
   })
 }
 
+const pay_by_card = `{"id":"card","component":"Button","properties":{"title":"Pay by card"}}`
+
+fn wallet_or(alternatives: [Str]) -> Text {
+  part_of("pay", "Wallet", [essential, offering(alternatives)])
+}
+
+test "an essential part is kept by an alternative that reaches each supported release"
+    with scenarios {
+  with_checkout(() => {
+    refused = put_home(wallet_or([]))
+    expect is_refused(refused, 409, "essential_lost")
+    expect put_home(wallet_or([part_of("photo", "Image")])).body == refused.body
+
+    expect put_home(wallet_or([pay_by_card])).status() == 201
+    expect [1, 2, 3].map(major => ids_sent(major)) == ["card", "card", "pay"]
+  })
+}
+
+test "an alternative isn't whole without one of its values" with scenarios {
+  with_checkout(() => {
+    strong = `{"id":"strong","component":"Label","properties":{"text":"Hi","bold":true}}`
+    expect put_home(part_of("map", "Map", [offering([strong, label_of("plain")])])).status() == 201
+    expect [1, 2, 3].map(major => ids_sent(major)) == ["plain", "strong", "map"]
+  })
+}
+
+test "a fallback comes before an alternative, unless it loses something essential" with scenarios {
+  with_checkout(() => {
+    fields: List<Text> = [`"properties":{"stars":4}`, offering([label_of("four")])]
+    expect put_home(part_of("score", "Rating", [fields.join(",")])).status() == 201
+    expect fetch("ios/1.0", "home").json_at("root")
+      == `{"id":"score","component":"Label","properties":{"text":"Rated"},"children":[]}`
+
+    expect put_home(part_of("score", "Rating", [fields.join(","), essential])).status() == 200
+    expect [1, 2, 3].map(major => ids_sent(major)) == ["four", "four", "score"]
+  })
+}
+
+// Tabs of a price and a map, whose alternative is a Column of `listed`.
+fn tabs_of(price: Str, listed: [Str]) -> Text {
+  map = part_of("map", "Map", [offering([label_of("street")])])
+  list = part_of("list", "Column", [holding(listed)])
+  part_of("tabs", "Tabs", [holding([price, map]), offering([list])])
+}
+
+test "a part's children go at its alternative's marker, or else are left out" with scenarios {
+  with_checkout(() => {
+    (price, head) = (label_of("price", [essential]), label_of("head"))
+    expect put_home(tabs_of(price, [head, marker])).status() == 201
+    expect ids_sent(1) == "list[head price street]"
+    expect losses_of(1)
+      == just(replaced: `{"part":"tabs","by":"list"},{"part":"map","by":"street"}`)
+
+    expect is_refused(put_home(tabs_of(price, [head])), 409, "essential_lost")
+    expect put_home(tabs_of(label_of("price"), [head])).status() == 200
+    expect ids_sent(1) == "list[head]"
+    expect losses_of(1) == just(dropped: `"price","map"`, replaced: `{"part":"tabs","by":"list"}`)
+  })
+}
+
+test "a change is refused if it leaves a release with neither a part nor an alternative"
+    with scenarios {
+  with_checkout(() => {
+    expect put_home(wallet_or([pay_by_card])).status() == 201
+
+    // The store rebuilds its indexes as it starts.
+    if each(false, true) {
+      kill()
+      start([])
+    }
+
+    expect is_refused(engineer().delete("/components/Button"), 409, "in_use")
+    expect is_refused(put_component("Button", known_from("2.0", titled)), 409, "essential_lost")
+    expect is_refused(put_release("ios/0.9"), 409, "essential_lost")
+    expect put_release("ios/0.9", supported: false).status() == 201
+    expect is_refused(fetch("ios/0.9", "home"), 410, "update_required")
+
+    expect put_component("Wallet", known_from("4.0")).status() == 200
+    expect ids_sent(3) == "card"
+  })
+}
+
+test "of two changes that each take one of a part's ways away, only one is saved" with scenarios {
+  with_checkout(() => {
+    expect put_home(wallet_or([pay_by_card, label_of("call")])).status() == 201
+    changes = [("Button", titled), ("Label", bold_text)]
+    statuses = simulate(only: [], () => tasks.map_index(2, i => {
+      put_component(changes[i].0, known_from("2.0", changes[i].1)).status()
+    }))
+
+    expect statuses.has(200) and statuses.has(409)
+    expect ids_sent(1) == if statuses[0] == 200 { "call" } else { "card" }
+  })
+}
+
 test "alternatives are shown in a form that can be sent back" with scenarios {
   with_checkout(() => {
     expect put_home(delivery).status() == 201
@@ -647,7 +742,7 @@ test "an alternative that breaks a rule is neither saved nor previewed" with sce
     }
 
     expect designer().get("/screens/home").status() == 404
-    expect preview_of(part_of("map", "Map", [offering([column_of_labels(498)])])).status() == 200
+    expect put_home(part_of("map", "Map", [offering([column_of_labels(498)])])).status() == 201
   })
 }
 
@@ -685,7 +780,7 @@ test "a screen has at most 20 levels, whichever alternatives are chosen" with sc
   with_checkout(() => {
     inner = part_of("inner", "Column", [holding([marker])])
     nested = offering([part_of("outer", "Column", [holding([inner])])])
-    expect preview_of(part_of("tabs", "Tabs", [nested, holding([tower(18)])])).status() == 200
+    expect put_home(part_of("tabs", "Tabs", [nested, holding([tower(18)])])).status() == 201
     too_deep = put_home(part_of("tabs", "Tabs", [nested, holding([tower(19)])]))
     expect is_refused(too_deep, 422, "invalid")
   })

@@ -4,6 +4,7 @@ import format
 import json
 import random
 import ./alternative { Alternative, Item, Offer }
+import ./choices
 import ./component { Component, Kind, Name, Value }
 import ./coverage { Survey }
 import ./random_changes { Change, every_release, random_change, versions }
@@ -149,13 +150,6 @@ fn labeled_alternative(part: Alternative) -> Alternative {
   Alternative { ..part, properties, children }
 }
 
-// Refusals don't take alternatives into account yet.
-fn plain(screen: Screen) -> Screen { Screen { root: plain_part(screen.root) } }
-
-fn plain_part(part: Part) -> Part {
-  Part { ..part, children: part.children.map(it => plain_part(it)), offer: format.Flat(Offer {}) }
-}
-
 fn Model.labeled_nodes(self, release: Release, screen: Screen) -> List<Node> {
   @draw_part(release, labeled(screen.root)).map(root => nodes_in(root)) else []
 }
@@ -278,7 +272,7 @@ fn Model.fault(self) -> Reason? {
   if @components.any((name, _) => @depth(name) > 12) { return :invalid }
 
   for release, is_supported in @supported {
-    if is_supported and @screens.any((_, screen) => @reply(release, plain(screen)) is none) {
+    if is_supported and @screens.any((_, screen) => @reply(release, screen) is none) {
       return :essential_lost
     }
   }
@@ -357,11 +351,14 @@ fn check_screen(state: State, model: Model, screen: Screen) {
       release = Release { platform: member.platform, version: member.version }
       expected = model.reply(release, screen)
       expect rewrite.for_release(screen, state.catalog, release) == expected
-      expect losses.for_release(screen, Survey.of_all(state.catalog, release), release)
-        == group.losses
+      survey = Survey.of_all(state.catalog, [release])
+      expect losses.for_release(screen, survey, release) == group.losses
       expect group.losses.essential.is_empty() == (expected is not none)
-      expect (coverage.find_shortfall(screen.distinct_needs(), state.catalog, [release]) is none)
-        == (model.reply(release, plain(screen)) is not none)
+      expect choices.can_all_be_sent(screen, survey) == (expected is not none)
+      if parts.all(part => offered(part).is_empty()) {
+        expect (coverage.find_shortfall(screen.distinct_needs(), state.catalog, [release]) is none)
+          == (expected is not none)
+      }
 
       nodes = model.labeled_nodes(release, screen)
       kept = parts.filter(part => nodes.any(node => node.id == part.id))

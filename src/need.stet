@@ -1,5 +1,5 @@
 // What a release has to be able to draw, for a screen's essential parts to survive. Screens share
-// most of their needs, so a change can be checked against all of them without reading any.
+// most of their needs, so a change can be checked without reading any that has no alternatives.
 import ./catalog { Catalog }
 import ./component { Component, Name }
 import ./essentials { meets }

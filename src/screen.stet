@@ -190,6 +190,11 @@ pub fn Part.has_essentials(self) -> Bool {
 
 pub fn Part.holds_essentials(self) -> Bool { @children.any(child => child.has_essentials()) }
 
+// Whether the part has alternatives, or one inside it has.
+pub fn Part.has_alternatives(self) -> Bool {
+  not @alternatives().is_empty() or @children.any(child => child.has_alternatives())
+}
+
 pub data PartNeed { part: Name, need: Need }
 
 // What the screen needs if no alternative is used. It always needs its root, or there would be

@@ -3,12 +3,14 @@ import server/saved_state { Tx }
 import server/store
 import ./access { Role }
 import ./catalog { Catalog }
+import ./choices
 import ./component { Component, Name }
-import ./coverage { Shortfall, find_shortfall }
+import ./coverage { Survey, find_shortfall }
 import ./essentials { can_be_sent, has_component, is_vital, screen_has_need }
 import ./filling { places_children_once }
 import ./fit { fits, has_same_shape, is_possible }
 import ./known { App }
+import ./losses
 import ./need { Need, NeedKey, possible_needs }
 import ./order { part_ids }
 import ./refusal { Refusal }
@@ -22,7 +24,13 @@ const max_releases = 2_000
 const max_components = 500
 const max_screens = 2_000
 
-pub data ScreenIndexes { component: store.Index<Text>, need: store.Index<NeedKey> }
+// A screen with alternatives has more than one way to be sent, which its needs can't express. So it
+// isn't listed under those, and is read whenever a component or a supported release changes.
+pub data ScreenIndexes {
+  component: store.Index<Text>,
+  need: store.Index<NeedKey>,
+  has_alternatives: store.Index<Bool>,
+}
 
 pub ScreenIndexes is store.Indexes<Text, Screen> {
   fn add_keys(edit self, _name: Text, screen: Screen) {
@@ -35,6 +43,11 @@ pub ScreenIndexes is store.Indexes<Text, Screen> {
     }
 
     for name in screen.components() { @component.add(name) }
+
+    if screen.root.has_alternatives() {
+      @has_alternatives.add(true)
+      return
+    }
 
     needs = screen.distinct_needs()
     for at, need in needs {
@@ -202,16 +215,8 @@ pub fn State.put_screen(edit self, name: Name, screen: Screen) {
   }
 
   screen.check(@catalog)
-  prove every release: Release {
-    essentials.meets_all_needs(App { catalog: @catalog, release }, screen)
-      == can_be_sent(App { catalog: @catalog, release }, screen)
-  } by {
-    essentials.needs_decide(App { catalog: @catalog, release }, screen)
-  }
-
-  if find_shortfall(screen.distinct_needs(), @catalog, @supported_releases()) is some(shortfall) {
-    fail essential_lost(name, screen, shortfall)
-  }
+  survey = Survey(@catalog, screen.components(), @supported_releases())
+  if loss_of(name, screen, survey) is some(refused) { fail refused }
 
   @screens.put(name, screen)
 }
@@ -236,6 +241,12 @@ fn State.check_stored_screens(self, catalog: Catalog, releases: [Release]) {
     succeeds == every release in releases { @can_send_all(App { catalog, release }) }
   }
 
+  if @loss_by_needs(catalog, releases) is some(refused) { fail refused }
+  if @loss_despite_alternatives(catalog, releases) is some(refused) { fail refused }
+}
+
+// Checks the screens that have no alternatives.
+fn State.loss_by_needs(self, catalog: Catalog, releases: [Release]) -> Refusal? {
   prove every release: Release, screen: Screen {
     essentials.meets_all_needs(App { catalog, release }, screen)
       == can_be_sent(App { catalog, release }, screen)
@@ -243,19 +254,37 @@ fn State.check_stored_screens(self, catalog: Catalog, releases: [Release]) {
     essentials.needs_decide(App { catalog, release }, screen)
   }
 
-  shortfall = find_shortfall(@all_needs(), catalog, releases) else return
+  shortfall = try find_shortfall(@all_needs(), catalog, releases)
   (name, screen) = @screens.all_with_key(it => it.need, shortfall.need.key()).limit(1).to_list()[0]
-  fail essential_lost(name, screen, shortfall)
-}
-
-fn essential_lost(name: Str, screen: Screen, shortfall: Shortfall) -> Refusal {
   part = screen.needs().first_where(it => it.need == shortfall.need)?.part
     else panic("a screen is blamed for a need that it doesn't have")
 
-  Refusal {
-    reason: :essential_lost,
-    message: "on screen {name}, {shortfall.release} would lose {shortfall.need.describe(part)}",
+  essential_lost(name, shortfall.release, shortfall.need.describe(part))
+}
+
+// Checks the other screens.
+fn State.loss_despite_alternatives(self, catalog: Catalog, releases: [Release]) -> Refusal? {
+  names = @screens.all_with_key(it => it.has_alternatives, true).keys()
+  if names.is_empty() { return none }
+
+  survey = Survey.of_all(catalog, releases)
+  for name in names {
+    loss = @screens.read(name, screen => loss_of(name, screen, survey))
+    if loss is some(some(refused)) { return refused }
   }
+
+  none
+}
+
+// Returns none if each release in the survey can be sent the screen.
+fn loss_of(name: Str, screen: Screen, survey: Survey) -> Refusal? {
+  if choices.can_all_be_sent(screen, survey) { return none }
+  (release, what) = losses.first_essential(screen, survey)
+  essential_lost(name, release, what)
+}
+
+fn essential_lost(name: Str, release: Release, what: Str) -> Refusal {
+  Refusal { reason: :essential_lost, message: "on screen {name}, {release} would lose {what}" }
 }
 
 spec fn State.has_need(self, need: Need) -> Bool {
@@ -264,7 +293,7 @@ spec fn State.has_need(self, need: Need) -> Bool {
   }
 }
 
-// What all of the stored screens need between them.
+// What the stored screens with no alternatives need between them.
 fn State.all_needs(self) -> List<Need> {
   claim every need in result { @has_need(need) }
   claim every need: Need {
@@ -313,20 +342,22 @@ fn State.supported_releases(self) -> List<Release> {
 // An essential part can be lost by a change to a screen, to a release or to a component.
 fn State.keeps_essentials_since(self, before: State) -> Bool {
   screens_are_safe = @screens.all_changes(before.screens, (_, _, changed) => {
-    changed is not some(screen) or @meets(screen.distinct_needs(), @supported_releases())
+    screen = changed else return true
+    choices.can_all_be_sent(screen, Survey(@catalog, screen.components(), @supported_releases()))
   })
 
   releases_are_safe = @releases.all_changes(before.releases, (key, _, standing) => {
-    standing?.supported != true or @meets(@all_needs(), [Release.from_key(key)])
+    standing?.supported != true or @suits([Release.from_key(key)])
   })
 
   screens_are_safe
     and releases_are_safe
-    and (@catalog == before.catalog or @meets(@all_needs(), @supported_releases()))
+    and (@catalog == before.catalog or @suits(@supported_releases()))
 }
 
-fn State.meets(self, needs: [Need], releases: [Release]) -> Bool {
-  find_shortfall(needs, @catalog, releases) is none
+fn State.suits(self, releases: [Release]) -> Bool {
+  @check_stored_screens(@catalog, releases) catch _ { return false }
+  true
 }
 
 pub State is saved_state.Stored {

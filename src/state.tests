@@ -86,3 +86,29 @@ test "no change to a screen, a release or a component loses an essential part" {
   expect broken_rule(safe, :engineer, state => add_component(edit state, "Video")) is none
   expect broken_rule(safe, :engineer, state => add_component(edit state, "Map")) == lost
 }
+
+test "nor does one lose a part that relies on its alternatives" {
+  lost = "no supported release loses an essential part"
+  map = samples.screen_of(
+    `{"root":{"id":"map","component":"Map","essential":true,"alternatives":[`
+      + `{"id":"note","component":"Label","properties":{"text":"Oslo","size":2}}]}}`
+  )
+
+  var old_app = with_samples()
+  add_release(edit old_app, 1)
+  expect broken_rule(old_app, :designer, state => state.screens.put("home", map)) == lost
+
+  var safe = with_samples()
+  add_release(edit safe, 2)
+  expect broken_rule(safe, :designer, state => state.screens.put("home", map)) is none
+  safe.screens.put("home", map)
+  expect broken_rule(safe, :manager, state => add_release(edit state, 1)) == lost
+  expect broken_rule(safe, :engineer, state => add_component(edit state, "Map")) is none
+
+  no_size = samples.component_of(samples.definitions[1].1.replace(`"from":"2"`, `"from":"3"`))
+  broken = broken_rule(safe, :engineer, state => {
+    state.catalog = Frozen.of(state.catalog.including("Label", no_size))
+  })
+
+  expect broken == lost
+}

@@ -7,14 +7,14 @@ import ./access { Engineer }
 import ./component { Component, Name, max_bytes }
 import ./refusal { Refusal }
 import ./reply
-import ./state { database }
+import ./state { database, recheck_cpu }
 
 pub fn add_routes(edit router: http.Router<Text>) {
   router.read("GET /components", list)
   router.read("GET /components/:name", show)
   router.write("DELETE /components/:name", delete)
 
-  router.with(http.Options { max_body: max_bytes }, group => {
+  router.with(http.Options { max_body: max_bytes, cpu: recheck_cpu }, group => {
     // allow(mass-assignment): an engineer sets every field of a component.
     group.write("PUT /components/:name", put)
   })

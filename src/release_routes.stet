@@ -6,14 +6,16 @@ import server/verbs { Verbs }
 import ./access { Manager }
 import ./refusal { Refusal }
 import ./release { Platform, RecordedRelease, Release, Standing, Version }
-import ./state { database }
+import ./state { database, recheck_cpu }
 
 pub fn add_routes(edit router: http.Router<Text>) {
   router.read("GET /releases", list)
-
-  // allow(mass-assignment): a manager sets every field of a release's standing.
-  router.write("PUT /releases/:platform/:version", put)
   router.write("DELETE /releases/:platform/:version", delete)
+
+  router.with(http.Options { cpu: recheck_cpu }, group => {
+    // allow(mass-assignment): a manager sets every field of a release's standing.
+    group.write("PUT /releases/:platform/:version", put)
+  })
 }
 
 data ReleaseList is Json { releases: List<RecordedRelease> }

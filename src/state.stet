@@ -24,6 +24,10 @@ const max_releases = 2_000
 const max_components = 500
 const max_screens = 2_000
 
+// What a change to a component or a release may spend. It reads each screen that has alternatives,
+// which takes over a second when the store is full of the largest ones.
+pub const recheck_cpu = 10s
+
 // A screen with alternatives has more than one way to be sent, which its needs can't express. So it
 // isn't listed under those, and is read whenever a component or a supported release changes.
 pub data ScreenIndexes {

@@ -7,7 +7,7 @@ import ./alternative { Alternative, Item, Offer }
 import ./choices
 import ./component { Component, Kind, Name, Value }
 import ./coverage { Survey }
-import ./random_changes { Change, every_release, random_change, versions }
+import ./random_changes { Change, every_release, random_change, random_screen, versions }
 import ./fallback { Piece }
 import ./losses { ReplacedPart }
 import ./refusal { Reason, Refusal }
@@ -451,5 +451,70 @@ test "the random changes are saved and refused in every way that they can be" {
     "remove_component saved",
     "remove_release saved",
     "remove_screen saved",
+  ]
+}
+
+// Registers each component that it can, so that most screens that use them fit.
+fn random_catalog(edit rng: random.Rng) -> (State, Model) {
+  var state = State {}, model = Model {}
+  for _ in 0..40 {
+    change = random_change(edit rng, model.components)
+    if change is :put_component(_, _) and apply(edit state, change) is none {
+      expect model.apply(change) is none
+    }
+  }
+
+  (state, model)
+}
+
+// Checks 10 screens on every release, even those that couldn't be saved. Returns what became of
+// each part that has alternatives.
+fn compare_choices(seed: u64) -> List<Text> {
+  var rng = random.new(seed), outcomes = List<Text>()
+  (state, model) = random_catalog(edit rng)
+  for _ in 0..10 {
+    screen = random_screen(edit rng, model.components)
+    if not model.fits_screen(screen) { continue }
+    check_screen(state, model, screen)
+    for release in every_release() {
+      for part in parts_in(screen.root).filter(it => not offered(it).is_empty()) {
+        outcomes.push(model.outcome(release, part))
+      }
+    }
+  }
+
+  outcomes
+}
+
+fn Model.outcome(self, release: Release, part: Part) -> Text {
+  is_drawn = @draw(release, part.component, part.properties, []) is not none
+  kind = if is_drawn { "drawable" } else { "undrawable" }
+  at = @choose(release, part) else return "{kind} part, no alternative"
+  holds_essentials = parts_in(part)[1..].any(it => it.essential)
+  if holds_essentials { "essential parts inside" } else { "{kind} part, alternative {at + 1}" }
+}
+
+test "the choice among alternatives agrees with the model" (seed: u64) {
+  set_time_limit(120s)
+  _ = compare_choices(seed)
+}
+
+test "the random screens try each kind of choice" {
+  set_time_limit(120s)
+  var counts = Map<Text, Int>()
+  for seed in 0..200 {
+    for outcome in compare_choices(u64(seed)) { counts.increment(outcome) }
+  }
+
+  expect counts.filter((_, count) => count >= 5).keys().sorted() == [
+    "drawable part, alternative 1",
+    "drawable part, alternative 2",
+    "drawable part, alternative 3",
+    "drawable part, no alternative",
+    "essential parts inside",
+    "undrawable part, alternative 1",
+    "undrawable part, alternative 2",
+    "undrawable part, alternative 3",
+    "undrawable part, no alternative",
   ]
 }

@@ -254,6 +254,10 @@ fn Palette.insert(self, edit rng: Rng, edit part: Alternative, item: Item) {
   }
 }
 
+pub fn random_screen(edit rng: Rng, components: Map<Name, Component>) -> Screen {
+  Screen { root: Palette { components }.part(edit rng, "p") }
+}
+
 pub fn random_change(edit rng: Rng, components: Map<Name, Component>) -> Change {
   palette = Palette { components }
   release = pick(edit rng, every_release())
@@ -262,7 +266,7 @@ pub fn random_change(edit rng: Rng, components: Map<Name, Component>) -> Change 
   match rng.below(16) {
     0 | 1 => :put_release(release, one_in(edit rng, 2))
     2 => :remove_release(release)
-    3..=6 => :put_screen(screen_name, Screen { root: palette.part(edit rng, "p") })
+    3..=6 => :put_screen(screen_name, random_screen(edit rng, components))
     7 => :remove_screen(screen_name)
     8 => :remove_component(name)
     else => :put_component(name, palette.component(edit rng, name))

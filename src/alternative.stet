@@ -4,6 +4,7 @@ import format
 import json { Json }
 import ./component { Name, Value }
 import ./fallback { Slot }
+import ./offers { markers_in, mentions }
 
 // A part of an alternative. It's written as any other part is, but its children may have the
 // marker.
@@ -29,6 +30,8 @@ pub data Offer { alternatives: List<Alternative> = [] }
 pub Offer is Json { omits_defaults = true }
 
 pub fn Alternative.marker_count(self) -> Int {
+  claim result == markers_in(@children)
+
   @children.sum(child => if child is :part(inner) { inner.marker_count() } else { 1 })
 }
 
@@ -43,8 +46,19 @@ pub fn Alternative.marker_depth(self) -> Int? {
 }
 
 pub fn Alternative.add_components(self, edit names: Set<Name>) {
+  claim every name: Name {
+    names.has(name) == ((old names).has(name) or mentions(self, name))
+  }
+
   names.add(@component)
-  for child in @children {
+  for at, child in @children {
+    invariant every name: Name {
+      names.has(name)
+        == ((old names).has(name)
+          or name == @component
+          or any i in 0..at { @children[i] is :part(inner) and mentions(inner, name) })
+    }
+
     if child is :part(inner) { inner.add_components(edit names) }
   }
 }

@@ -5,6 +5,7 @@ import server/http { Anyone, Request, Response }
 import server/verbs { Verbs }
 import ./component { Name }
 import ./essentials { can_be_sent }
+import ./fit
 import ./known { App }
 import ./release { Platform, Release, Version }
 import ./reply
@@ -53,6 +54,8 @@ fn tree_for(state: State, release: Release, name: Name) -> Node {
     fail error.new(404, "this release isn't recorded", code: "unknown_release")
   }
 
-  rewrite.for_release(error.found(state.screens.get(name)), state.catalog, release)
+  screen = error.found(state.screens.get(name))
+  proof fit.fitting_marks_once(screen.root, state.catalog)
+  rewrite.for_release(screen, state.catalog, release)
     else fail error.new(410, "this release can't draw this screen", code: "update_required")
 }

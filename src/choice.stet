@@ -1,16 +1,32 @@
 // Whether one release gets a part itself, or one of its alternatives.
 import ./alternative { Alternative }
 import ./catalog { Catalog }
+import ./essentials { can_be_sent, keeps_essentials }
+import ./known { App }
 import ./need { Need }
+import ./offers {
+  arrives_whole, first_standing_in, is_enough, is_served, places_children, replacement,
+}
 import ./plan { Plan }
+import ./recipe { covers, covers_alternative }
 import ./screen { Part, Screen }
 
 // Whether the release gets something for the screen's root, and loses no essential part.
 pub fn can_send(screen: Screen, plan: Plan, catalog: Catalog) -> Bool {
+  claim every app: App {
+    if covers(app, plan, catalog, screen.root) { result == can_be_sent(app, screen) }
+  }
+
   can_serve(screen.root, plan, catalog) and can_keep(screen.root.children, plan, catalog)
 }
 
 fn can_keep(parts: [Part], plan: Plan, catalog: Catalog) -> Bool {
+  claim every app: App {
+    if every part in parts { covers(app, plan, catalog, part) } {
+      result == every part in parts { keeps_essentials(app, part) }
+    }
+  }
+
   for part in parts {
     if not part.has_essentials() { continue }
     if not can_serve(part, plan, catalog) { return false }
@@ -21,12 +37,22 @@ fn can_keep(parts: [Part], plan: Plan, catalog: Catalog) -> Bool {
 }
 
 fn can_serve(part: Part, plan: Plan, catalog: Catalog) -> Bool {
+  claim every app: App {
+    if covers(app, plan, catalog, part) { result == is_served(app, part) }
+  }
+
   will_do(part, plan, catalog) or first_that_will_do(part, plan) is not none
 }
 
 // The alternative that the release gets in the part's place, on a screen that it can be sent. On
 // such a screen nothing essential is lost further in, so this needn't decide the parts inside.
 pub fn alternative_for(part: Part, plan: Plan, catalog: Catalog) -> read Alternative? {
+  claim every app: App {
+    if covers(app, plan, catalog, part) and keeps_essentials(app, part) {
+      identical(result, replacement(app, part))
+    }
+  }
+
   if part.alternatives().is_empty() or will_do(part, plan, catalog) { return none }
   first_that_will_do(part, plan)
 }
@@ -34,6 +60,10 @@ pub fn alternative_for(part: Part, plan: Plan, catalog: Catalog) -> read Alterna
 // Whether the part itself is drawn, with its vital values and a place for any essential part
 // inside.
 fn will_do(part: Part, plan: Plan, catalog: Catalog) -> Bool {
+  claim every app: App {
+    if covers(app, plan, catalog, part) { result == is_enough(app, part) }
+  }
+
   component = part.component
   plan.recipes.has(component)
     and (not part.is_essential()
@@ -43,6 +73,12 @@ fn will_do(part: Part, plan: Plan, catalog: Catalog) -> Bool {
 }
 
 fn first_that_will_do(part: Part, plan: Plan) -> read Alternative? {
+  claim every app: App {
+    if every it in part.alternatives() { covers_alternative(app, plan, it) } {
+      identical(result, first_standing_in(app, part))
+    }
+  }
+
   needs_place = part.holds_essentials()
   part.alternatives().first_where(it => {
     is_whole(it, plan) and (not needs_place or has_place(it, plan))
@@ -50,16 +86,27 @@ fn first_that_will_do(part: Part, plan: Plan) -> read Alternative? {
 }
 
 fn is_whole(part: Alternative, plan: Plan) -> Bool {
+  claim every app: App {
+    if covers_alternative(app, plan, part) { result == arrives_whole(app, part) }
+  }
+
   recipe = plan.recipes.get(part.component) else return false
+  if not part.properties.all((name, _) => recipe.shows(name)) { return false }
+
   has_slot = recipe.slot_count() > 0
-  part.properties.all((name, _) => recipe.shows(name))
-    and part.children.all(
-      child => child is not :part(inner) or (has_slot and is_whole(inner, plan))
-    )
+  for child in part.children {
+    if child is :part(inner) and not (has_slot and is_whole(inner, plan)) { return false }
+  }
+
+  true
 }
 
 // Whether the original's children would reach the app, at the marker.
 fn has_place(part: Alternative, plan: Plan) -> Bool {
+  claim every app: App {
+    if covers_alternative(app, plan, part) { result == places_children(app, part) }
+  }
+
   recipe = plan.recipes.get(part.component) else return false
   part.children.any(child => child is not :part(inner) or has_place(inner, plan))
     and recipe.slot_count() > 0

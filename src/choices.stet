@@ -3,13 +3,27 @@
 import bitset { BitSet }
 import ./alternative { Alternative }
 import ./coverage { Survey, intersection }
+import ./drawing { draws, keeps_children, shows }
+import ./essentials { can_be_sent, has_essentials, holds_essentials, keeps_essentials, meets }
+import ./known { App }
+import ./need { Need }
+import ./offers { arrives_whole, is_enough, is_served, places_children, stands_in }
 import ./screen { Part, Screen }
 
 // Whether each release gets something for the screen's root, and loses no essential part.
 pub fn can_all_be_sent(screen: Screen, survey: Survey) -> Bool {
+  claim result == every release in survey.releases() {
+    can_be_sent(App { catalog: survey.catalog, release }, screen)
+  }
+
   var releases = survey.all_but(BitSet())
   needs_place = retain_keeping(edit releases, screen.root.children, survey)
   releases.retain_all(serving(screen.root, needs_place, survey))
+  prove every at, release in survey.releases() {
+    survey.has_app(App { catalog: survey.catalog, release }, at)
+      and releases.has(at) == can_be_sent(App { catalog: survey.catalog, release }, screen)
+  }
+
   survey.all_but(releases).first_from(0) is none
 }
 
@@ -32,8 +46,24 @@ pub fn replacing(part: Part, survey: Survey) -> List<BitSet> {
 // Removes the releases that lose an essential part among these, or inside them. Returns whether
 // there's any such part to lose.
 fn retain_keeping(edit releases: BitSet, parts: [Part], survey: Survey) -> Bool {
+  claim result == any part in parts { has_essentials(part) }
+  claim every app: App, at: Size {
+    if survey.has_app(app, at) {
+      releases.has(at)
+        == ((old releases).has(at) and every part in parts { keeps_essentials(app, part) })
+    }
+  }
+
   var has_any = false
-  for part in parts {
+  for done, part in parts {
+    invariant has_any == any i in 0..done { has_essentials(parts[i]) }
+    invariant every app: App, at: Size {
+      if survey.has_app(app, at) {
+        releases.has(at)
+          == ((old releases).has(at) and every i in 0..done { keeps_essentials(app, parts[i]) })
+      }
+    }
+
     needs_place = retain_keeping(edit releases, part.children, survey)
     if needs_place or part.is_essential() {
       releases.retain_all(serving(part, needs_place, survey))
@@ -47,8 +77,21 @@ fn retain_keeping(edit releases: BitSet, parts: [Part], survey: Survey) -> Bool 
 // The releases for which the part or one of its alternatives will do. `needs_place` says whether
 // there's an essential part inside it.
 fn serving(part: Part, needs_place: Bool, survey: Survey) -> BitSet {
+  proved require needs_place == holds_essentials(part)
+  claim every app: App, at: Size {
+    if survey.has_app(app, at) { result.has(at) == is_served(app, part) }
+  }
+
   var releases = taking_part(part, needs_place, survey)
-  for offered in part.alternatives() {
+  for done, offered in part.alternatives() {
+    invariant every app: App, at: Size {
+      if survey.has_app(app, at) {
+        releases.has(at)
+          == (is_enough(app, part)
+            or any i in 0..done { stands_in(app, part, part.alternatives()[i]) })
+      }
+    }
+
     releases.add_all(taking_alternative(offered, needs_place, survey))
   }
 
@@ -56,29 +99,93 @@ fn serving(part: Part, needs_place: Bool, survey: Survey) -> BitSet {
 }
 
 fn taking_part(part: Part, needs_place: Bool, survey: Survey) -> BitSet {
+  proved require needs_place == holds_essentials(part)
+  claim every app: App, at: Size {
+    if survey.has_app(app, at) { result.has(at) == is_enough(app, part) }
+  }
+
   covered = survey.coverage(part.component)
   var releases = if part.is_essential() {
-    covered.meeting(:required_properties, survey.catalog.components[part.component])
+    survey.meeting(Need { component: part.component, aspect: :required_properties })
   } else {
     copy covered.drawn
   }
 
-  for name in part.essential_properties { releases.retain_all(covered.properties[name]) }
+  prove every app: App, at: Size {
+    if survey.has_app(app, at) {
+      releases.has(at)
+        == (draws(app, part.component)
+          and (not part.is_essential()
+            or meets(app, Need { component: part.component, aspect: :required_properties })))
+    }
+  }
+
+  spec before = releases
+  for done, name in part.essential_properties {
+    invariant every app: App, at: Size {
+      if survey.has_app(app, at) {
+        releases.has(at)
+          == (before.has(at)
+            and every i in 0..done { shows(app, part.component, part.essential_properties[i]) })
+      }
+    }
+
+    releases.retain_all(covered.properties[name])
+  }
+
   if needs_place { releases.retain_all(covered.children) }
   releases
 }
 
 fn taking_alternative(offered: Alternative, needs_place: Bool, survey: Survey) -> BitSet {
+  claim every app: App, at: Size {
+    if survey.has_app(app, at) {
+      result.has(at)
+        == (arrives_whole(app, offered) and (not needs_place or places_children(app, offered)))
+    }
+  }
+
   var releases = if needs_place { placing(offered, survey) } else { survey.all_but(BitSet()) }
   retain_whole(edit releases, offered, survey)
   releases
 }
 
 fn retain_whole(edit releases: BitSet, part: Alternative, survey: Survey) {
+  claim every app: App, at: Size {
+    if survey.has_app(app, at) {
+      releases.has(at) == ((old releases).has(at) and arrives_whole(app, part))
+    }
+  }
+
   covered = survey.coverage(part.component)
   releases.retain_all(covered.drawn)
-  for name, _ in part.properties { releases.retain_all(covered.properties[name]) }
-  for child in part.children {
+  for name, _ in part.properties {
+    invariant every app: App, at: Size {
+      if survey.has_app(app, at) {
+        releases.has(at)
+          == ((old releases).has(at)
+            and draws(app, part.component)
+            and every key, _ in part.properties {
+              _rest.has(key) or shows(app, part.component, key)
+            })
+      }
+    }
+
+    releases.retain_all(covered.properties[name])
+  }
+
+  spec before = releases
+  for done, child in part.children {
+    invariant every app: App, at: Size {
+      if survey.has_app(app, at) {
+        releases.has(at)
+          == (before.has(at) and every i in 0..done {
+            part.children[i] is not :part(inner)
+              or (keeps_children(app, part.component) and arrives_whole(app, inner))
+          })
+      }
+    }
+
     :part(inner) = child else continue
     releases.retain_all(covered.children)
     retain_whole(edit releases, inner, survey)
@@ -87,8 +194,20 @@ fn retain_whole(edit releases: BitSet, part: Alternative, survey: Survey) {
 
 // The releases on which the original's children would reach the app, at the marker.
 pub fn placing(part: Alternative, survey: Survey) -> BitSet {
+  claim every app: App, at: Size {
+    if survey.has_app(app, at) { result.has(at) == places_children(app, part) }
+  }
+
   var releases = BitSet()
-  for child in part.children {
+  for done, child in part.children {
+    invariant every app: App, at: Size {
+      if survey.has_app(app, at) {
+        releases.has(at) == any i in 0..done {
+          part.children[i] is not :part(inner) or places_children(app, inner)
+        }
+      }
+    }
+
     releases.add_all(
       if child is :part(inner) { placing(inner, survey) } else { survey.all_but(BitSet()) }
     )

@@ -53,6 +53,9 @@ pub type Survey {
   }
 
 pub fn Survey.new(catalog: Catalog, take components: Set<Name>, releases: [Release]) -> Survey {
+  claim identical(result.catalog, catalog)
+  claim every release: Release { result.releases().has(release) == releases.has(release) }
+
   timeline = Timeline(releases)
   coverages = coverages_of(catalog.reachable_from(components), catalog, timeline)
   Survey { catalog, timeline, coverages }
@@ -66,7 +69,18 @@ pub fn Survey.of_all(catalog: Catalog, releases: [Release]) -> Survey {
 // The releases, by their positions.
 pub fn Survey.releases(self) -> [Release] { @timeline.releases }
 
-pub fn Survey.coverage(self, component: Name) -> read Coverage { @coverages[component] }
+// Whether it's of the app's catalog, and has the app's release at this position.
+pub spec fn Survey.has_app(self, app: App, at: Int) -> Bool {
+  identical(app.catalog, @catalog) and @releases().get(at) == some(app.release)
+}
+
+pub fn Survey.coverage(self, component: Name) -> read Coverage {
+  claim every app: App, at: Size {
+    if @has_app(app, at) { result.is_right(app, component, at) }
+  }
+
+  @coverages[component]
+}
 
 pub fn Survey.position(self, release: Release) -> Size {
   at = @timeline.count_before(release.platform, release.version)
@@ -156,7 +170,7 @@ pub type Coverage {
 }
 
 // Whether it gives the right answers about `name` for the app's release, whose position is `at`.
-spec fn Coverage.is_right(self, app: App, name: Name, at: Int) -> Bool {
+pub spec fn Coverage.is_right(self, app: App, name: Name, at: Int) -> Bool {
   @drawn.has(at) == draws(app, name)
     and @children.has(at) == keeps_children(app, name)
     and every property, showing in @properties { showing.has(at) == shows(app, name, property) }
@@ -381,7 +395,7 @@ fn add_sources(
   }
 }
 
-pub fn Coverage.meeting(self, aspect: Aspect, component: Component) -> BitSet {
+fn Coverage.meeting(self, aspect: Aspect, component: Component) -> BitSet {
   claim every app: App, need: Need, at: Size {
     if need.aspect == aspect
         and identical(app.catalog.components.get(need.component), some(component))

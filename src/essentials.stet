@@ -4,19 +4,18 @@ import ./component { Name }
 import ./drawing { draws, keeps_children, shows }
 import ./known { App }
 import ./need { Need }
+import ./offers { has_alternatives, is_enough, is_served, mentions }
 import ./screen { Part, Screen }
 
-// Whether the release draws the screen's root, and loses no essential part.
+// Whether the release gets the screen's root or an alternative of it, and loses no essential part.
 pub spec fn can_be_sent(app: App, screen: Screen) -> Bool {
-  draws(app, screen.root.component) and keeps_essentials(app, screen.root)
+  is_served(app, screen.root) and keeps_essentials(app, screen.root)
 }
 
+// An alternative stands in for one part, so each part inside still has to be kept.
 pub spec fn keeps_essentials(app: App, part: Part) -> Bool {
-  (not is_essential(part) or keeps_vital_properties(app, part)) and every child in part.children {
-    if has_essentials(child) {
-      keeps_children(app, part.component) and keeps_essentials(app, child)
-    }
-  }
+  not has_essentials(part)
+    or (is_served(app, part) and every child in part.children { keeps_essentials(app, child) })
 }
 
 pub spec fn keeps_vital_properties(app: App, part: Part) -> Bool {
@@ -33,6 +32,10 @@ pub spec fn has_essentials(part: Part) -> Bool {
   is_essential(part) or any child in part.children { has_essentials(child) }
 }
 
+pub spec fn holds_essentials(part: Part) -> Bool {
+  any child in part.children { has_essentials(child) }
+}
+
 pub spec fn is_vital(part: Part, name: Name, catalog: Catalog) -> Bool {
   part.essential_properties.has(name) or is_required(part.component, name, catalog)
 }
@@ -43,7 +46,8 @@ pub spec fn is_required(owner: Name, name: Name, catalog: Catalog) -> Bool {
     and property.required
 }
 
-// The rest says the same in terms of needs, which are what the code checks.
+// The rest says the same in terms of needs, which are what the code checks of stored screens that
+// have no alternatives.
 
 pub spec fn meets(app: App, need: Need) -> Bool {
   draws(app, need.component) and match need.aspect {
@@ -74,9 +78,11 @@ pub spec fn has_own_need(part: Part, need: Need) -> Bool {
   }
 }
 
-// Whether the part, or one inside it, is of this component.
+// Whether the part, one inside it or one in their alternatives is of this component.
 pub spec fn has_component(part: Part, name: Name) -> Bool {
-  part.component == name or any child in part.children { has_component(child, name) }
+  part.component == name
+    or (any it in part.alternatives() { mentions(it, name) })
+    or any child in part.children { has_component(child, name) }
 }
 
 pub spec fn meets_all_needs(app: App, screen: Screen) -> Bool {
@@ -86,11 +92,13 @@ pub spec fn meets_all_needs(app: App, screen: Screen) -> Bool {
 }
 
 pub proof fn needs_decide(app: App, screen: Screen) {
-  claim can_be_sent(app, screen) == meets_all_needs(app, screen)
+  claim if not has_alternatives(screen.root) {
+    can_be_sent(app, screen) == meets_all_needs(app, screen)
+  }
 
   prove screen_has_need(screen, Need { component: screen.root.component, aspect: :presence })
 
-  if can_be_sent(app, screen) {
+  if can_be_sent(app, screen) and not has_alternatives(screen.root) {
     prove every need: Need {
       if has_need(screen.root, need) { meets(app, need) }
     } by {
@@ -107,6 +115,7 @@ proof fn needs_are_enough(app: App, part: Part) {
   }
 
   claim keeps_essentials(app, part)
+  claim if draws(app, part.component) { is_enough(app, part) }
 
   prove every child in part.children { keeps_essentials(app, child) } by {
     needs_are_enough(app, child)
@@ -126,6 +135,7 @@ proof fn needs_are_enough(app: App, part: Part) {
 }
 
 proof fn need_is_necessary(app: App, part: Part, need: Need) {
+  require not has_alternatives(part)
   claim if has_need(part, need) { has_essentials(part) }
   claim if has_need(part, need) and keeps_essentials(app, part) { meets(app, need) }
 
@@ -136,8 +146,4 @@ proof fn need_is_necessary(app: App, part: Part, need: Need) {
   } by {
     need_is_necessary(app, child, need)
   }
-}
-
-pub proof fn need_is_of_a_part(part: Part, need: Need) {
-  claim if has_need(part, need) { has_component(part, need.component) }
 }

@@ -1,25 +1,48 @@
 // What it means for a screen to fit the components that it uses. Only claims use this.
+import ./alternative { Alternative }
 import ./catalog { Catalog }
-import ./component { Component, Name }
+import ./component { Component, Name, Value }
 import ./essentials { has_component, has_need }
 import ./need { Need }
+import ./offers { markers_in, marks_children_once, mentions }
 import ./screen { Part }
 
 pub spec fn fits(part: Part, catalog: Catalog) -> Bool {
   catalog.components.get(part.component) is some(used)
     and fits_component(part, used)
+    and (every it in part.alternatives() {
+      markers_in(it.children) <= (if used.takes_children { 1 } else { 0 })
+        and alternative_fits(it, catalog)
+    })
     and every child in part.children { fits(child, catalog) }
 }
 
 pub spec fn fits_component(part: Part, used: Component) -> Bool {
-  (used.takes_children or part.children.size == 0)
-    and (every name, value in part.properties {
+  takes(used, part.properties, part.children.size > 0)
+    and every name in part.essential_properties { part.properties.has(name) }
+}
+
+pub spec fn alternative_fits(part: Alternative, catalog: Catalog) -> Bool {
+  catalog.components.get(part.component) is some(used)
+    and takes(used, part.properties, part.children.size > 0)
+    and not part.essential
+    and part.essential_properties.size == 0
+    and part.offer.value.alternatives.size == 0
+    and every child in part.children {
+      child is not :part(inner) or alternative_fits(inner, catalog)
+    }
+}
+
+pub spec fn takes(used: Component, values: Map<Name, Value>, has_children: Bool) -> Bool {
+  (used.takes_children or not has_children)
+    and (every name, value in values {
       used.properties.get(name) is some(property) and property.kind == value.kind()
     })
-    and (every name, property in used.properties {
-      not property.required or part.properties.has(name)
-    })
-    and every name in part.essential_properties { part.properties.has(name) }
+    and every name, property in used.properties { not property.required or values.has(name) }
+}
+
+pub proof fn fitting_marks_once(part: Part, catalog: Catalog) {
+  claim if fits(part, catalog) { marks_children_once(part) }
 }
 
 // Whether all that could be asked of `was` can be asked of `now`, which requires nothing more.
@@ -59,6 +82,38 @@ pub proof fn still_fits(part: Part, before: Catalog, after: Catalog) {
     if fits(child, before) and extends_all_of(child, before, after) { fits(child, after) }
   } by {
     still_fits(child, before, after)
+  }
+
+  prove every it in part.alternatives() {
+    if alternative_fits(it, before) and extends_all_of(part, before, after) {
+      alternative_fits(it, after)
+    }
+  } by {
+    alternative_still_fits(it, before, after)
+  }
+}
+
+spec fn extends_all_in(part: Alternative, before: Catalog, after: Catalog) -> Bool {
+  every name, was in before.components {
+    if mentions(part, name) {
+      after.components.get(name) is some(now) and (identical(was, now) or is_extended_by(was, now))
+    }
+  }
+}
+
+proof fn alternative_still_fits(part: Alternative, before: Catalog, after: Catalog) {
+  claim if alternative_fits(part, before) and extends_all_in(part, before, after) {
+    alternative_fits(part, after)
+  }
+
+  prove every child in part.children {
+    if child is :part(inner)
+        and alternative_fits(inner, before)
+        and extends_all_in(inner, before, after) {
+      alternative_fits(inner, after)
+    }
+  } by {
+    if child is :part(inner) { alternative_still_fits(inner, before, after) }
   }
 }
 

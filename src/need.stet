@@ -6,7 +6,6 @@ import ./essentials { meets }
 import ./known { App }
 import ./plan { Plan }
 import ./recipe { is_planned }
-import ./release { Release }
 
 // Each of these includes `presence`, which is just that the component is drawn in some form.
 pub type Aspect = presence | required_properties | children | property(Name)
@@ -39,9 +38,9 @@ pub fn possible_needs(name: Name, component: Component) -> List<Need> {
 }
 
 pub fn Need.is_met(self, plan: Plan, catalog: Catalog) -> Bool {
-  claim every release: Release {
-    if is_planned(App { catalog, release }, plan.recipes, @component) {
-      result == meets(App { catalog, release }, self)
+  claim every app: App {
+    if identical(app.catalog, catalog) and is_planned(app, plan.recipes, @component) {
+      result == meets(app, self)
     }
   }
 

@@ -1,8 +1,14 @@
 // What it means for a plan's recipes to be right. Only claims use this.
+import ./alternative { Alternative }
+import ./catalog { Catalog }
 import ./component { Name }
 import ./drawing { draws, draws_piece, keeps_children, piece_keeps_children, piece_shows, shows }
+import ./essentials { has_component }
 import ./fallback { Child, Piece }
 import ./known { App }
+import ./offers { mentions }
+import ./plan { Plan }
+import ./screen { Part }
 
 pub spec fn has_slot(piece: Piece) -> Bool {
   any child in piece.children { child is not :piece(inner) or has_slot(inner) }
@@ -40,5 +46,18 @@ pub spec fn is_planned(app: App, recipes: Map<Name, Piece>, name: Name) -> Bool 
     is_recipe_for(app, recipe, name)
   } else {
     not draws(app, name)
+  }
+}
+
+// Whether this is the app's catalog, and the plan is right about each component that the part uses.
+pub spec fn covers(app: App, plan: Plan, catalog: Catalog, part: Part) -> Bool {
+  identical(app.catalog, catalog) and every name: Name {
+    if has_component(part, name) { is_planned(app, plan.recipes, name) }
+  }
+}
+
+pub spec fn covers_alternative(app: App, plan: Plan, part: Alternative) -> Bool {
+  every name: Name {
+    if mentions(part, name) { is_planned(app, plan.recipes, name) }
   }
 }

@@ -1,4 +1,5 @@
 // Why removing a component that nothing uses needs no check of the screens. Only claims use this.
+import ./alternative { Alternative }
 import ./catalog { Catalog }
 import ./component { Name }
 import ./drawing {
@@ -7,8 +8,9 @@ import ./drawing {
 }
 import ./essentials { can_be_sent, keeps_essentials }
 import ./fallback { Piece }
-import ./fit { fits }
+import ./fit { alternative_fits, fits }
 import ./known { App }
+import ./offers { arrives_whole, is_served, places_children }
 import ./release { Release }
 import ./screen { Part, Screen }
 
@@ -27,11 +29,6 @@ pub proof fn changes_no_screen(screen: Screen, before: Catalog, after: Catalog) 
     }
   } by {
     if is_within(after, before) and fits(screen.root, after) {
-      changes_no_component(
-        App { catalog: before, release },
-        App { catalog: after, release },
-        screen.root.component,
-      )
       changes_no_part(
         App { catalog: before, release },
         App { catalog: after, release },
@@ -47,13 +44,35 @@ spec fn is_reduced(before: App, after: App) -> Bool {
 
 proof fn changes_no_part(before: App, after: App, part: Part) {
   require is_reduced(before, after), fits(part, after.catalog)
+  claim if is_served(before, part) { is_served(after, part) }
   claim if keeps_essentials(before, part) { keeps_essentials(after, part) }
 
   changes_no_component(before, after, part.component)
+  prove every it in part.alternatives() { agree_on_alternative(before, after, it) } by {
+    changes_no_alternative(before, after, it)
+  }
+
   prove every child in part.children {
     if keeps_essentials(before, child) { keeps_essentials(after, child) }
   } by {
     changes_no_part(before, after, child)
+  }
+}
+
+spec fn agree_on_alternative(before: App, after: App, part: Alternative) -> Bool {
+  arrives_whole(before, part) == arrives_whole(after, part)
+    and places_children(before, part) == places_children(after, part)
+}
+
+proof fn changes_no_alternative(before: App, after: App, part: Alternative) {
+  require is_reduced(before, after), alternative_fits(part, after.catalog)
+  claim agree_on_alternative(before, after, part)
+
+  changes_no_component(before, after, part.component)
+  prove every child in part.children {
+    if child is :part(inner) { agree_on_alternative(before, after, inner) }
+  } by {
+    if child is :part(inner) { changes_no_alternative(before, after, inner) }
   }
 }
 

@@ -4,19 +4,28 @@ import ./alternative { Alternative }
 import ./catalog { Catalog }
 import ./choice
 import ./component { Name, Value }
-import ./essentials { can_be_sent, has_component, keeps_essentials, screen_has_need }
+import ./essentials { can_be_sent, keeps_essentials }
 import ./fallback { Piece, Source }
 import ./filling { all_build, filled, filled_children, places_children_once, slots_in }
 import ./known { App }
-import ./need { Need }
-import ./order { ids_of_nodes, ids_of_parts, is_subsequence, node_ids, part_ids }
-import ./outline { found_among, found_in, left_among, left_of }
+import ./offers {
+  arrives_whole, is_drawn, markers_in, marks_children_once, places_children, replacement,
+}
+import ./order {
+  Reading, ids_of_nodes, is_subsequence, items_around, node_ids, reading_among, reading_around,
+  reading_of,
+}
+import ./outline {
+  Outline, found_among, found_in, in_place_of, items_in_place, left_among, left_of,
+}
 import ./plan { Plan }
-import ./recipe { any_has_slot, binds, has_slot, is_planned }
+import ./recipe { any_has_slot, binds, covers, covers_alternative, has_slot }
 import ./release { Release }
 import ./screen { Part, Screen }
 import ./survival { holds, is_essential_in, survives_among, survives_in }
-import ./tree { Content, part_tree, part_trees, passed_on, tree_of, trees_of }
+import ./tree {
+  Content, alternative_tree, item_trees, part_tree, part_trees, passed_on, tree_of, trees_of,
+}
 
 // Each part that survives becomes one node with its id. The nodes that a fallback adds have none.
 pub data Node is Json {
@@ -31,32 +40,38 @@ pub fn for_release(screen: Screen, catalog: Catalog, release: Release) -> Node? 
   spec app = App { catalog, release }
   claim (result is not none) == can_be_sent(app, screen)
   claim if result is some(root) { app.knows_node(root) }
-  claim if result is some(root) { is_subsequence(node_ids(root), part_ids(screen.root)) }
-  claim if result is some(root) { found_in(root) == left_of(app, screen.root) }
-  claim if result is some(root) and places_children_once(catalog) {
+
+  // A screen whose alternative has two markers is never stored.
+  spec is_marked_once = marks_children_once(screen.root)
+  claim if result is some(root) and is_marked_once {
+    is_subsequence(node_ids(root), reading_of(app, screen.root))
+  }
+
+  claim if result is some(root) and is_marked_once { found_in(root) == left_of(app, screen.root) }
+  claim if result is some(root) and is_marked_once and places_children_once(catalog) {
     identical(tree_of(root), part_tree(app, screen.root))
   }
 
   claim every part: Part {
-    if result is some(root) and is_essential_in(screen.root, part) { survives_in(root, part, app) }
+    if result is some(root) and is_marked_once and is_essential_in(screen.root, part) {
+      survives_in(root, part, app)
+    }
   }
 
   claim terminates
 
   plan = Plan(catalog, catalog.reachable_from(screen.components()), release)
-  prove covers(app, plan, screen.root)
+  prove covers(app, plan, catalog, screen.root)
   if not choice.can_send(screen, plan, catalog) { return none }
   rewrite(screen.root, plan, catalog)
 }
 
-spec fn covers(app: App, plan: Plan, part: Part) -> Bool {
-  every name: Name {
-    if has_component(part, name) { is_planned(app, plan.recipes, name) }
-  }
-}
-
-spec fn is_exact(app: App, plan: Plan, part: Part) -> Bool {
-  covers(app, plan, part) and all_build(app, plan.recipes) and places_children_once(app.catalog)
+// Whether the plan is the app's, and the part is on a screen that it can be sent.
+spec fn is_ready(app: App, plan: Plan, catalog: Catalog, part: Part) -> Bool {
+  covers(app, plan, catalog, part)
+    and all_build(app, plan.recipes)
+    and keeps_essentials(app, part)
+    and marks_children_once(part)
 }
 
 // A part that can't be drawn or replaced is left out with all that's inside it, since its children
@@ -66,25 +81,34 @@ fn rewrite(part: Part, plan: Plan, catalog: Catalog) -> Node? {
     if app.knows_recipes(plan.recipes) and result is some(node) { app.knows_node(node) }
   }
 
-  claim if result is some(node) { is_subsequence(node_ids(node), part_ids(part)) }
-  claim (result is not none) == plan.recipes.has(part.component)
   claim every app: App {
-    if is_exact(app, plan, part) and result is some(node) {
+    if covers(app, plan, catalog, part) and keeps_essentials(app, part) {
+      (result is not none) == is_drawn(app, part)
+    }
+  }
+
+  claim every app: App {
+    if is_ready(app, plan, catalog, part) and result is some(node) {
+      is_subsequence(node_ids(node), reading_of(app, part))
+    }
+  }
+
+  claim every app: App {
+    if is_ready(app, plan, catalog, part)
+        and places_children_once(catalog)
+        and result is some(node) {
       identical(tree_of(node), part_tree(app, part))
     }
   }
 
   claim every app: App {
-    if covers(app, plan, part) {
+    if is_ready(app, plan, catalog, part) {
       left_of(app, part) == if result is some(node) { found_in(node) } else { [] }
     }
   }
 
   claim every wanted: Part, app: App {
-    if covers(app, plan, part)
-        and all_build(app, plan.recipes)
-        and keeps_essentials(app, part)
-        and is_essential_in(part, wanted) {
+    if is_ready(app, plan, catalog, part) and is_essential_in(part, wanted) {
       result is some(node) and survives_in(node, wanted, app)
     }
   }
@@ -99,58 +123,196 @@ fn rewrite(part: Part, plan: Plan, catalog: Catalog) -> Node? {
     }
 
     // The children that are drawn so far are in the order of those that have been visited.
-    invariant is_subsequence(ids_of_nodes(children), ids_of_parts(part.children[..at]))
     invariant every app: App {
-      if covers(app, plan, part) {
+      if is_ready(app, plan, catalog, part) {
+        is_subsequence(ids_of_nodes(children), reading_among(app, part.children[..at]))
+      }
+    }
+
+    invariant every app: App {
+      if is_ready(app, plan, catalog, part) {
         found_among(children) == left_among(app, part.children[..at])
       }
     }
 
     invariant every app: App {
-      if is_exact(app, plan, part) {
+      if is_ready(app, plan, catalog, part) and places_children_once(catalog) {
         identical(trees_of(children), part_trees(app, part.children[..at]))
       }
     }
 
     invariant every wanted: Part, app: App {
       every i in 0..at {
-        if covers(app, plan, part.children[i])
-            and all_build(app, plan.recipes)
-            and keeps_essentials(app, part.children[i])
-            and is_essential_in(part.children[i], wanted) {
+        if is_ready(app, plan, catalog, part) and is_essential_in(part.children[i], wanted) {
           survives_among(children, wanted, app)
         }
       }
     }
 
+    prove every app: App {
+      if is_ready(app, plan, catalog, part) { is_ready(app, plan, catalog, child) }
+    }
+
     drawn = rewrite(child, plan, catalog)
-    proof order.subsequences_join(
-      ids_of_nodes(children),
-      ids_of_parts(part.children[..at]),
-      if drawn is some(node) { node_ids(node) } else { [] },
-      part_ids(child),
-    )
+    spec drawn_ids = if drawn is some(node) { node_ids(node) } else { [] }
+    prove every app: App {
+      if is_ready(app, plan, catalog, part) {
+        is_subsequence(
+          ids_of_nodes(children) + drawn_ids,
+          reading_among(app, part.children[..at]) + reading_of(app, child),
+        )
+      }
+    } by {
+      order.subsequences_join(
+        ids_of_nodes(children),
+        reading_among(app, part.children[..at]),
+        drawn_ids,
+        reading_of(app, child),
+      )
+    }
+
     if drawn is some(node) { children.push(node) }
   }
 
   if chosen is some(alternative) { return build(alternative, plan, edit children) }
 
   built = fill(plan.recipes[part.component], part.properties, edit children)
-  proof order.subsequences_join([part.id], [part.id], node_ids(built), ids_of_parts(part.children))
+  prove every app: App {
+    if is_ready(app, plan, catalog, part) {
+      is_subsequence([part.id] + node_ids(built), [part.id] + reading_among(app, part.children))
+    }
+  } by {
+    order.subsequences_join(
+      [part.id],
+      [part.id],
+      node_ids(built),
+      reading_among(app, part.children),
+    )
+  }
+
   Node { ..built, id: part.id }
 }
 
 // Builds an alternative that arrives whole. Its marker, if it has one, takes all of `unplaced`.
 fn build(part: Alternative, plan: Plan, edit unplaced: List<Node>) -> Node {
+  spec markers = markers_in(part.children)
+  claim if markers > 0 { unplaced.is_empty() } else { identical(unplaced, old unplaced) }
+  claim result.id == part.id
+  claim every app: App {
+    if app.knows_recipes(plan.recipes) and app.knows_nodes(old unplaced) { app.knows_node(result) }
+  }
+
+  claim every inside: Reading {
+    if markers == 0 or is_subsequence(ids_of_nodes(old unplaced), inside.ids) {
+      is_subsequence(node_ids(result), reading_around(part, inside))
+    }
+  }
+
+  claim every app: App, original: Content {
+    if all_build(app, plan.recipes)
+        and places_children_once(app.catalog)
+        and (markers == 0
+          or (markers == 1 and identical(original.children, trees_of(old unplaced)))) {
+      identical(tree_of(result), alternative_tree(app, part, original))
+    }
+  }
+
+  claim every app: App, original: Outline {
+    if covers_alternative(app, plan, part)
+        and arrives_whole(app, part)
+        and (markers == 0 or (markers == 1 and original.inside == found_among(old unplaced))) {
+      found_in(result) == [in_place_of(app, part, original)]
+    }
+  }
+
+  claim every wanted: Part, app: App {
+    if covers_alternative(app, plan, part)
+        and places_children(app, part)
+        and markers == 1
+        and survives_among(old unplaced, wanted, app) {
+      survives_among(result.children, wanted, app)
+    }
+  }
+
   var children = List<Node>()
-  for child in part.children {
+  for at, child in part.children {
+    spec done = part.children[..at]
+
+    invariant if markers_in(done) > 0 {
+      unplaced.is_empty()
+    } else {
+      identical(unplaced, old unplaced)
+    }
+
+    invariant every app: App {
+      if app.knows_recipes(plan.recipes) and app.knows_nodes(old unplaced) {
+        app.knows_nodes(children)
+      }
+    }
+
+    invariant every inside: Reading {
+      if markers == 0 or is_subsequence(ids_of_nodes(old unplaced), inside.ids) {
+        is_subsequence(ids_of_nodes(children), items_around(done, inside))
+      }
+    }
+
+    invariant every app: App, original: Content {
+      if all_build(app, plan.recipes)
+          and places_children_once(app.catalog)
+          and (markers == 0
+            or (markers == 1 and identical(original.children, trees_of(old unplaced)))) {
+        identical(trees_of(children), item_trees(app, done, original))
+      }
+    }
+
+    invariant every app: App, original: Outline {
+      if covers_alternative(app, plan, part)
+          and arrives_whole(app, part)
+          and (markers == 0 or (markers == 1 and original.inside == found_among(old unplaced))) {
+        found_among(children) == items_in_place(app, done, true, original)
+      }
+    }
+
+    invariant every wanted: Part, app: App {
+      every i in 0..at {
+        if covers_alternative(app, plan, part)
+            and markers == 1
+            and (part.children[i] is not :part(inner) or places_children(app, inner))
+            and survives_among(old unplaced, wanted, app) {
+          survives_among(children, wanted, app)
+        }
+      }
+    }
+
+    spec earlier = ids_of_nodes(children)
+    spec added = ids_of_nodes(unplaced)
     match child {
-      :part(inner) => children.push(build(inner, plan, edit unplaced))
-      :marker(_) => children.append(replace(edit unplaced, []))
+      :part(inner) => {
+        node = build(inner, plan, edit unplaced)
+        proof order.follow(earlier, done, node_ids(node), child)
+        children.push(node)
+      }
+      :marker(_) => {
+        proof order.follow(earlier, done, added, child)
+        children.append(replace(edit unplaced, []))
+      }
     }
   }
 
   built = fill(plan.recipes[part.component], part.properties, edit children)
+  prove every inside: Reading {
+    if is_subsequence(node_ids(built), items_around(part.children, inside)) {
+      is_subsequence([part.id] + node_ids(built), reading_around(part, inside))
+    }
+  } by {
+    order.subsequences_join(
+      [part.id],
+      [part.id],
+      node_ids(built),
+      items_around(part.children, inside),
+    )
+  }
+
   Node { ..built, id: part.id }
 }
 

@@ -4,10 +4,11 @@ import json { Json }
 import ./alternative { Alternative, Offer }
 import ./catalog { Catalog }
 import ./component { Component, Name, Value }
-import ./essentials { has_component, has_essentials, has_need, screen_has_need }
-import ./fit { fits, fits_component }
+import ./essentials { has_component, has_essentials, has_need, holds_essentials, screen_has_need }
+import ./fit { alternative_fits, fits, fits_component, takes }
 import ./need { Aspect, Need }
-import ./order { ids_of_parts, part_ids }
+import ./offers { has_alternatives, markers_in, mentions }
+import ./order { ids_of_alternatives, ids_of_items, ids_of_parts, own_ids, part_ids }
 import ./refusal
 import ./reply
 
@@ -66,7 +67,11 @@ fn Part.check(self, catalog: Catalog, level: Int, edit ids: Set<Name>) {
   // The children stand at the deepest level that any alternative would put them.
   depth = @alternatives().filter_map(it => it.marker_depth()).max() else 1
   for at, child in @children {
-    invariant adds_once(old ids, [@id] + ids_of_parts(@children[..at]), ids)
+    invariant adds_once(
+      old ids,
+      [@id] + ids_of_alternatives(@alternatives()) + ids_of_parts(@children[..at]),
+      ids,
+    )
 
     child.check(catalog, level + depth, edit ids)
   }
@@ -79,11 +84,24 @@ fn Part.check_alternatives(
   level: Int,
   edit ids: Set<Name>,
 ) {
+  claim if succeeds {
+    every it in @alternatives() {
+      markers_in(it.children) <= (if takes_children { 1 } else { 0 })
+        and alternative_fits(it, catalog)
+    }
+  }
+
+  claim if succeeds {
+    adds_once(old ids, ids_of_alternatives(@alternatives()), ids)
+  }
+
   if @alternatives().size > max_alternatives {
     fail refusal.invalid("part {@id} has more than {max_alternatives} alternatives")
   }
 
-  for offered in @alternatives() {
+  for at, offered in @alternatives() {
+    invariant adds_once(old ids, ids_of_alternatives(@alternatives()[..at]), ids)
+
     markers = offered.marker_count()
     if markers > 1 {
       fail refusal.invalid("alternative {offered.id} can place the children only once")
@@ -98,6 +116,9 @@ fn Part.check_alternatives(
 }
 
 fn check_alternative(part: Alternative, catalog: Catalog, level: Int, edit ids: Set<Name>) {
+  claim if succeeds { alternative_fits(part, catalog) }
+  claim if succeeds { adds_once(old ids, own_ids(part), ids) }
+
   count_part(part.id, level, edit ids)
   place = "part {part.id}'s {part.component}"
   _ = check_use(catalog, place, part.component, part.properties, not part.children.is_empty())
@@ -110,7 +131,9 @@ fn check_alternative(part: Alternative, catalog: Catalog, level: Int, edit ids: 
     fail refusal.invalid("part {part.id} is in an alternative, so it can't have any of its own")
   }
 
-  for child in part.children {
+  for at, child in part.children {
+    invariant adds_once(old ids, [part.id] + ids_of_items(part.children[..at]), ids)
+
     if child is :part(inner) { check_alternative(inner, catalog, level + 1, edit ids) }
   }
 }
@@ -136,6 +159,10 @@ fn check_use(
   values: Map<Name, Value>,
   has_children: Bool,
 ) -> read Component {
+  claim if succeeds {
+    identical(catalog.components.get(name), some(result)) and takes(result, values, has_children)
+  }
+
   used = catalog.components.get(name) else fail refusal.invalid("{place} isn't registered")
   kinds = Map.of_pairs(values.map((key, value) => (key, value.kind())))
   used.check_use(place, kinds, has_children)
@@ -174,6 +201,7 @@ fn Part.add_components(self, edit names: Set<Name>) {
       names.has(name)
         == ((old names).has(name)
           or name == @component
+          or (any it in @alternatives() { mentions(it, name) })
           or any i in 0..at { has_component(@children[i], name) })
     }
 
@@ -185,13 +213,21 @@ pub fn Part.is_essential(self) -> Bool { @essential or not @essential_properties
 
 // Whether the part is essential, or one inside it is.
 pub fn Part.has_essentials(self) -> Bool {
+  claim result == has_essentials(self)
+
   @is_essential() or @children.any(child => child.has_essentials())
 }
 
-pub fn Part.holds_essentials(self) -> Bool { @children.any(child => child.has_essentials()) }
+pub fn Part.holds_essentials(self) -> Bool {
+  claim result == holds_essentials(self)
+
+  @children.any(child => child.has_essentials())
+}
 
 // Whether the part has alternatives, or one inside it has.
 pub fn Part.has_alternatives(self) -> Bool {
+  claim result == has_alternatives(self)
+
   not @alternatives().is_empty() or @children.any(child => child.has_alternatives())
 }
 

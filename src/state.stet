@@ -12,6 +12,7 @@ import ./fit { fits, has_same_shape, is_possible }
 import ./known { App }
 import ./losses
 import ./need { Need, NeedKey, possible_needs }
+import ./offers { has_alternatives }
 import ./order { part_ids }
 import ./refusal { Refusal }
 import ./release { RecordedRelease, Release, ReleaseKey, Standing }
@@ -43,8 +44,11 @@ pub ScreenIndexes is store.Indexes<Text, Screen> {
     }
 
     claim every need: Need {
-      @need.has(need.key()) == ((old @need).has(need.key()) or screen_has_need(screen, need))
+      @need.has(need.key()) == ((old @need).has(need.key()) or is_listed_under(screen, need))
     }
+
+    claim @has_alternatives.has(true)
+      == ((old @has_alternatives).has(true) or has_alternatives(screen.root))
 
     for name in screen.components() { @component.add(name) }
 
@@ -62,6 +66,10 @@ pub ScreenIndexes is store.Indexes<Text, Screen> {
       @need.add(need.key())
     }
   }
+}
+
+spec fn is_listed_under(screen: Screen, need: Need) -> Bool {
+  not has_alternatives(screen.root) and screen_has_need(screen, need)
 }
 
 pub type State {
@@ -249,11 +257,25 @@ fn State.check_stored_screens(self, catalog: Catalog, releases: [Release]) {
   if @loss_despite_alternatives(catalog, releases) is some(refused) { fail refused }
 }
 
+spec fn suits_all(screen: Screen, catalog: Catalog, releases: [Release]) -> Bool {
+  every release in releases { can_be_sent(App { catalog, release }, screen) }
+}
+
 // Checks the screens that have no alternatives.
 fn State.loss_by_needs(self, catalog: Catalog, releases: [Release]) -> Refusal? {
+  claim if @is_valid() {
+    (result is none) == every name: Text {
+      if @screens.row(name) is some(screen) and not has_alternatives(screen.root) {
+        suits_all(screen, catalog, releases)
+      }
+    }
+  }
+
   prove every release: Release, screen: Screen {
-    essentials.meets_all_needs(App { catalog, release }, screen)
-      == can_be_sent(App { catalog, release }, screen)
+    if not has_alternatives(screen.root) {
+      essentials.meets_all_needs(App { catalog, release }, screen)
+        == can_be_sent(App { catalog, release }, screen)
+    }
   } by {
     essentials.needs_decide(App { catalog, release }, screen)
   }
@@ -268,11 +290,21 @@ fn State.loss_by_needs(self, catalog: Catalog, releases: [Release]) -> Refusal? 
 
 // Checks the other screens.
 fn State.loss_despite_alternatives(self, catalog: Catalog, releases: [Release]) -> Refusal? {
+  claim (result is none) == every name: Text {
+    if @screens.row(name) is some(screen) and has_alternatives(screen.root) {
+      suits_all(screen, catalog, releases)
+    }
+  }
+
   names = @screens.all_with_key(it => it.has_alternatives, true).keys()
   if names.is_empty() { return none }
 
   survey = Survey.of_all(catalog, releases)
-  for name in names {
+  for done, name in names {
+    invariant every i in 0..done {
+      @screens.row(names[i]) is some(screen) and suits_all(screen, catalog, releases)
+    }
+
     loss = @screens.read(name, screen => loss_of(name, screen, survey))
     if loss is some(some(refused)) { return refused }
   }
@@ -282,6 +314,8 @@ fn State.loss_despite_alternatives(self, catalog: Catalog, releases: [Release]) 
 
 // Returns none if each release in the survey can be sent the screen.
 fn loss_of(name: Str, screen: Screen, survey: Survey) -> Refusal? {
+  claim (result is none) == suits_all(screen, survey.catalog, survey.releases())
+
   if choices.can_all_be_sent(screen, survey) { return none }
   (release, what) = losses.first_essential(screen, survey)
   essential_lost(name, release, what)
@@ -293,7 +327,7 @@ fn essential_lost(name: Str, release: Release, what: Str) -> Refusal {
 
 spec fn State.has_need(self, need: Need) -> Bool {
   any name: Text {
-    @screens.row(name) is some(screen) and screen_has_need(screen, need)
+    @screens.row(name) is some(screen) and is_listed_under(screen, need)
   }
 }
 

@@ -4,6 +4,7 @@ import ./drawing { shows }
 import ./essentials { has_component, has_essentials, is_essential, is_vital }
 import ./filling { places_children_once }
 import ./known { App }
+import ./offers { arrives_whole, replacement }
 import ./rewrite { Node }
 import ./screen { Part }
 import ./telling
@@ -24,13 +25,17 @@ pub spec fn survives_among(trees: [Node], part: Part, app: App) -> Bool {
   any tree in trees { survives_in(tree, part, app) }
 }
 
-// Whether the node is the part's, and has each value that the part can't go without.
+// Whether the node is the part's, and has each value that the part can't go without. Or it's that
+// of the part's alternative, which arrives whole.
 pub spec fn stands_for(node: Node, part: Part, app: App) -> Bool {
-  node.id == part.id
-    and (not places_children_once(app.catalog) or identical(tree_of(node), part_tree(app, part)))
-    and every name, value in part.properties {
-      if is_vital(part, name, app.catalog) {
-        shows(app, part.component, name) and holds(node, value)
+  (not places_children_once(app.catalog) or identical(tree_of(node), part_tree(app, part)))
+    and if replacement(app, part) is some(chosen) {
+      node.id == chosen.id and arrives_whole(app, chosen)
+    } else {
+      node.id == part.id and every name, value in part.properties {
+        if is_vital(part, name, app.catalog) {
+          shows(app, part.component, name) and holds(node, value)
+        }
       }
     }
 }
@@ -45,6 +50,7 @@ pub spec fn holds(tree: Node, wanted: Value) -> Bool {
 // part's node would be different.
 pub proof fn vital_value_matters(node: Node, part: Part, edited: Part, name: Name, app: App) {
   require places_children_once(app.catalog), stands_for(node, part, app)
+  require replacement(app, part) is none
   require part.properties.has(name), is_vital(part, name, app.catalog)
   require identical(edited, Part { ..part, properties: edited.properties })
   require not identical(edited.properties.get(name), part.properties.get(name))

@@ -1,5 +1,6 @@
 // Why a property that a release `shows` really reaches it: two different values of it never give
 // the same tree. A child's value, a fixed one or an equal one elsewhere couldn't make that true.
+import ./alternative { Alternative }
 import ./component { Name }
 import ./drawing {
   fallback_for, highest_rank, keeps_children, piece_count, piece_keeps_children, piece_shows, rank,
@@ -8,19 +9,43 @@ import ./drawing {
 import ./fallback { Child, Piece }
 import ./filling { passes_by_name }
 import ./known { App }
+import ./offers { arrives_whole, replacement }
 import ./screen { Part }
 import ./tree {
-  Content, Setting, child_trees, component_tree, known_settings, part_tree, part_trees, passed_on,
-  piece_tree,
+  Content, Setting, alternative_tree, item_trees, child_trees, component_tree, known_settings,
+  part_tree, part_trees, passed_on, piece_tree,
 }
 
 pub proof fn tree_tells_the_value(app: App, first: Part, second: Part, property: Name) {
   require first.component == second.component, identical(first.children, second.children)
+  require replacement(app, first) is none, replacement(app, second) is none
   require shows(app, first.component, property)
   require not identical(first.properties.get(property), second.properties.get(property))
   claim not identical(part_tree(app, first), part_tree(app, second))
 
   children = part_trees(app, first.children)
+  a = Content { settings: first.properties.entry_list(), children }
+  b = Content { settings: second.properties.entry_list(), children }
+  component_tells(app, first.component, a, b)
+}
+
+// The same goes for every value of each part of an alternative that arrives whole.
+pub proof fn alternative_tells_the_value(
+  app: App,
+  first: Alternative,
+  second: Alternative,
+  original: Content,
+  property: Name,
+) {
+  require arrives_whole(app, first), first.properties.has(property)
+  require identical(second, Alternative { ..first, properties: second.properties })
+  require not identical(first.properties.get(property), second.properties.get(property))
+  claim not identical(
+    alternative_tree(app, first, original),
+    alternative_tree(app, second, original),
+  )
+
+  children = item_trees(app, first.children, original)
   a = Content { settings: first.properties.entry_list(), children }
   b = Content { settings: second.properties.entry_list(), children }
   component_tells(app, first.component, a, b)

@@ -1,9 +1,11 @@
 // The exact tree that a release should be sent, by trying each fallback in turn. Only claims use
 // this, and it calls none of the code that they're about.
+import ./alternative { Alternative, Item }
 import ./component { Name, Property, Value }
-import ./drawing { draws, fallback_for, highest_rank, piece_count, rank }
+import ./drawing { fallback_for, highest_rank, piece_count, rank }
 import ./fallback { Piece, Source }
 import ./known { App }
+import ./offers { is_drawn, replacement }
 import ./rewrite { Node }
 import ./screen { Part }
 
@@ -20,18 +22,36 @@ pub spec fn tree_of(node: Node) -> Tree {
 
 pub spec fn trees_of(nodes: [Node]) -> [Tree] { nodes.map(node => tree_of(node)) }
 
-// What the release is sent for a part that it can draw.
+// What the release is sent for a part that it can draw, or that an alternative replaces.
 pub spec fn part_tree(app: App, part: Part) -> Tree {
   content = Content {
     settings: part.properties.entry_list(),
     children: part_trees(app, part.children),
   }
 
+  if replacement(app, part) is some(chosen) { return alternative_tree(app, chosen, content) }
   Tree { ..component_tree(app, part.component, content), id: part.id }
 }
 
 pub spec fn part_trees(app: App, parts: [Part]) -> [Tree] {
-  parts.flat_map(part => if draws(app, part.component) { [part_tree(app, part)] } else { [] })
+  parts.flat_map(part => if is_drawn(app, part) { [part_tree(app, part)] } else { [] })
+}
+
+// An alternative takes only the children of what its original was given.
+pub spec fn alternative_tree(app: App, part: Alternative, original: Content) -> Tree {
+  content = Content {
+    settings: part.properties.entry_list(),
+    children: item_trees(app, part.children, original),
+  }
+
+  Tree { ..component_tree(app, part.component, content), id: part.id }
+}
+
+pub spec fn item_trees(app: App, items: [Item], original: Content) -> [Tree] {
+  items.flat_map(item => match item {
+    :part(inner) => [alternative_tree(app, inner, original)]
+    :marker(_) => original.children
+  })
 }
 
 pub spec fn component_tree(app: App, name: Name, given: Content) -> Tree {

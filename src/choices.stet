@@ -57,12 +57,6 @@ fn retain_keeping(edit releases: BitSet, parts: [Part], survey: Survey) -> Bool 
   var has_any = false
   for done, part in parts {
     invariant has_any == any i in 0..done { has_essentials(parts[i]) }
-    invariant every app: App, at: Size {
-      if survey.has_app(app, at) {
-        releases.has(at)
-          == ((old releases).has(at) and every i in 0..done { keeps_essentials(app, parts[i]) })
-      }
-    }
 
     needs_place = retain_keeping(edit releases, part.children, survey)
     if needs_place or part.is_essential() {

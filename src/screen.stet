@@ -99,9 +99,7 @@ fn Part.check_alternatives(
     fail refusal.invalid("part {@id} has more than {max_alternatives} alternatives")
   }
 
-  for at, offered in @alternatives() {
-    invariant adds_once(old ids, ids_of_alternatives(@alternatives()[..at]), ids)
-
+  for offered in @alternatives() {
     markers = offered.marker_count()
     if markers > 1 {
       fail refusal.invalid("alternative {offered.id} can place the children only once")

@@ -5,7 +5,7 @@ import ./access { Role }
 import ./catalog { Catalog }
 import ./choices
 import ./component { Component, Name }
-import ./coverage { Survey, find_shortfall }
+import ./coverage { Shortfall, Survey, find_shortfall }
 import ./essentials { can_be_sent, has_component, is_vital, screen_has_need }
 import ./filling { places_children_once }
 import ./fit { fits, has_same_shape, is_possible }
@@ -227,10 +227,27 @@ pub fn State.put_screen(edit self, name: Name, screen: Screen) {
   }
 
   screen.check(@catalog)
-  survey = Survey(@catalog, screen.components(), @supported_releases())
-  if loss_of(name, screen, survey) is some(refused) { fail refused }
-
+  if @loss_on(name, screen) is some(refused) { fail refused }
   @screens.put(name, screen)
+}
+
+// Returns none if each supported release can be sent the screen.
+fn State.loss_on(self, name: Str, screen: Screen) -> Refusal? {
+  claim (result is none) == @suits_supported_releases(screen, @catalog)
+
+  releases = @supported_releases()
+  if screen.root.has_alternatives() {
+    return loss_in_survey(name, screen, Survey(@catalog, screen.components(), releases))
+  }
+
+  prove every release: Release {
+    essentials.meets_all_needs(App { catalog: @catalog, release }, screen)
+      == can_be_sent(App { catalog: @catalog, release }, screen)
+  } by {
+    essentials.needs_decide(App { catalog: @catalog, release }, screen)
+  }
+
+  blame(name, screen, try find_shortfall(screen.distinct_needs(), @catalog, releases))
 }
 
 pub fn State.put_release(edit self, release: Release, standing: Standing) {
@@ -282,13 +299,17 @@ fn State.loss_by_needs(self, catalog: Catalog, releases: [Release]) -> Refusal? 
 
   shortfall = try find_shortfall(@all_needs(), catalog, releases)
   (name, screen) = @screens.all_with_key(it => it.need, shortfall.need.key()).limit(1).to_list()[0]
+  blame(name, screen, shortfall)
+}
+
+fn blame(name: Str, screen: Screen, shortfall: Shortfall) -> Refusal {
   part = screen.needs().first_where(it => it.need == shortfall.need)?.part
     else panic("a screen is blamed for a need that it doesn't have")
 
   essential_lost(name, shortfall.release, shortfall.need.describe(part))
 }
 
-// Checks the other screens.
+// Checks the screens that have alternatives, one by one.
 fn State.loss_despite_alternatives(self, catalog: Catalog, releases: [Release]) -> Refusal? {
   claim (result is none) == every name: Text {
     if @screens.row(name) is some(screen) and has_alternatives(screen.root) {
@@ -305,7 +326,7 @@ fn State.loss_despite_alternatives(self, catalog: Catalog, releases: [Release]) 
       @screens.row(names[i]) is some(screen) and suits_all(screen, catalog, releases)
     }
 
-    loss = @screens.read(name, screen => loss_of(name, screen, survey))
+    loss = @screens.read(name, screen => loss_in_survey(name, screen, survey))
     if loss is some(some(refused)) { return refused }
   }
 
@@ -313,7 +334,7 @@ fn State.loss_despite_alternatives(self, catalog: Catalog, releases: [Release]) 
 }
 
 // Returns none if each release in the survey can be sent the screen.
-fn loss_of(name: Str, screen: Screen, survey: Survey) -> Refusal? {
+fn loss_in_survey(name: Str, screen: Screen, survey: Survey) -> Refusal? {
   claim (result is none) == suits_all(screen, survey.catalog, survey.releases())
 
   if choices.can_all_be_sent(screen, survey) { return none }
@@ -379,9 +400,8 @@ fn State.supported_releases(self) -> List<Release> {
 
 // An essential part can be lost by a change to a screen, to a release or to a component.
 fn State.keeps_essentials_since(self, before: State) -> Bool {
-  screens_are_safe = @screens.all_changes(before.screens, (_, _, changed) => {
-    screen = changed else return true
-    choices.can_all_be_sent(screen, Survey(@catalog, screen.components(), @supported_releases()))
+  screens_are_safe = @screens.all_changes(before.screens, (name, _, changed) => {
+    changed is not some(screen) or @loss_on(name, screen) is none
   })
 
   releases_are_safe = @releases.all_changes(before.releases, (key, _, standing) => {

@@ -1,8 +1,8 @@
 // What releases would lose of a screen.
 import bitset { BitSet }
 import json { Json }
+import ./bulk_choice
 import ./catalog { Catalog }
-import ./choices
 import ./component { Name }
 import ./coverage { Survey, intersection }
 import ./need { Need }
@@ -99,7 +99,10 @@ fn risks_of(screen: Screen, survey: Survey) -> List<Risk> {
 type Replacements = Map<Name, List<BitSet>>
 
 fn add_replacements(edit replacements: Replacements, part: Part, survey: Survey) {
-  if not part.alternatives().is_empty() { replacements[part.id] = choices.replacing(part, survey) }
+  if not part.alternatives().is_empty() {
+    replacements[part.id] = bulk_choice.replacing(part, survey)
+  }
+
   for child in part.children { add_replacements(edit replacements, child, survey) }
 }
 
@@ -126,7 +129,7 @@ fn add_risks(
     replaced = intersection(placed, replacements[part.id][at])
     kept.remove_all(replaced)
     dropped.remove_all(replaced)
-    with_children.add_all(intersection(replaced, choices.placing(offered, survey)))
+    with_children.add_all(intersection(replaced, bulk_choice.placing(offered, survey)))
     risks.push(Risk {
       loss: :replaced_part(ReplacedPart { part: part.id, by: offered.id }),
       releases: replaced,

@@ -4,7 +4,7 @@ import format
 import json
 import random
 import ./alternative { Alternative, Item, Offer }
-import ./choices
+import ./bulk_choice
 import ./component { Component, Kind, Name, Value }
 import ./coverage { Survey }
 import ./random_changes { Change, every_release, random_change, random_screen, versions }
@@ -354,7 +354,7 @@ fn check_screen(state: State, model: Model, screen: Screen) {
       survey = Survey.of_all(state.catalog, [release])
       expect losses.for_release(screen, survey, release) == group.losses
       expect group.losses.essential.is_empty() == (expected is not none)
-      expect choices.can_all_be_sent(screen, survey) == (expected is not none)
+      expect bulk_choice.can_all_be_sent(screen, survey) == (expected is not none)
       if parts.all(part => offered(part).is_empty()) {
         expect (coverage.find_shortfall(screen.distinct_needs(), state.catalog, [release]) is none)
           == (expected is not none)

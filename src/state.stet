@@ -2,8 +2,8 @@
 import server/saved_state { Tx }
 import server/store
 import ./access { Role }
+import ./bulk_choice
 import ./catalog { Catalog }
-import ./choices
 import ./component { Component, Name }
 import ./coverage { Shortfall, Survey, find_shortfall }
 import ./essentials { can_be_sent, has_component, is_vital, screen_has_need }
@@ -337,7 +337,7 @@ fn State.loss_despite_alternatives(self, catalog: Catalog, releases: [Release]) 
 fn loss_in_survey(name: Str, screen: Screen, survey: Survey) -> Refusal? {
   claim (result is none) == suits_all(screen, survey.catalog, survey.releases())
 
-  if choices.can_all_be_sent(screen, survey) { return none }
+  if bulk_choice.can_all_be_sent(screen, survey) { return none }
   (release, what) = losses.first_essential(screen, survey)
   essential_lost(name, release, what)
 }

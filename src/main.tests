@@ -786,6 +786,20 @@ test "a screen has at most 20 levels, whichever alternatives are chosen" with sc
   })
 }
 
+test "an alternative of 20 levels is saved and sent, and a deeper one is refused" with scenarios {
+  with_checkout(() => {
+    expect put_home(part_of("map", "Map", [offering([tower(20)])])).status() == 201
+    check_sent_back(designer(), "/screens/home")
+    expect ids_sent(1).count("p") == 20
+
+    var nested = label_of("a")
+    for level in 0..60 { nested = label_of("a{level}", [offering([nested])]) }
+    for alternative in [tower(21), tower(60), nested] {
+      expect is_refused(put_home(part_of("map", "Map", [offering([alternative])])), 422, "invalid")
+    }
+  })
+}
+
 test "a component in an alternative is used, even if no release gets it" with scenarios {
   with_checkout(() => {
     expect put_home(label_of("a", [offering([part_of("b", "Image")])])).status() == 201

@@ -12,6 +12,14 @@ pub spec fn is_older(first: Version, second: Version) -> Bool {
   first.patch < second.patch
 }
 
+// Whether `hotfix` is newer, on the same platform and with the same first two numbers.
+pub spec fn patches(hotfix: Release, earlier: Release) -> Bool {
+  hotfix.platform == earlier.platform
+    and hotfix.version.major == earlier.version.major
+    and hotfix.version.minor == earlier.version.minor
+    and hotfix.version.patch > earlier.version.patch
+}
+
 pub spec fn understands(release: Release, support: Support) -> Bool {
   span = (if release.platform is :ios { support.ios } else { support.android }) else return false
   not is_older(release.version, span.from)

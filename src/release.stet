@@ -35,6 +35,12 @@ pub Release is Shown {
   fn text(self) -> Text { "{@platform} {@version}" }
 }
 
+pub fn Release.patches(self, earlier: Release) -> Bool {
+  @platform == earlier.platform
+    and (@version.major, @version.minor) == (earlier.version.major, earlier.version.minor)
+    and earlier.version < @version
+}
+
 // Releases are stored by platform, and then from oldest to newest.
 pub type ReleaseKey = (Text, Version)
 

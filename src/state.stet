@@ -9,7 +9,7 @@ import ./coverage { Shortfall, Survey, find_shortfall }
 import ./essentials { can_be_sent, has_component, is_vital, screen_has_need }
 import ./filling { places_children_once }
 import ./fit { fits, has_same_shape, is_possible }
-import ./known { App }
+import ./known { App, patches }
 import ./losses
 import ./need { Need, NeedKey, possible_needs }
 import ./offers { has_alternatives }
@@ -390,6 +390,20 @@ fn State.is_needed(self, need: Need) -> Bool {
 pub fn State.all_releases(self) -> List<RecordedRelease> {
   rows = @releases.all().to_list()
   rows.map(((key, standing)) => RecordedRelease(Release.from_key(key), standing))
+}
+
+pub spec fn State.is_recorded(self, release: Release) -> Bool {
+  @releases.row(release.key()) is not none
+}
+
+// The highest recorded release below this one that has its platform and its first two numbers. In
+// the table's order, that can only be the one just before it.
+pub fn State.base_of(self, release: Release) -> Release? {
+  claim if result is some(base) { @is_recorded(base) and patches(release, base) }
+
+  key = try @releases.all().before(release.key()).reversed().limit(1).keys().first()
+  previous = Release.from_key(key)
+  if release.patches(previous) { previous } else { none }
 }
 
 fn State.supported_releases(self) -> List<Release> {

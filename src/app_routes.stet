@@ -6,7 +6,8 @@ import server/verbs { Verbs }
 import ./component { Name }
 import ./essentials { can_be_sent }
 import ./fit
-import ./known { App }
+import ./hotfix
+import ./known { App, patches }
 import ./release { Platform, Release, Version }
 import ./reply
 import ./rewrite { Node }
@@ -39,23 +40,33 @@ fn tree_for(state: State, release: Release, name: Name) -> Node {
     succeeds
   }
 
-  claim succeeds
-    == (state.releases.row(release.key()) is not none
-      and state.screens.row(name) is some(screen)
-      and can_be_sent(app, screen))
+  claim if state.is_recorded(release) {
+    succeeds == (state.screens.row(name) is some(screen) and can_be_sent(app, screen))
+  }
+
   claim if succeeds { app.knows_node(result) }
-  claim if succeeds and state.is_valid() {
+  claim if succeeds and state.is_valid() and state.is_recorded(release) {
     state.screens.row(name) is some(screen)
       and identical(tree_of(result), part_tree(app, screen.root))
   }
 
-  // Nobody has vouched for what an unrecorded release knows.
-  if not state.releases.has(release.key()) {
+  // Nobody has vouched for an unrecorded release that has no base.
+  claim if succeeds and not state.is_recorded(release) {
+    any base: Release { state.is_recorded(base) and patches(release, base) }
+  }
+
+  is_recorded = state.releases.has(release.key())
+  base = if is_recorded { none } else { state.base_of(release) }
+  if not is_recorded and base is none {
     fail error.new(404, "this release isn't recorded", code: "unknown_release")
   }
 
   screen = error.found(state.screens.get(name))
   proof fit.fitting_marks_once(screen.root, state.catalog)
-  rewrite.for_release(screen, state.catalog, release)
-    else fail error.new(410, "this release can't draw this screen", code: "update_required")
+  root = match base {
+    none => rewrite.for_release(screen, state.catalog, release)
+    some(patched) => hotfix.for_hotfix(screen, state.catalog, release, patched)
+  }
+
+  root else fail error.new(410, "this release can't draw this screen", code: "update_required")
 }

@@ -545,8 +545,10 @@ const delivery = `{"id":"page","component":"Column","children":[`
   + `{"id":"eta","component":"Label","properties":{"text":"Due at 6"}}]}`
 
 // The ids that this release is sent for home, as in `page[map eta]`.
-fn ids_sent(major: Int) -> Text {
-  reply = fetch("ios/{major}.0", "home")
+fn ids_sent(major: Int) -> Text { ids_sent_to("ios/{major}.0", "home") }
+
+fn ids_sent_to(release: Str, name: Str) -> Text {
+  reply = fetch(release, name)
   expect reply.status() == 200 and not reply.contains("alternatives")
   ids_in(json.decode_strict<Node>(reply.json_at("root")))
 }
@@ -806,6 +808,169 @@ test "a component in an alternative is used, even if no release gets it" with sc
     expect is_refused(engineer().delete("/components/Image"), 409, "in_use")
     container = known_from("2.0", `"takes_children":true`)
     expect is_refused(put_component("Image", container), 409, "in_use")
+  })
+}
+
+// iOS 1.0, 2.0, 3.0 and 3.0.2 are supported, and each gets more of the screen `order` than the
+// last.
+fn with_order(scene: fn()) {
+  with_server(() => {
+    for version in ["1.0", "2.0", "3.0", "3.0.2"] {
+      expect put_release("ios/{version}").status() == 201
+    }
+
+    everywhere = `{"releases":{"ios":{"from":"1.0"},"android":{"from":"1.0"}},`
+    for (name, definition) in [
+      ("Column", everywhere + `"takes_children":true}`),
+      ("Label", everywhere + bold_text + "}"),
+      ("Map", known_from("3.0")),
+      ("Badge", known_from("3.0.2")),
+    ] {
+      expect put_component(name, definition).status() == 201
+    }
+
+    map = part_of("map", "Map", [offering([label_of("street")])])
+    eta = part_of("eta", "Label", [`"properties":{"text":"Due at 6","bold":true}`, essential])
+    expect put_screen("order", [map, part_of("new", "Badge"), eta]).status() == 201
+    scene()
+  })
+}
+
+// Whether two iOS versions get this status for the screen, with the same body.
+fn get_the_same(first: Str, second: Str, name: Str = "order", status: Int = 200) -> Bool {
+  (one, other) = (fetch("ios/{first}", name), fetch("ios/{second}", name))
+  one.status() == status and other.status() == status and one.body == other.body
+}
+
+fn is_unknown(release: Str) -> Bool { is_refused(fetch(release, "order"), 404, "unknown_release") }
+
+test "a hotfix that isn't recorded gets what its base gets" with scenarios {
+  with_order(() => {
+    expect get_the_same("1.0.3", "1.0") and get_the_same("2.0.1", "2.0")
+    expect ids_sent_to("ios/1.0.3", "order") == "page[street eta]"
+    expect not fetch("ios/1.0.3", "order").contains("bold")
+    expect fetch("ios/2.0.1", "order").json_at("root.children.1.properties.bold") == "true"
+
+    expect get_the_same("3.0.1", "3.0") and ids_sent_to("ios/3.0.1", "order") == "page[map eta]"
+    for version in ["3.0.3", "3.0.10"] {
+      expect get_the_same(version, "3.0.2")
+      expect ids_sent_to("ios/{version}", "order") == "page[map new eta]"
+    }
+  })
+}
+
+test "an unrecorded release with no base gets no screen" with scenarios {
+  with_order(() => {
+    for release in ["ios/3.1", "ios/3.1.1", "ios/4.0", "ios/0.9.1", "android/3.0.1"] {
+      expect is_unknown(release)
+    }
+
+    expect put_release("ios/2.5.4").status() == 201
+    expect get_the_same("2.5.5", "2.5.4")
+    expect is_unknown("ios/2.5.3") and is_unknown("ios/2.5")
+  })
+}
+
+test "a hotfix is refused a screen as its base is" with scenarios {
+  with_order(() => {
+    expect get_the_same("3.0.1", "3.0", "nothing", 404)
+    expect fetch("ios/3.0.1", "nothing").text_at("error") == "not_found"
+
+    for release in ["ios/1.0", "ios/2.0"] {
+      expect put_release(release, supported: false).status() == 200
+    }
+
+    expect designer().put("/screens/track", `{"root":` + essential_map + "}").status() == 201
+    expect is_refused(fetch("ios/2.0.1", "track"), 410, "update_required")
+    expect get_the_same("2.0.1", "2.0", "track", 410) and get_the_same("2.0.1", "2.0")
+    expect get_the_same("3.0.1", "3.0", "track") and get_the_same("3.0.1", "3.0")
+  })
+}
+
+test "a fetch doesn't record a hotfix" with scenarios {
+  with_order(() => {
+    paths = ["/releases", "/screens/order/losses"]
+    before = paths.map(path => manager().get(path).body)
+    expect fetch("ios/2.0.1", "order").status() == 200
+
+    expect manager().get("/releases").int_at("releases.size") == 4
+    expect paths.map(path => manager().get(path).body) == before
+    expect manager().get("/releases/ios/2.0.1/losses").status() == 404
+    expect put_release("ios/2.0.1").status() == 201
+  })
+}
+
+test "recording or deleting a release changes a hotfix's base from the next fetch" with scenarios {
+  with_order(() => {
+    expect fetch("ios/1.0.3", "order").status() == 200
+    expect manager().delete("/releases/ios/1.0").status() == 204
+    expect is_unknown("ios/1.0.3")
+    expect put_release("ios/1.0.1", supported: false).status() == 201
+    expect get_the_same("1.0.3", "1.0.1")
+
+    kill()
+    start([])
+    expect get_the_same("1.0.3", "1.0.1") and is_unknown("ios/1.0")
+  })
+}
+
+test "a hotfix that fetches as its base is deleted gets what one base or the next gets"
+    with scenarios {
+  with_order(() => {
+    bodies = ["ios/3.0", "ios/3.0.2"].map(release => fetch(release, "order").body)
+    replies = simulate(only: [], () => tasks.map_index(3, i => {
+      if i == 0 { manager().delete("/releases/ios/3.0.2") } else { fetch("ios/3.0.3", "order") }
+    }))
+
+    expect replies[0].status() == 204 and replies[1..].all(reply => bodies.has(reply.body))
+    expect fetch("ios/3.0.3", "order").body == bodies[0]
+  })
+}
+
+test "a hotfix gets no more than its base until it's recorded" with scenarios {
+  with_order(() => {
+    expect put_component("Badge", known_from("3.0.1")).status() == 200
+    expect get_the_same("3.0.1", "3.0")
+    expect put_release("ios/3.0.1").status() == 201
+    expect ids_sent_to("ios/3.0.1", "order") == "page[map new eta]"
+  })
+}
+
+const just_in_3_0 = `{"ios":{"from":"3.0","before":"3.0.1"}}`
+
+test "a hotfix isn't sent a component or a property that only its base knows" with scenarios {
+  with_order(() => {
+    expect put_component("Map", `{"releases":` + just_in_3_0 + "}").status() == 200
+    expect ids_sent_to("ios/3.0", "order") == "page[map eta]"
+    expect ids_sent_to("ios/3.0.1", "order") == "page[street eta]"
+
+    expect put_component("Map", known_from("3.0")).status() == 200
+    label = known_from("1.0", bold_text.replace(`{"ios":{"from":"2.0"}}`, just_in_3_0))
+    expect put_component("Label", label).status() == 200
+    expect fetch("ios/3.0.1", "order").body
+      == fetch("ios/3.0", "order").body.replace(`,"bold":true`, "")
+    expect fetch("ios/3.0", "order").contains("bold")
+
+    // Its other screens are still its base's, without the Badge that it could draw.
+    expect put_component("Badge", known_from("3.0.1")).status() == 200
+    expect put_screen("home", [label_of("hi"), part_of("new", "Badge")]).status() == 201
+    expect get_the_same("3.0.1", "3.0", "home")
+  })
+}
+
+test "a hotfix that would lose an essential part is told to update, and blocks no change"
+    with scenarios {
+  with_order(() => {
+    expect put_release("ios/1.0", supported: false).status() == 200
+    for version in ["2.0", "3.0.2"] {
+      expect manager().delete("/releases/ios/{version}").status() == 204
+    }
+
+    expect put_screen("track", [essential_map]).status() == 201
+    expect fetch("ios/3.0.1", "track").status() == 200
+    expect put_component("Map", `{"releases":` + just_in_3_0 + "}").status() == 200
+    expect fetch("ios/3.0", "track").status() == 200
+    expect is_refused(fetch("ios/3.0.1", "track"), 410, "update_required")
   })
 }
 

@@ -20,6 +20,11 @@ pub fn can_send(screen: Screen, plan: Plan, catalog: Catalog) -> Bool {
   can_serve(screen.root, plan, catalog) and can_keep(screen.root.children, plan, catalog)
 }
 
+// Whether the release can draw the part itself, and keep all that's essential in it.
+pub fn can_have(part: Part, plan: Plan, catalog: Catalog) -> Bool {
+  will_do(part, plan, catalog) and can_keep(part.children, plan, catalog)
+}
+
 fn can_keep(parts: [Part], plan: Plan, catalog: Catalog) -> Bool {
   claim every app: App {
     if every part in parts { covers(app, plan, catalog, part) } {

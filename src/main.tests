@@ -958,6 +958,20 @@ test "a hotfix isn't sent a component or a property that only its base knows" wi
   })
 }
 
+test "a hotfix doesn't get the alternative of a part that it can draw" with scenarios {
+  with_order(() => {
+    expect put_component("Map", known_from("3.0.1")).status() == 200
+    expect ids_sent_to("ios/3.0", "order") == "page[street eta]"
+    expect ids_sent_to("ios/3.0.1", "order") == "page[map eta]"
+
+    // Its base isn't sent this alternative, since it can't draw the part around it.
+    expect put_component("Tabs", known_from("3.0.1", `"takes_children":true`)).status() == 201
+    map = part_of("map", "Map", [offering([label_of("street")])])
+    expect put_screen("home", [part_of("tabs", "Tabs", [holding([map])])]).status() == 201
+    expect get_the_same("3.0.1", "3.0", "home")
+  })
+}
+
 test "a hotfix that would lose an essential part is told to update, and blocks no change"
     with scenarios {
   with_order(() => {

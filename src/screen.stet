@@ -187,6 +187,13 @@ pub fn Screen.components(self) -> Set<Name> {
   names
 }
 
+// The same for some of a screen's parts.
+pub fn components_of(parts: [read Part]) -> Set<Name> {
+  var names = Set<Name>()
+  for part in parts { part.add_components(edit names) }
+  names
+}
+
 fn Part.add_components(self, edit names: Set<Name>) {
   claim every name: Name {
     names.has(name) == ((old names).has(name) or has_component(self, name))

@@ -32,7 +32,7 @@ fn fetch(
   reply.tree(200, Rewritten { root })
 }
 
-fn tree_for(state: State, release: Release, name: Name) -> Node {
+pub fn tree_for(state: State, release: Release, name: Name) -> Node {
   spec app = App { catalog: state.catalog, release }
 
   // A supported release is never refused a stored screen.

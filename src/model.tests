@@ -1,9 +1,11 @@
 // Makes random changes to a State, and compares it with a slow model that's written from the spec.
 // The model shares the program's data types, and calls none of its functions.
+import error
 import format
 import json
 import random
 import ./alternative { Alternative, Item, Offer }
+import ./app_routes
 import ./bulk_choice
 import ./component { Component, Kind, Name, Value }
 import ./coverage { Survey }
@@ -11,7 +13,7 @@ import ./random_changes { Change, every_release, random_change, random_screen, v
 import ./fallback { Piece }
 import ./losses { ReplacedPart }
 import ./refusal { Reason, Refusal }
-import ./release { RecordedRelease, Release, Standing, Support, Version }
+import ./release { Platform, RecordedRelease, Release, Standing, Support, Version }
 import ./rewrite { Node }
 import ./screen { Part, Screen }
 import ./state { State }
@@ -94,15 +96,24 @@ fn Model.draw_alternative(self, release: Release, part: Alternative, placed: [No
   Node { ..try @draw(release, part.component, part.properties, children), id: part.id }
 }
 
+// Whether the release can draw the part itself, and nothing essential in it is lost.
+fn Model.can_have(self, release: Release, original: Part) -> Bool {
+  part = labeled(original)
+  children = part.children.filter_map(child => @draw_part(release, child))
+  @is_enough(release, part, children)
+}
+
+fn Model.is_enough(self, release: Release, part: Part, children: [Node]) -> Bool {
+  @draw(release, part.component, part.properties, children) is some(itself)
+    and @keeps_essentials(part, nodes_in(Node { ..itself, id: part.id }))
+}
+
 // Which alternative the release gets, if any. It draws each in turn, and looks at what arrives.
 fn Model.choose(self, release: Release, original: Part) -> Int? {
   if offered(original).is_empty() { return none }
   part = labeled(original)
   children = part.children.filter_map(child => @draw_part(release, child))
-  if @draw(release, part.component, part.properties, children) is some(itself)
-      and @keeps_essentials(part, nodes_in(Node { ..itself, id: part.id })) {
-    return none
-  }
+  if @is_enough(release, part, children) { return none }
 
   try offered(part).find_where(alternative => {
     nodes = nodes_in(@draw_alternative(release, alternative, children) else return false)
@@ -181,6 +192,45 @@ fn Model.keeps_essentials(self, tree: Part, nodes: [Node]) -> Bool {
 fn Model.reply(self, release: Release, screen: Screen) -> Node? {
   if not @keeps_essentials(screen.root, @labeled_nodes(release, screen)) { return none }
   @draw_part(release, screen.root)
+}
+
+fn Model.base(self, release: Release) -> Release? {
+  below = @supported.keys().filter(it => {
+    it.platform == release.platform
+      and it.version.major == release.version.major
+      and it.version.minor == release.version.minor
+      and age(it.version) < age(release.version)
+  })
+
+  below.max_by(it => age(it.version))
+}
+
+// The rule in NOTES.md that the release would break, if it were sent this tree.
+fn Model.broken_rule(self, release: Release, screen: Screen, root: Node) -> Int? {
+  nodes = nodes_in(root)
+  for node in nodes {
+    component = @components[node.component]
+    own = node.properties.keys().filter_map(key => component.properties[key].releases)
+    if not ([component.releases] + own).all(it => understands(it, release)) { return 1 }
+  }
+
+  for part in parts_in(screen.root) {
+    if offered(part).any(it => has_id(nodes, it.id)) and @can_have(release, part) { return 10 }
+  }
+
+  none
+}
+
+// The tree that an app's fetch gets, or else its status.
+type Fetched = tree(Node) | refused(Int)
+
+fn Model.fetch(self, release: Release, screen: Screen) -> Fetched {
+  if not @supported.has(release) {
+    root = @reply(@base(release) else return :refused(404), screen) else return :refused(410)
+    if @broken_rule(release, screen, root) is none { return :tree(root) }
+  }
+
+  :tree(@reply(release, screen) else return :refused(410))
 }
 
 // Without a loop, no chain of fallbacks is longer than the number of components.
@@ -384,6 +434,12 @@ fn check_screen(state: State, model: Model, screen: Screen) {
   }
 }
 
+fn fetch(state: State, release: Release, name: Name) -> Fetched {
+  :tree(app_routes.tree_for(state, release, name) catch error.Error(e) {
+    return :refused(e.status)
+  })
+}
+
 // Each record, read back from the JSON that it's shown as, is accepted and is shown the same.
 fn check_sent_back(take state: State, model: Model) {
   for name, component in model.components {
@@ -416,6 +472,9 @@ fn compare_with_model(seed: u64) -> List<Text> {
       for name, screen in model.screens {
         expect state.screens.get(name) == screen
         check_screen(state, model, screen)
+        for release in every_release() {
+          expect fetch(state, release, name) == model.fetch(release, screen)
+        }
       }
     }
   }
@@ -516,5 +575,61 @@ test "the random screens try each kind of choice" {
     "undrawable part, alternative 2",
     "undrawable part, alternative 3",
     "undrawable part, no alternative",
+  ]
+}
+
+// Stores up to 10 screens, and fetches each as the hotfix 1.2.10 of each platform, whose base is
+// 1.2.9. Returns how each fetch ended.
+fn compare_hotfixes(seed: u64) -> List<Text> {
+  var rng = random.new(seed), outcomes = List<Text>()
+  var (state, model) = random_catalog(edit rng)
+  for platform in Platform.all {
+    recorded = Change.put_release(Release { platform, version: versions[1] }, false)
+    expect apply(edit state, recorded) is none and model.apply(recorded) is none
+  }
+
+  for _ in 0..10 {
+    screen = random_screen(edit rng, model.components)
+    if apply(edit state, :put_screen("one", screen)) is not none { continue }
+    for platform in Platform.all {
+      hotfix = Release { platform, version: versions[2] }
+      expect fetch(state, hotfix, "one") == model.fetch(hotfix, screen)
+      outcomes.push(model.hotfix_outcome(hotfix, screen))
+    }
+  }
+
+  outcomes
+}
+
+fn Model.hotfix_outcome(self, hotfix: Release, screen: Screen) -> Text {
+  own = @reply(hotfix, screen)
+  base = @base(hotfix) else panic("a hotfix has no base")
+  root = @reply(base, screen)
+    else return if own is none { "both refused" } else { "only the base refused" }
+  rule = @broken_rule(hotfix, screen, root)
+    else return if own == root { "the same tree" } else { "the base's tree" }
+  if own is none { "refused by rule {rule}" } else { "its own tree by rule {rule}" }
+}
+
+test "what a hotfix gets agrees with the model" (seed: u64) {
+  set_time_limit(120s)
+  _ = compare_hotfixes(seed)
+}
+
+test "the random screens try each way that a hotfix can differ from its base" {
+  set_time_limit(120s)
+  var counts = Map<Text, Int>()
+  for seed in 0..200 {
+    for outcome in compare_hotfixes(u64(seed)) { counts.increment(outcome) }
+  }
+
+  expect counts.filter((_, count) => count >= 5).keys().sorted() == [
+    "both refused",
+    "its own tree by rule 1",
+    "its own tree by rule 10",
+    "only the base refused",
+    "refused by rule 1",
+    "the base's tree",
+    "the same tree",
   ]
 }

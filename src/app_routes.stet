@@ -7,7 +7,7 @@ import ./component { Name }
 import ./essentials { can_be_sent }
 import ./fit
 import ./hotfix
-import ./known { App, patches }
+import ./known { App }
 import ./release { Platform, Release, Version }
 import ./reply
 import ./rewrite { Node }
@@ -50,9 +50,15 @@ pub fn tree_for(state: State, release: Release, name: Name) -> Node {
       and identical(tree_of(result), part_tree(app, screen.root))
   }
 
-  // Nobody has vouched for an unrecorded release that has no base.
-  claim if succeeds and not state.is_recorded(release) {
-    any base: Release { state.is_recorded(base) and patches(release, base) }
+  // Any other release is served only as a hotfix of one that's recorded.
+  claim if not state.is_recorded(release) {
+    if state.base_of(release) is some(base)
+        and state.screens.row(name) is some(screen)
+        and hotfix.for_hotfix(screen, state.catalog, release, base) is some(root) {
+      succeeds and identical(result, root)
+    } else {
+      fails
+    }
   }
 
   is_recorded = state.releases.has(release.key())

@@ -22,6 +22,10 @@ pub fn can_send(screen: Screen, plan: Plan, catalog: Catalog) -> Bool {
 
 // Whether the release can draw the part itself, and keep all that's essential in it.
 pub fn can_have(part: Part, plan: Plan, catalog: Catalog) -> Bool {
+  claim every app: App {
+    if covers(app, plan, catalog, part) { result == offers.can_have(app, part) }
+  }
+
   will_do(part, plan, catalog) and can_keep(part.children, plan, catalog)
 }
 

@@ -2,6 +2,9 @@
 import ./catalog { Catalog }
 import ./choice
 import ./component { Name }
+import ./known { App }
+import ./offers { has_alternatives, is_replaced_in, replaces_only_if_needed }
+import ./order { node_ids }
 import ./plan { Plan }
 import ./release { Release }
 import ./rewrite { Node }
@@ -10,6 +13,18 @@ import ./screen { Part, Screen, components_of }
 // Returns what the base gets, unless that doesn't suit what engineers have registered about the
 // hotfix. Then it returns what the hotfix would get if it were recorded.
 pub fn for_hotfix(screen: Screen, catalog: Catalog, hotfix: Release, base: Release) -> Node? {
+  spec app = App { catalog, release: hotfix }
+  claim if result is some(root) { app.knows_node(root) }
+  claim if rewrite.for_release(screen, catalog, base) is some(root) {
+    if app.knows_node(root) and replaces_only_if_needed(app, screen.root, root) {
+      identical(result, some(root))
+    } else {
+      identical(result, rewrite.for_release(screen, catalog, hotfix))
+    }
+  } else {
+    result is none
+  }
+
   root = try rewrite.for_release(screen, catalog, base)
   if knows_all(root, catalog, hotfix)
       and not has_needless_alternative(root, screen, catalog, hotfix) {
@@ -20,6 +35,8 @@ pub fn for_hotfix(screen: Screen, catalog: Catalog, hotfix: Release, base: Relea
 }
 
 fn knows_all(node: Node, catalog: Catalog, release: Release) -> Bool {
+  claim result == App { catalog, release }.knows_node(node)
+
   component = catalog.components.get(node.component) else return false
   component.releases.has(release)
     and node.properties.all((name, _) => {
@@ -36,11 +53,17 @@ fn has_needless_alternative(
   catalog: Catalog,
   release: Release,
 ) -> Bool {
+  claim result != replaces_only_if_needed(App { catalog, release }, screen.root, root)
+
   if not screen.root.has_alternatives() { return false }
 
   var sent = Set<Name>()
   add_ids(root, edit sent)
   replaced = replaced_parts(screen.root, sent)
+  prove every wanted: Part {
+    is_replaced_in(screen.root, wanted, root) == any it in replaced { identical(it, wanted) }
+  }
+
   if replaced.is_empty() { return false }
 
   plan = Plan(catalog, catalog.reachable_from(components_of(replaced)), release)
@@ -48,14 +71,33 @@ fn has_needless_alternative(
 }
 
 fn add_ids(node: Node, edit ids: Set<Name>) {
+  claim every id: Name { ids.has(id) == ((old ids).has(id) or node_ids(node).has(id)) }
+
   if node.id is some(id) { ids.add(id) }
   for child in node.children { add_ids(child, edit ids) }
 }
 
 // The parts that have an alternative with one of these ids.
 fn replaced_parts(part: Part, sent: Set<Name>) -> List<read Part> {
+  claim every wanted: Part, root: Node {
+    if every id: Name { sent.has(id) == node_ids(root).has(id) } {
+      is_replaced_in(part, wanted, root) == any it in result { identical(it, wanted) }
+    }
+  }
+
   var replaced = List<read Part>()
   if part.alternatives().any(it => sent.has(it.id)) { replaced.push(part) }
-  for child in part.children { replaced.append(replaced_parts(child, sent)) }
+  for at, child in part.children {
+    invariant every wanted: Part, root: Node {
+      if every id: Name { sent.has(id) == node_ids(root).has(id) } {
+        (any it in replaced { identical(it, wanted) })
+          == ((identical(part, wanted) and any it in part.alternatives() { sent.has(it.id) })
+            or any i in 0..at { is_replaced_in(part.children[i], wanted, root) })
+      }
+    }
+
+    replaced.append(replaced_parts(child, sent))
+  }
+
   replaced
 }

@@ -6,6 +6,8 @@ import ./drawing { draws, keeps_children, shows }
 import ./essentials { holds_essentials, is_essential, keeps_essentials, keeps_vital_properties }
 import ./fit { fits }
 import ./known { App }
+import ./order { node_ids }
+import ./rewrite { Node }
 import ./screen { Part }
 
 // The alternative that takes the part's place, if one does. None does if an essential part inside
@@ -43,6 +45,26 @@ pub spec fn is_enough(app: App, part: Part) -> Bool {
   draws(app, part.component)
     and (not is_essential(part) or keeps_vital_properties(app, part))
     and (not holds_essentials(part) or keeps_children(app, part.component))
+}
+
+// Whether the release can draw the part itself, and keep all that's essential in it.
+pub spec fn can_have(app: App, part: Part) -> Bool {
+  is_enough(app, part) and every child in part.children { keeps_essentials(app, child) }
+}
+
+// Whether `wanted` is the part or one inside it, and the tree has an alternative of it.
+pub spec fn is_replaced_in(part: Part, wanted: Part, sent: Node) -> Bool {
+  claim if result { has_alternatives(part) }
+
+  (identical(part, wanted) and any it in part.alternatives() { node_ids(sent).has(it.id) })
+    or any child in part.children { is_replaced_in(child, wanted, sent) }
+}
+
+// Whether the tree has no alternative of a part that the release can have.
+pub spec fn replaces_only_if_needed(app: App, root: Part, sent: Node) -> Bool {
+  every part: Part {
+    if is_replaced_in(root, part, sent) { not can_have(app, part) }
+  }
 }
 
 pub spec fn stands_in(app: App, original: Part, alternative: Alternative) -> Bool {

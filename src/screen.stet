@@ -189,6 +189,10 @@ pub fn Screen.components(self) -> Set<Name> {
 
 // The same for some of a screen's parts.
 pub fn components_of(parts: [read Part]) -> Set<Name> {
+  claim every name: Name {
+    result.has(name) == any part in parts { has_component(part, name) }
+  }
+
   var names = Set<Name>()
   for part in parts { part.add_components(edit names) }
   names

@@ -61,6 +61,7 @@ def call_each_route():
         call("list or show", "manager", "GET", path)
     for week in (0, 500, 999):
         call("fetch largest", None, "GET", f"/apps/ios/{week}/screens/largest")
+        call("fetch largest as a hotfix", None, "GET", f"/apps/ios/{week}.0.1/screens/largest")
         call("fetch typical", None, "GET", f"/apps/ios/{week}/screens/s0")
 
 
@@ -85,7 +86,8 @@ def fetch_most_grown():
     for root in (tower, {"id": "row", "component": "Box", "children": row},
                  {"id": "long", "component": "Echo", "properties": {"text": "x" * 196_000}}):
         call("publish", "designer", "PUT", "/screens/grown", {"root": root}, 201)
-        call("fetch most grown", None, "GET", "/apps/ios/0/screens/grown")
+        grown = call("fetch most grown", None, "GET", "/apps/ios/0/screens/grown")
+        assert call("fetch most grown as a hotfix", None, "GET", "/apps/ios/0.0.1/screens/grown") == grown
         call("delete", "designer", "DELETE", "/screens/grown", status=204)
 
     call("delete", "manager", "DELETE", "/releases/ios/0", status=204)

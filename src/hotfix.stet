@@ -25,6 +25,8 @@ pub fn for_hotfix(screen: Screen, catalog: Catalog, hotfix: Release, base: Relea
     result is none
   }
 
+  claim terminates
+
   root = try rewrite.for_release(screen, catalog, base)
   if knows_all(root, catalog, hotfix)
       and not has_needless_alternative(root, screen, catalog, hotfix) {

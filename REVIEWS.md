@@ -57,3 +57,69 @@ README.md or NOTES.md names each of these. I saw each happen, and each could hur
 - Paging by several sizes, with long names and across a restart.
 - 500 components with the largest fallbacks, and 2,000 screens with 12,800 essential values each. With
   the latter, a restart took 24 s.
+
+## 2027-01-07, of f302bf1
+This one looked where the review above didn't. It found one bug, which ordinary use can reach. No wrong
+tree, wrong report, lost data or panic was seen.
+
+### Bug: fallbacks that are well within the limits are refused as growing past them
+- **Input.** Version a component as README.md advises, by registering a new one with a fallback to the
+  old. `Card1` to `Card11` each have the same 20 optional texts, `p0` to `p19`, and `CardN` is known from
+  version N. Each after the first has one fallback, which passes them all to the one before:
+  ```
+  PUT /components/Card11
+  {"releases": {"ios": {"from": "11"}, "android": {"from": "11"}},
+   "properties": {"p0": {"type": "text"}, …},
+   "fallbacks": [{"component": "Card10", "properties": {"p0": {"from": "p0"}, …}}]}
+  ```
+- **Right answer.** 201. NOTES.md allows 200 pieces and properties once the fallbacks are "followed to
+  their end". On any release these end in one piece with 20 properties, which makes 21. That's just
+  what release 1 is sent for a `Card10`.
+- **What it did.** 422 `invalid`, "Card11 could grow to over 200 pieces and properties", which is untrue.
+  With 32 properties the 8th version is refused, and with 10 the 21st.
+- **Four versions can be enough.** Make `Field1` to `Field4` in the same way, with 8 properties. A
+  component whose fallback is a Column of seven `Field4`s, each with all 8 set, ends in 64 pieces and
+  properties, and got the same 422. With six it was accepted, and the largest tree that was sent had 55.
+- **The limit of 12 levels does it too.** `Card` falls back to a Column that holds a header of three
+  nested Columns, and then `"children"`. `Deck` falls back to three nested Cards around a Column. That
+  ends in 6 levels, as the same tree does when it's fetched as a screen. `Deck` got 422, "could grow to
+  over 12 levels".
+
+### For the owner to decide
+README.md or NOTES.md names the rule behind each of these. I saw each happen, and each could hurt a user.
+
+1. **One field left out of a `PUT` sends old apps a property that they don't know.** Label is in use,
+   and its `bold` is known from 2.0. An engineer sends Label again without `bold`'s `releases`. That
+   gets 200, and release 1.0 is then sent `bold`. The same slip on a new property gets 409 `in_use`,
+   but only while something uses the component. Once its one screen was deleted, the slip got 200, and
+   1.0 was sent the new property on the next screen that set it.
+2. **An essential part can lose its optional values, even all of them.** A Notice has only an optional
+   `text`, and falls back to an empty Column. A screen whose essential Notice says "Contains nuts" was
+   accepted, and supported 1.0 got the empty Column. Only the report shows it, as a dropped property.
+   Likewise, retiring the `per` of a stored essential Price got 200, and "9 per month" became "9".
+3. **One old screen can keep a new release from being recorded as supported.** If a screen's root is a
+   component with `"before": "4"`, recording 4.0 gets 409. It's then unrecorded, so its customers get 404
+   on every screen, and it has no report to show what else to mend. The refusal doesn't say that it can
+   be recorded as unsupported meanwhile.
+4. **Nothing guards against overwriting a colleague's screen.** A `PUT` with `If-None-Match: *` replaced
+   a screen, and a `PUT` and a `DELETE` with a false `If-Match` both went through. There's no history
+   to get it back from.
+5. **A supported release can be deleted with no warning.** One with 90,000 customers got 204, and its
+   next fetch got 404.
+
+README.md doesn't say how much memory to give the server. 200 screens of 499 parts with 32 values each
+took about 450 MB. With `STET_MEMORY=200M` the 73rd got 507, and a fetch of a stored one then got 503.
+
+### What was tried
+- Data saved by the builds of 57417b1 and 03884d0, after a kill and after a clean stop. This build gave
+  the same 1,816 answers each time, including the refusals that rest on indexes. Going back is refused,
+  and harms nothing.
+- Edits that only reorder properties or respell a number, each followed by a restart.
+- A catalog of 28 MB, a chain of 490 fallbacks that was registered backwards and then made to loop, and
+  an alternative that's sent 240 levels deep, all across a restart.
+- Eight callers racing to each of the three quotas, and then replacing and deleting at the quota.
+- A release's report whose pages are cut short by their size, also while each page's last screen is
+  deleted. Reports, fetches and saves of large screens all at once.
+- Which essential losses a report lists, on six shapes of screen, since the model doesn't check that.
+- Full memory and then a restart, empty, short and shared tokens, a fetch with a stale token, and an
+  idempotency key on a large reply, across a restart and after a refusal.

@@ -988,6 +988,61 @@ test "a hotfix that would lose an essential part is told to update, and blocks n
   })
 }
 
+// iOS 1.0 and 2.0 are supported. Both know a Column and a Label, and only 2.0 knows its `bold`.
+fn with_label(scene: fn()) {
+  with_server(() => {
+    for release in ["ios/1.0", "ios/2.0"] { expect put_release(release).status() == 201 }
+    expect put_component("Column", known_from("1.0", `"takes_children":true`)).status() == 201
+    expect put_label([listed_from("2.0", "bold")]).status() == 201
+    scene()
+  })
+}
+
+// Sends a Label that has these properties besides its text.
+fn put_label(properties: [Text]) -> Reply {
+  text = `"text":{"type":"text","required":true}`
+  put_component("Label", known_from("1.0", `"properties":{` + "{text},{properties.join(",")}}"))
+}
+
+// These write an optional boolean property, with and without its releases.
+fn listed_from(version: Str, name: Str) -> Text {
+  json.quote(name) + ":" + known_from(version, `"type":"boolean"`)
+}
+
+fn unlisted(name: Str) -> Text { json.quote(name) + `:{"type":"boolean"}` }
+
+fn is_in_use_for(reply: Reply, property: Str) -> Bool {
+  is_refused(reply, 409, "in_use") and reply.text_at("message").contains(property)
+}
+
+test "an old app isn't sent a property because its releases were left out" with scenarios {
+  with_label(() => {
+    hi = part_of("hi", "Label", [`"properties":{"text":"Hi","bold":true}`])
+    expect designer().put("/screens/hi", `{"root":` + hi + "}").status() == 201
+    expect is_in_use_for(put_label([unlisted("bold")]), "bold")
+    expect is_in_use_for(put_label([`"bold":{"type":"boolean","releases":null}`]), "bold")
+    expect fetch("ios/1.0", "hi").json_at("root.properties") == `{"text":"Hi"}`
+
+    expect put_label([listed_from("1.0", "bold")]).status() == 200
+    expect fetch("ios/1.0", "hi").json_at("root.properties") == `{"text":"Hi","bold":true}`
+  })
+}
+
+test "an unused component has to list releases too, unless it's registered afresh" with scenarios {
+  with_label(() => {
+    bold = listed_from("2.0", "bold")
+    size: Text = `"size":{"type":"number","required":true}`
+    expect is_in_use_for(put_label([unlisted("bold")]), "bold")
+    expect is_in_use_for(put_label([`"bold":{"type":"boolean","required":true}`]), "bold")
+    expect is_in_use_for(put_label([bold, unlisted("tint")]), "tint")
+    expect is_in_use_for(put_label([bold, size]), "size")
+    expect put_label([bold, listed_from("2.0", "tint")]).status() == 200
+
+    expect engineer().delete("/components/Label").status() == 204
+    expect put_label([unlisted("bold"), unlisted("tint"), size]).status() == 201
+  })
+}
+
 test "of a screen and a release that clash, only the first to arrive is saved" with scenarios {
   with_server(() => {
     register_samples()

@@ -349,6 +349,11 @@ fn only_extends(was: Component, now: Component) -> Bool {
     })
 }
 
+// The properties that list no releases.
+fn unlisted(component: Component) -> Set<Name> {
+  Set.of(component.properties.filter((_, it) => it.releases is none).keys())
+}
+
 // Makes the change, and returns why it should be refused.
 fn Model.apply(edit self, change: Change) -> Reason? {
   match change {
@@ -358,6 +363,10 @@ fn Model.apply(edit self, change: Change) -> Reason? {
     :remove_screen(name) => @screens.swap_remove(name)
     :put_component(name, component) => {
       if @is_used(name) and not only_extends(@components[name], component) { return :in_use }
+      if @components.get(name) is some(was) and not unlisted(was).has_all(unlisted(component)) {
+        return :in_use
+      }
+
       @components[name] = component
     }
     :remove_component(name) => {

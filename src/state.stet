@@ -142,6 +142,19 @@ spec fn State.keeps_used_shapes_in(self, catalog: Catalog) -> Bool {
   }
 }
 
+// Whether, with this catalog, a registered component's property that lists no releases is known
+// only to those that knew it already.
+spec fn State.spreads_no_unlisted_property_in(self, catalog: Catalog) -> Bool {
+  every release: Release, owner: Name, name: Name {
+    if @catalog.components.has(owner)
+        and catalog.components.get(owner) is some(now)
+        and now.properties.get(name) is some(property)
+        and property.releases is none {
+      App { catalog: @catalog, release }.knows_property(owner, name)
+    }
+  }
+}
+
 pub proof fn new_state_is_valid() { claim State {}.is_valid() }
 
 // Each of these changes checks first and edits last, so a refusal leaves the state as it was.
@@ -150,6 +163,7 @@ pub fn State.put_component(edit self, name: Name, component: Component) {
   claim if (old self).is_valid() { @is_valid() }
   claim (old self).stays_protected_by(@catalog)
   claim (old self).keeps_used_shapes_in(@catalog)
+  claim (old self).spreads_no_unlisted_property_in(@catalog)
   claim if fails { identical(self, old self) }
   claim if succeeds { identical(@catalog.components.get(name), some(component)) }
 
@@ -181,6 +195,7 @@ pub fn State.remove_component(edit self, name: Name) {
   claim if (old self).is_valid() { @is_valid() }
   claim (old self).stays_protected_by(@catalog)
   claim (old self).keeps_used_shapes_in(@catalog)
+  claim (old self).spreads_no_unlisted_property_in(@catalog)
   claim if fails { identical(self, old self) }
   claim if succeeds { not @catalog.components.has(name) }
 
@@ -472,6 +487,7 @@ pub State is saved_state.Stored {
       proved require if before.is_valid() { after.is_valid() }
       proved require before.stays_protected_by(catalog)
       proved require before.keeps_used_shapes_in(catalog)
+      proved require before.spreads_no_unlisted_property_in(catalog)
     }
   }
 }

@@ -32,6 +32,8 @@ if it would lose an essential part, even when its base is supported.
 12. My app's base is never on another platform, never newer than my app, and never has other first two
     numbers.
 13. An app's fetch never changes what's stored.
+14. Replacing a component never sends a property to more releases just because its `releases` was left
+    out.
 
 ## Other rules
 - A name or an id is 1 to 64 letters, digits, underscores or hyphens, and its case matters. Each part
@@ -41,8 +43,8 @@ if it would lose an essential part, even when its base is supported.
 - A component has to be registered before a fallback or a screen uses it.
 - A component is used while a stored screen or another component's fallback has it, even in an
   alternative that no release gets. Then it can't be removed, start or stop taking children, lose a
-  property, or change a property's type or whether it's required. A new property has to be optional
-  and list its releases. To retire an optional property, give it `"releases": {}`.
+  property, or change a property's type or whether it's required. To retire an optional property, give
+  it `"releases": {}`.
 - A fallback can place the children at most once, and can't fill a required property from an
   optional one.
 - An essential part counts as lost unless its required properties, and any that it lists in

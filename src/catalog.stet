@@ -3,7 +3,7 @@ import server/store
 import ./component { Component, Kind, Name, max_bytes }
 import ./fallback { Piece }
 import ./filling { places_children_once, slots_in }
-import ./fit { has_same_shape }
+import ./fit { has_same_shape, keeps_releases_listed }
 import ./refusal { Refusal }
 import ./reply
 
@@ -123,9 +123,13 @@ pub fn Catalog.including(self, name: Name, component: Component) -> Catalog {
     if succeeds and @falls_back_on(user, name) { has_same_shape(@components[name], component) }
   }
 
+  claim if succeeds and @components.get(name) is some(was) { keeps_releases_listed(was, component) }
+
   if @user_of(name) is some(user) {
     @components[name].check_extended_by(component, name, "the fallback of {user}")
   }
+
+  if @components.get(name) is some(was) { was.check_releases_listed_in(component, name) }
 
   var components = copy @components
   components[name] = component

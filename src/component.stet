@@ -1,7 +1,7 @@
 // What an engineer registers about a component.
 import json { Json }
 import ./fallback { Piece }
-import ./fit { has_same_shape, is_extended_by }
+import ./fit { has_same_shape, is_extended_by, keeps_releases_listed }
 import ./refusal { Refusal }
 import ./release { Support }
 
@@ -97,6 +97,21 @@ pub fn Component.check_use(self, place: Str, kinds: Map<Name, Kind>, has_childre
   }
 }
 
+// Fails if `next` leaves out a property's releases, unless this component has it without them too.
+// Otherwise the apps that are already installed would be taken to know it.
+pub fn Component.check_releases_listed_in(self, next: Component, own_name: Name) {
+  claim succeeds == keeps_releases_listed(self, next)
+
+  for name, now in next.properties {
+    was_unlisted = @properties.get(name) is some(was) and was.releases is none
+    if now.releases is none and not was_unlisted {
+      message =
+        "{own_name} is already registered, so {name} has to be optional, and list its releases"
+      fail Refusal { reason: :in_use, message }
+    }
+  }
+}
+
 // Fails unless `next` suits every use of this component, and every app that was built for it.
 // `user` is one such use.
 pub fn Component.check_extended_by(self, next: Component, own_name: Name, user: Str) {
@@ -120,7 +135,6 @@ fn Component.breaking_change(self, next: Component, own_name: Name) -> Text? {
     if was.required and not now.required { return "{own_name}'s {name} can't become optional" }
   }
 
-  // Otherwise the apps that are already installed would be taken to know the new property.
   for name, now in next.properties {
     if not @properties.has(name) and now.releases is none {
       return "the new {name} has to be optional, and list its releases"

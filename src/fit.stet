@@ -62,6 +62,14 @@ pub spec fn has_same_shape(was: Component, now: Component) -> Bool {
     and every name: Name { requires(now, name) == requires(was, name) }
 }
 
+// Whether each property of `now` lists its releases, or else `was` has it without them.
+pub spec fn keeps_releases_listed(was: Component, now: Component) -> Bool {
+  every name, property in now.properties {
+    property.releases is not none
+      or (was.properties.get(name) is some(earlier) and earlier.releases is none)
+  }
+}
+
 spec fn requires(component: Component, name: Name) -> Bool {
   component.properties.get(name) is some(property) and property.required
 }

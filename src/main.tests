@@ -66,10 +66,11 @@ fn put_component(name: Str, body: Str) -> Reply { engineer().put("/components/{n
 
 test "a component is registered, replaced and removed, by engineers only" with scenarios {
   with_server(() => {
-    label = `{"releases":{"ios":{"from":"2"}},"properties":{"text":{"type":"text"}}}`
+    properties = `"properties":{"text":{"type":"text"}}}`
+    label = `{"releases":{"ios":{"from":"2"}},` + properties
     expect designer().put("/components/Label", label).status() == 403
     expect manager().put("/components/Label", label).status() == 403
-    expect put_component("Label", `{"releases":{}}`).status() == 201
+    expect put_component("Label", `{"releases":{},` + properties).status() == 201
     expect put_component("Label", label).status() == 200
 
     kill()

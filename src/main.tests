@@ -1044,6 +1044,75 @@ test "an unused component has to list releases too, unless it's registered afres
   })
 }
 
+// The field "properties", with `count` of them, from p0 on. Each has this JSON, with its own name
+// in place of KEY.
+fn numbered(count: Int, value: Str) -> Text {
+  entries = List.filled_by(count, i => (`"KEY":` + value).replace("KEY", "p{i}"))
+  `"properties":{` + entries.join(",") + "}"
+}
+
+fn piece_of(component: Str, field: Str = `"children":[]`) -> Text {
+  `{"component":"` + component + `",` + field + "}"
+}
+
+fn falling_back_to(piece: Str) -> Text { `"fallbacks":[` + piece + "]" }
+
+// Registers versions of a component. Each passes all of its properties to the one before.
+fn register_versions(name: Str, versions: Int, properties: Int) {
+  for number in 1..=versions {
+    earlier = piece_of("{name}{number - 1}", numbered(properties, `{"from":"KEY"}`))
+    fallbacks = falling_back_to(if number == 1 { "" } else { earlier })
+    fields = "{numbered(properties, `{"type":"text"}`)},{fallbacks}"
+    expect put_component("{name}{number}", known_from("{number}", fields)).status() == 201
+  }
+}
+
+test "a component can have many versions, each of which falls back to the last" with scenarios {
+  with_label(() => {
+    register_versions("Card", versions: 30, properties: 20)
+    values = numbered(20, `"KEY"`)
+    expect put_home(part_of("card", "Card30", [values])).status() == 201
+    expect fetch("ios/1.0", "home").json_at("root")
+      == part_of("card", "Card1", [values, holding([])])
+  })
+}
+
+test "the limit of 200 pieces and properties measures the finished tree" with scenarios {
+  with_label(() => {
+    register_versions("Field", versions: 4, properties: 8)
+    fields = List.filled(22, piece_of("Field4", numbered(8, `{"value":"x"}`)))
+    replies = List.filled_by(3, columns => {
+      inside = (fields + List.filled(columns, piece_of("Column"))).join(",")
+      form = known_from("5", falling_back_to(piece_of("Column", holding([inside]))))
+      put_component("Form{columns}", form)
+    })
+
+    expect replies[0].status() == 201 and replies[1].status() == 201
+    expect is_refused(replies[2], 422, "invalid")
+  })
+}
+
+// This many pieces of one component, inside each other and around an empty Column.
+fn around_column(component: Str, count: Int) -> Text {
+  if count == 0 { return piece_of("Column") }
+  piece_of(component, holding([around_column(component, count - 1)]))
+}
+
+fn put_deck(cards: Int) -> Reply {
+  put_component("Deck", known_from("2.0", falling_back_to(around_column("Card", cards))))
+}
+
+test "the limit of 12 levels measures the finished tree" with scenarios {
+  with_label(() => {
+    rebuilt = falling_back_to(piece_of("Column", holding([around_column("Column", 2), marker])))
+    card = known_from("2.0", `"takes_children":true,` + rebuilt)
+    expect put_component("Card", card).status() == 201
+    expect put_deck(cards: 3).status() == 201
+    expect put_deck(cards: 9).status() == 200
+    expect is_refused(put_deck(cards: 10), 422, "invalid")
+  })
+}
+
 test "of a screen and a release that clash, only the first to arrive is saved" with scenarios {
   with_server(() => {
     register_samples()

@@ -9,8 +9,10 @@ import ./app_routes
 import ./bulk_choice
 import ./component { Component, Kind, Name, Value }
 import ./coverage { Survey }
-import ./random_changes { Change, every_release, random_change, random_screen, versions }
-import ./fallback { Piece }
+import ./random_changes {
+  Change, every_release, random_change, random_fallback, random_screen, versions,
+}
+import ./fallback { Child, Piece }
 import ./losses { ReplacedPart }
 import ./refusal { Reason, Refusal }
 import ./release { Platform, RecordedRelease, Release, Standing, Support, Version }
@@ -243,14 +245,30 @@ fn Model.piece_has_chain(self, piece: Piece, length: Int) -> Bool {
     or piece.children.any(child => child is :piece(inner) and @piece_has_chain(inner, length))
 }
 
-// How many levels its fallbacks can grow to. What's drawn is too small to reach the other limits.
-fn Model.depth(self, name: Name) -> Int {
-  @components[name].fallbacks.map(piece => @piece_depth(piece)).max() else 1
+// The pieces and properties of a finished tree, and its levels.
+data Extent { size: Int = 0, levels: Int = 0 }
+
+// Tries leaving the piece as it is, and each of its fallbacks. `placed` is what goes in its slot.
+fn Model.largest(self, piece: Piece, placed: Extent = Extent {}) -> Extent {
+  children =
+    piece.children.map(it => if it is :piece(inner) { @largest(inner, placed) } else { placed })
+  inside = Extent {
+    size: children.sum(it => it.size),
+    levels: children.map(it => it.levels).max() else 0,
+  }
+
+  var most = Extent { size: 1 + piece.properties.size + inside.size, levels: 1 + inside.levels }
+  for fallback in @components[piece.component].fallbacks {
+    replaced = @largest(fallback, inside)
+    most = Extent { size: max(most.size, replaced.size), levels: max(most.levels, replaced.levels) }
+  }
+
+  most
 }
 
-fn Model.piece_depth(self, piece: Piece) -> Int {
-  inside = piece.children.map(child => if child is :piece(it) { @piece_depth(it) } else { 0 })
-  @depth(piece.component) + (inside.max() else 0)
+fn Model.is_too_large(self, fallback: Piece) -> Bool {
+  most = @largest(fallback)
+  most.size > 200 or most.levels > 12
 }
 
 // What a part or a piece sets a property to.
@@ -319,7 +337,7 @@ fn Model.fault(self) -> Reason? {
     and @components.all((_, owner) => owner.fallbacks.all(it => @fits_fallback(owner, it)))
   if not all_fits { return :invalid }
   if @components.any((name, _) => @has_chain(name, @components.size)) { return :fallback_loop }
-  if @components.any((name, _) => @depth(name) > 12) { return :invalid }
+  if @components.any((_, owner) => owner.fallbacks.any(it => @is_too_large(it))) { return :invalid }
 
   for release, is_supported in @supported {
     if is_supported and @screens.any((_, screen) => @reply(release, screen) is none) {
@@ -533,6 +551,52 @@ fn random_catalog(edit rng: random.Rng) -> (State, Model) {
   }
 
   (state, model)
+}
+
+fn box_of(pieces: [Piece]) -> Piece {
+  Piece { component: "Box", children: pieces.map(it => Child.piece(it)) }
+}
+
+// Puts the piece in this many Boxes, one inside the other.
+fn boxed(piece: Piece, count: Int) -> Piece {
+  if count == 0 { piece } else { box_of([boxed(piece, count - 1)]) }
+}
+
+// The random changes are too small to reach the limits, so this pads their fallbacks with Boxes.
+test "any fallback is accepted at the limits, and refused just past them" (seed: u64) {
+  set_time_limit(120s)
+  var rng = random.new(seed)
+  var (state, model) = random_catalog(edit rng)
+  container = Component { releases: Support {}, takes_children: true }
+  expect apply(edit state, :put_component("Box", container)) is none
+  expect model.apply(:put_component("Box", container)) is none
+
+  for number in 0..10 {
+    piece = random_fallback(edit rng, model.components, container)
+    if not model.fits_fallback(container, piece) { continue }
+    most = model.largest(piece)
+
+    // These leave no room for the Boxes.
+    if most.size > 189 or most.levels > 11 { continue }
+
+    for release in every_release() {
+      nodes = nodes_in(model.draw_piece(release, piece, Map(), []) else continue)
+      expect nodes.sum(node => 1 + node.properties.size) <= most.size
+    }
+
+    for excess in [0, 1] {
+      wide = box_of([piece] + List.filled(199 - most.size + excess, box_of([])))
+      for padded in [wide, boxed(piece, 12 - most.levels + excess)] {
+        var next = copy state
+        change = Change.put_component("Padded", Component { ..container, fallbacks: [padded] })
+        expect apply(edit next, change) == if excess == 0 { none } else { :invalid }
+      }
+    }
+
+    // The later fallbacks may use this one.
+    kept = Change.put_component("C{number}", Component { ..container, fallbacks: [piece] })
+    expect apply(edit state, kept) is none and model.apply(kept) is none
+  }
 }
 
 // Checks 10 screens on every release, even those that couldn't be saved. Returns what became of

@@ -254,6 +254,10 @@ fn Palette.insert(self, edit rng: Rng, edit part: Alternative, item: Item) {
   }
 }
 
+pub fn random_fallback(edit rng: Rng, components: Map<Name, Component>, owner: Component) -> Piece {
+  Palette { components }.fallback(edit rng, owner)
+}
+
 pub fn random_screen(edit rng: Rng, components: Map<Name, Component>) -> Screen {
   Screen { root: Palette { components }.part(edit rng, "p") }
 }

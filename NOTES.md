@@ -75,8 +75,11 @@ if it would lose an essential part, even when its base is supported.
   those.
 - A screen has at most 500 parts, counting those of its alternatives, and 20 levels whichever
   alternatives are chosen. A part has at most 3 alternatives.
-- A component has at most 32 properties and 4 fallbacks. Followed to their end, its fallbacks can
-  grow to at most 12 levels, and 200 pieces and properties. A fixed value has at most 256 bytes.
+- A component has at most 32 properties and 4 fallbacks. A fixed value has at most 256 bytes.
+- A fallback's finished tree has at most 12 levels, and 200 pieces and properties. That assumes the
+  worst, in which each piece stays or takes any one of its fallbacks, whichever releases there are. A
+  piece that stays counts with the properties that are written on it. One that's replaced doesn't
+  count, and its children count where its fallback puts them, if it does.
 - A screen has at most 192 KiB and a component 64 KiB, both as it's sent and as it's shown, with its
   defaults filled in. Past that, saving or previewing it gets 413 `too_large`.
 - A change to a component or a supported release reads every screen that has alternatives. With 2,000

@@ -4,6 +4,7 @@ import ./component { Component, Kind, Name, max_bytes }
 import ./fallback { Piece }
 import ./filling { places_children_once, slots_in }
 import ./fit { has_same_shape, keeps_releases_listed }
+import ./growth { Growth }
 import ./refusal { Refusal }
 import ./reply
 
@@ -268,17 +269,11 @@ fn check_piece(components: Map<Name, Component>, owner: Component, piece: Piece)
   }
 }
 
-// The most that something can grow to on any release. Its size counts pieces and their properties.
-data Growth { size: Int, depth: Int }
-
 fn Catalog.check_growth(self) {
   var growths = Map<Name, Growth>()
   for name, component in @components {
-    var most = Growth { size: 1, depth: 1 }
-    for fallback in component.fallbacks {
-      growth = growth_of(fallback, growths)
-      most = Growth { size: max(most.size, growth.size), depth: max(most.depth, growth.depth) }
-    }
+    var most = Growth {}
+    for fallback in component.fallbacks { most = most.or_else(Growth.of(fallback, growths)) }
 
     if most.size > max_fallback_size {
       fail refusal.invalid("{name} could grow to over {max_fallback_size} pieces and properties")
@@ -290,17 +285,4 @@ fn Catalog.check_growth(self) {
 
     growths[name] = most
   }
-}
-
-fn growth_of(piece: Piece, growths: Map<Name, Growth>) -> Growth {
-  own = growths[piece.component]
-  var size = own.size + piece.properties.size, depth_inside = 0
-  for child in piece.children {
-    :piece(inner) = child else continue
-    growth = growth_of(inner, growths)
-    size += growth.size
-    depth_inside = max(depth_inside, growth.depth)
-  }
-
-  Growth { size, depth: own.depth + depth_inside }
 }

@@ -37,6 +37,22 @@ def full_of_properties(_number):
     return [box([piece] * 6)]
 
 
+def versions(number):
+    """Each passes all of its properties to the one before it, and the first is full of them."""
+    piece = {"component": f"C{number - 1}", "properties": {key: {"from": key} for key in KEYS}}
+    return [piece] if number else full_of_properties(number)
+
+
+def dropping(number):
+    """The first is wide and has no place for children. The others nest it 11 deep, so all but one are dropped."""
+    if not number:
+        return [box([box([])] * 189)]
+    tower = {"component": "C0"}
+    for _ in range(10):
+        tower = {"component": "C0", "children": [tower]}
+    return [tower]
+
+
 def call_each_route(shape):
     def call_as(kind, *rest, **options):
         return call(f"{shape.__name__}: {kind}", *rest, **options)
@@ -69,5 +85,5 @@ with running_server():
             call("add release", "manager", "PUT", f"/releases/{platform}/{week}", {"supported": True, "customers": 1}, 201)
     call("add component", "engineer", "PUT", "/components/Box", BOX | {"releases": since(0)}, 201)
     call("add component", "engineer", "PUT", "/components/Never", {"releases": {}}, 201)
-    for shape in (wide, deep, chained, full_of_properties):
+    for shape in (wide, deep, chained, full_of_properties, versions, dropping):
         call_each_route(shape)

@@ -1113,6 +1113,65 @@ test "the limit of 12 levels measures the finished tree" with scenarios {
   })
 }
 
+fn if_new(by: TestClient) -> TestClient { by.with_header("if-none-match", "*") }
+fn if_still(by: TestClient, tag: Str) -> TestClient { by.with_header("if-match", tag) }
+fn tag_of(reply: Reply) -> Text { reply.header("etag") }
+fn is_unmet(reply: Reply) -> Bool { is_refused(reply, 412, "precondition_failed") }
+
+// A screen of one Label.
+fn saying(text: Str) -> Text { `{"root":` + label_of("hi").replace("Hi", text) + "}" }
+
+test "a designer can save on condition that a colleague hasn't" with scenarios {
+  with_label(() => {
+    path = "/screens/hi"
+    created = if_new(designer()).put(path, saying("Hi"))
+    expect created.status() == 201
+    expect is_unmet(if_new(designer()).put(path, saying("Hello")))
+
+    first = tag_of(created)
+    expect tag_of(designer().get(path)) == first
+    expect designer().put("/screens/other", saying("Bye")).status() == 201
+    expect tag_of(designer().get(path)) == first
+    kill()
+    start([])
+    expect tag_of(designer().get(path)) == first
+
+    changed = if_still(designer(), first).put(path, saying("Hello"))
+    second = tag_of(changed)
+    expect changed.status() == 200 and second != first
+    expect is_unmet(if_still(designer(), first).put(path, saying("Hey")))
+    expect is_unmet(if_still(designer(), first).delete(path))
+    expect if_still(engineer(), first).put(path, saying("Hey")).status() == 403
+    expect designer().get(path).body == changed.body
+
+    expect if_still(designer(), second).delete(path).status() == 204
+    for tag in [second, "*"] {
+      expect is_unmet(if_still(designer(), tag).put(path, saying("Hey")))
+      expect if_still(designer(), tag).delete(path).status() == 404
+    }
+  })
+}
+
+test "of eight engineers who change what they all read, only one is saved" with scenarios {
+  with_label(() => {
+    path = "/components/Label"
+    replies = simulate(only: [], () => {
+      seen = tasks.map_index(8, _ => engineer().get(path))
+      tasks.map_index(8, i => {
+        if_still(engineer(), tag_of(seen[i])).put(path, seen[i].body.replace("2.0.0", "3.{i}"))
+      })
+    })
+
+    [saved] =
+      replies.filter(it => not is_unmet(it)) else panic("not just one got past its condition")
+    shown = engineer().get(path)
+    expect saved.status() == 200 and shown.body == saved.body and tag_of(shown) == tag_of(saved)
+
+    column = engineer().get("/components/Column").body
+    expect is_unmet(if_new(engineer()).put("/components/Column", column))
+  })
+}
+
 test "of a screen and a release that clash, only the first to arrive is saved" with scenarios {
   with_server(() => {
     register_samples()

@@ -1172,6 +1172,109 @@ test "of eight engineers who change what they all read, only one is saved" with 
   })
 }
 
+// One of three bodies for a record. The first two differ only in the order of their properties.
+type Wording = Int where 0 <= it <= 2
+
+fn worded(path: Str, wording: Wording) -> Text {
+  if path.starts_with("/screens/") {
+    values = [`"text":"Hi","bold":true`, `"bold":true,"text":"Hi"`, `"text":"Bye"`][wording]
+    return `{"root":` + part_of("hi", "Label", [`"properties":{` + values + "}"]) + "}"
+  }
+
+  names = [("a", "b"), ("b", "a"), ("a", "c")][wording]
+  properties = "{listed_from("2.0", names.0)},{listed_from("2.0", names.1)}"
+  known_from("1.0", `"properties":{` + properties + "}")
+}
+
+type Condition = always | is_new | exists | is_either(Wording, Wording) | is_weakly(Wording)
+
+// Leaves the record with this wording, or deletes it if that's none.
+data Attempt { condition: Condition, wanted: Wording? }
+
+// `tags` has the tag of each wording.
+fn Attempt.send(self, by: TestClient, path: Str, tags: [Text]) -> Reply {
+  sender = match @condition {
+    :always => by
+    :is_new => if_new(by)
+    :exists => if_still(by, "*")
+    :is_either(one, other) => if_still(by, "{tags[one]}, {tags[other]}")
+    :is_weakly(wording) => if_still(by, "W/{tags[wording]}")
+  }
+
+  if @wanted is some(wording) {
+    sender.put(path, worded(path, wording))
+  } else {
+    sender.delete(path)
+  }
+}
+
+// The status that it should get, and what should then be stored.
+fn Attempt.outcome(self, stored: Wording?) -> (Int, Wording?) {
+  is_met = match @condition {
+    :always => true
+    :is_new => stored is none
+    :exists => stored is not none
+    :is_either(one, other) => stored == one or stored == other
+    :is_weakly(_) => false
+  }
+
+  if stored is none and @wanted is none { return (404, none) }
+  if not is_met { return (412, stored) }
+  (if @wanted is none { 204 } else if stored is none { 201 } else { 200 }, @wanted)
+}
+
+// The statuses of the two if they're made in this order, and what's then stored.
+fn in_turn(first: Attempt, second: Attempt, stored: Wording?) -> (Int, Int, Wording?) {
+  (status, between) = first.outcome(stored)
+  (next_status, after) = second.outcome(between)
+  (status, next_status, after)
+}
+
+type Races = List<(Attempt, Attempt)> where it.size <= 8
+
+test "of any two changes at once, each is made just if the record then meets its condition" (
+  is_screen: Bool,
+  races: Races,
+) with scenarios {
+  set_time_limit(120s)
+  (by, path) = if is_screen { (designer(), "/screens/hi") } else { (engineer(), "/components/Pin") }
+  with_label(() => {
+    saved = List.filled_by(3, wording => by.put(path, worded(path, wording)))
+    tags = saved.map(it => tag_of(it))
+    expect Set.of(tags).size == 3
+
+    var stored: Wording? = 2
+    for (one, other) in races {
+      replies = tasks.map_index(2, i => [one, other][i].send(by, path, tags))
+      shown = by.get(path)
+      now: Wording? = if shown.status() == 404 {
+        none
+      } else {
+        saved.find_where(it => it.body == shown.body)
+      }
+
+      expect if now is some(wording) {
+        tag_of(shown) == tags[wording]
+      } else {
+        shown.status() == 404
+      }
+
+      statuses = replies.map(it => it.status())
+      expect in_turn(one, other, stored) == (statuses[0], statuses[1], now)
+        or in_turn(other, one, stored) == (statuses[1], statuses[0], now)
+      stored = now
+    }
+
+    kill()
+    start([])
+    if stored is some(wording) {
+      expect tag_of(by.get(path)) == tags[wording]
+    } else {
+      expect by.get(path).status() == 404
+    }
+  })
+}
+
 test "of a screen and a release that clash, only the first to arrive is saved" with scenarios {
   with_server(() => {
     register_samples()

@@ -34,6 +34,8 @@ if it would lose an essential part, even when its base is supported.
 13. An app's fetch never changes what's stored.
 14. Replacing a component never sends a property to more releases just because its `releases` was left
     out.
+15. A change that I make on condition never replaces or removes a record that doesn't meet it, even when
+    two of us save at once.
 
 ## Other rules
 - A name or an id is 1 to 64 letters, digits, underscores or hyphens, and its case matters. Each part
@@ -68,7 +70,12 @@ if it would lose an essential part, even when its base is supported.
 - Anyone may fetch a screen, so it shouldn't hold anything private.
 - A group of customers is those whose releases would lose the same things.
 - A refusal names one loss. `POST /previews` shows them all.
-- A `PUT` replaces the whole record, and the last one wins. There are no drafts and no history.
+- A `PUT` replaces the whole record, and without a condition the last one wins. There are no drafts and
+  no history.
+- A condition is checked after the role and the body's form, and before the rules on a change. So 412
+  comes after 400, and before 409 and 422.
+- `If-Match` and `If-None-Match` may list tags, as in HTTP, up to 2 KB of them. A weak tag meets no
+  `If-Match`, and a header that's empty or can't be read gets 412.
 - A token has one role, so someone with two roles needs two tokens. A change of tokens takes a
   restart.
 - The server holds at most 2,000 releases, 500 components and 2,000 screens, and answers 409 past

@@ -30,20 +30,22 @@ fn list(_: SignedIn<Text>, request: Request) -> ComponentList {
 
 fn show(_: SignedIn<Text>, request: Request, name: Name) -> Response {
   component = database.read(request, state => copy error.found(state.catalog.components.get(name)))
-  reply.tree(200, component)
+  reply.record(200, component)
 }
 
 fn put(engineer: Engineer, request: Request, name: Name, component: Component) -> Response {
   database.write(request, engineer.caller, (state, _) => {
+    reply.check_conditions(request, state.catalog.components.get(name))
     status: u16 = if state.catalog.components.has(name) { 200 } else { 201 }
     state.put_component(name, component) catch Refusal(refused) { return refused.response() }
-    reply.tree(status, component)
+    reply.record(status, component)
   })
 }
 
 fn delete(engineer: Engineer, request: Request, name: Name) -> Response {
   database.write(request, engineer.caller, (state, _) => {
     if not state.catalog.components.has(name) { fail error.not_found() }
+    reply.check_conditions(request, state.catalog.components.get(name))
     state.remove_component(name) catch Refusal(refused) { return refused.response() }
     http.empty(204)
   })

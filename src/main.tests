@@ -1172,6 +1172,40 @@ test "of eight engineers who change what they all read, only one is saved" with 
   })
 }
 
+test "a condition is checked before the rules on a change, and a repeat gets the first reply"
+    with scenarios {
+  with_label(() => {
+    once = if_new(designer()).with_header("idempotency-key", "first-save-of-hi")
+    replies = List.filled_by(2, _ => once.put("/screens/hi", saying("Hi")))
+    expect replies.all(it => it.status() == 201 and tag_of(it) == tag_of(replies[0]))
+
+    unregistered = saying("Hi").replace("Label", "Video")
+    expect is_unmet(if_new(designer()).put("/screens/hi", unregistered))
+    expect if_still(designer(), "*").put("/screens/hi", unregistered).status() == 422
+    expect is_unmet(if_new(engineer()).delete("/components/Label"))
+    expect if_still(engineer(), "*").delete("/components/Label").status() == 409
+
+    // A tag that's mangled mustn't be taken for no condition.
+    for tag in [",", tag_of(replies[0]).replace(`"`, ""), `"`] {
+      expect is_unmet(if_still(designer(), tag).delete("/screens/hi"))
+    }
+  })
+}
+
+test "conditions are ignored by reads and by releases, and so are dates" with scenarios {
+  with_label(() => {
+    dated = designer().with_header("if-unmodified-since", "Thu, 07 Jan 2027 00:00:00 GMT")
+    tag = tag_of(dated.put("/screens/hi", saying("Hi")))
+    expect designer().with_header("if-none-match", tag).get("/screens/hi").status() == 200
+
+    sent = if_new(anonymous()).get("/apps/ios/1.0/screens/hi")
+    expect sent.status() == 200 and not sent.contains("etag")
+    expect if_new(manager()).put("/releases/ios/1.0", `{"supported":true,"customers":1}`).status()
+      == 200
+    expect if_still(manager(), tag).delete("/releases/ios/1.0").status() == 204
+  })
+}
+
 // One of three bodies for a record. The first two differ only in the order of their properties.
 type Wording = Int where 0 <= it <= 2
 

@@ -28,20 +28,22 @@ fn list(_: SignedIn<Text>, request: Request) -> ScreenList {
 }
 
 fn show(_: SignedIn<Text>, request: Request, name: Name) -> Response {
-  reply.tree(200, database.read(request, state => error.found(state.screens.get(name))))
+  reply.record(200, database.read(request, state => error.found(state.screens.get(name))))
 }
 
 fn put(designer: Designer, request: Request, name: Name, screen: Screen) -> Response {
   database.write(request, designer.caller, (state, _) => {
+    reply.check_conditions(request, state.screens.get(name))
     status: u16 = if state.screens.has(name) { 200 } else { 201 }
     state.put_screen(name, screen) catch Refusal(refused) { return refused.response() }
-    reply.tree(status, screen)
+    reply.record(status, screen)
   })
 }
 
 fn delete(designer: Designer, request: Request, name: Name) -> Response {
   database.write(request, designer.caller, (state, _) => {
     if not state.screens.has(name) { fail error.not_found() }
+    reply.check_conditions(request, state.screens.get(name))
     state.screens.remove(name)
     http.empty(204)
   })

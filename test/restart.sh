@@ -25,5 +25,10 @@ wait "$server" || true
 start
 curl -fsS -H "Authorization: Bearer [REDACTED]" "$URL/releases" | grep -q '"customers":5'
 
+# An empty If-Match, which a scene's client can't send, isn't taken for no condition.
+put eng /components/Map '{"releases": {}}'
+curl -sS -X DELETE -H "Authorization: Bearer [REDACTED]" -H 'If-Match;' "$URL/components/Map" |
+  grep -q precondition_failed
+
 kill "$server"
 wait "$server"

@@ -1309,6 +1309,38 @@ test "of any two changes at once, each is made just if the record then meets its
   })
 }
 
+test "a hotfix gets its base's tree if it knows all of it, and would otherwise get none"
+    with scenarios {
+  with_label(() => {
+    expect put_release("ios/3.0").status() == 201
+    note = known_from("1.0", `"properties":{"text":{"type":"text"}}`)
+    taxed = `"properties":{"tax":`
+      + known_from("3.1", `"type":"text"`)
+      + "},"
+      + falling_back_to(piece_of("Note", `"properties":{"text":{"from":"tax"}}`))
+    for (name, definition) in [
+      ("Note", note),
+      ("Price", known_from("3.0.1", taxed)),
+      ("Video", known_from("3.0.1")),
+    ] {
+      expect put_component(name, definition).status() == 201
+    }
+
+    price = part_of("price", "Price", [`"properties":{"tax":"5%"},"essential_properties":["tax"]`])
+    video = part_of("video", "Video", [offering([label_of("still")])])
+    expect put_screen("shop", [price, video]).status() == 201
+    expect get_the_same("3.0.1", "3.0", "shop")
+    expect ids_sent_to("ios/3.0.1", "shop") == "page[price still]"
+    expect fetch("ios/3.0.1", "shop").text_at("root.children.0.component") == "Note"
+
+    expect put_screen("film", [video]).status() == 201
+    expect ids_sent_to("ios/3.0.1", "film") == "page[video]"
+
+    expect put_component("Note", note.replace(`"1.0"`, `"1.0","before":"3.0.1"`)).status() == 200
+    expect is_refused(fetch("ios/3.0.1", "shop"), 410, "update_required")
+  })
+}
+
 test "of a screen and a release that clash, only the first to arrive is saved" with scenarios {
   with_server(() => {
     register_samples()

@@ -61,6 +61,15 @@ pub fn tree_for(state: State, release: Release, name: Name) -> Node {
     }
   }
 
+  // A hotfix that knows all of its base's tree always gets a screen.
+  claim if not state.is_recorded(release)
+      and state.base_of(release) is some(base)
+      and state.screens.row(name) is some(screen)
+      and rewrite.for_release(screen, state.catalog, base) is some(root)
+      and app.knows_node(root) {
+    succeeds
+  }
+
   is_recorded = state.releases.has(release.key())
   base = if is_recorded { none } else { state.base_of(release) }
   if not is_recorded and base is none {

@@ -229,7 +229,8 @@ type Fetched = tree(Node) | refused(Int)
 fn Model.fetch(self, release: Release, screen: Screen) -> Fetched {
   if not @supported.has(release) {
     root = @reply(@base(release) else return :refused(404), screen) else return :refused(410)
-    if @broken_rule(release, screen, root) is none { return :tree(root) }
+    rule = @broken_rule(release, screen, root) else return :tree(root)
+    if rule == 10 and @reply(release, screen) is none { return :tree(root) }
   }
 
   :tree(@reply(release, screen) else return :refused(410))
@@ -681,6 +682,7 @@ fn Model.hotfix_outcome(self, hotfix: Release, screen: Screen) -> Text {
     else return if own is none { "both refused" } else { "only the base refused" }
   rule = @broken_rule(hotfix, screen, root)
     else return if own == root { "the same tree" } else { "the base's tree" }
+  if own is none and rule == 10 { return "the base's tree despite rule 10" }
   if own is none { "refused by rule {rule}" } else { "its own tree by rule {rule}" }
 }
 

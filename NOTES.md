@@ -1,16 +1,5 @@
 # Notes
 
-## Open question
-Is this right for a hotfix that engineers have registered as different from its base? The ticket gives
-a hotfix its base's screen, but on two kinds of screen that would break a rule below:
-- Rule 1, if it has a component or a property that the hotfix doesn't know. With `"before": "3.0.1"`,
-  3.0 is sent a Map, and 3.0.1 mustn't be.
-- Rule 10, if it has the alternative of a part that the hotfix can draw with all that's essential in
-  it. With `"from": "3.0.1"`, 3.0 gets the Map's alternative, and 3.0.1 mustn't.
-
-The rules win. For just those screens the hotfix gets what it would if it were recorded, which is 410
-if it would lose an essential part, even when its base is supported.
-
 ## Rules that must always hold
 1. My app is never sent a component or a property that its release doesn't know.
 2. No stored screen loses an essential part on a supported release, and no app is ever sent a screen
@@ -27,7 +16,8 @@ if it would lose an essential part, even when its base is supported.
    afterwards.
 9. In my part's place an app gets the part, one whole alternative, or nothing: never two of them, and
    never a piece of an alternative.
-10. A release that can draw my part and keep what's essential in it never gets its alternative.
+10. A release that can draw my part and keep what's essential in it never gets its alternative. The one
+    exception is an unrecorded hotfix that would otherwise get no screen, as rule 16 says.
 11. A recorded release is served as itself, whichever other releases are recorded.
 12. My app's base is never on another platform, never newer than my app, and never has other first two
     numbers.
@@ -36,6 +26,7 @@ if it would lose an essential part, even when its base is supported.
     out.
 15. A change that I make on condition never replaces or removes a record that doesn't meet it, even when
     two of us save at once.
+16. An unrecorded hotfix that knows everything in its base's tree always gets a screen.
 
 ## Other rules
 - A name or an id is 1 to 64 letters, digits, underscores or hyphens, and its case matters. Each part
@@ -62,9 +53,12 @@ if it would lose an essential part, even when its base is supported.
   supporting a release. One that only moves a release to an alternative, or between two, is accepted.
 - A release that's no longer supported gets a screen if its essential parts all survive, and is
   otherwise told to update.
-- A release that nobody recorded gets what its base gets, apart from the open question above. Its base
-  is the highest recorded release below it with the same platform and first two numbers, supported or
-  not. With no base it gets no screen, so 3.1 has to be recorded before it ships.
+- A release that nobody recorded gets what its base gets. Its base is the highest recorded release
+  below it with the same platform and first two numbers, supported or not. With no base it gets no
+  screen, so 3.1 has to be recorded before it ships.
+- Where its base's tree would break rule 1 or rule 10, a hotfix gets what it would if it were recorded.
+  If that would lose an essential part, it gets its base's tree when only rule 10 stood in the way, and
+  otherwise 410, even if its base is supported.
 - Only a fetch looks for a base. An unrecorded hotfix is in no list, report or preview, and no change
   is refused on its account.
 - Anyone may fetch a screen, so it shouldn't hold anything private.

@@ -2,6 +2,7 @@
 import ./catalog { Catalog }
 import ./choice
 import ./component { Name }
+import ./essentials { can_be_sent }
 import ./known { App }
 import ./offers { has_alternatives, is_replaced_in, replaces_only_if_needed }
 import ./order { node_ids }
@@ -11,12 +12,14 @@ import ./rewrite { Node }
 import ./screen { Part, Screen, components_of }
 
 // Returns what the base gets, unless that doesn't suit what engineers have registered about the
-// hotfix. Then it returns what the hotfix would get if it were recorded.
+// hotfix. Then it returns what the hotfix would get if it were recorded. But a needless alternative
+// is better than no screen.
 pub fn for_hotfix(screen: Screen, catalog: Catalog, hotfix: Release, base: Release) -> Node? {
   spec app = App { catalog, release: hotfix }
   claim if result is some(root) { app.knows_node(root) }
   claim if rewrite.for_release(screen, catalog, base) is some(root) {
-    if app.knows_node(root) and replaces_only_if_needed(app, screen.root, root) {
+    if app.knows_node(root)
+        and (replaces_only_if_needed(app, screen.root, root) or not can_be_sent(app, screen)) {
       identical(result, some(root))
     } else {
       identical(result, rewrite.for_release(screen, catalog, hotfix))
@@ -28,12 +31,9 @@ pub fn for_hotfix(screen: Screen, catalog: Catalog, hotfix: Release, base: Relea
   claim terminates
 
   root = try rewrite.for_release(screen, catalog, base)
-  if knows_all(root, catalog, hotfix)
-      and not has_needless_alternative(root, screen, catalog, hotfix) {
-    return root
-  }
-
-  rewrite.for_release(screen, catalog, hotfix)
+  if not knows_all(root, catalog, hotfix) { return rewrite.for_release(screen, catalog, hotfix) }
+  if not has_needless_alternative(root, screen, catalog, hotfix) { return root }
+  rewrite.for_release(screen, catalog, hotfix) else root
 }
 
 fn knows_all(node: Node, catalog: Catalog, release: Release) -> Bool {

@@ -198,6 +198,7 @@ pub fn State.remove_component(edit self, name: Name) {
   claim (old self).spreads_no_unlisted_property_in(@catalog)
   claim if fails { identical(self, old self) }
   claim if succeeds { not @catalog.components.has(name) }
+  claim State.check_stored_screens never called
 
   if @screen_using(name) is some(user) {
     fail Refusal { reason: :in_use, message: "screen {user} uses {name}" }

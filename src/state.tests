@@ -114,6 +114,24 @@ test "nor does one lose a part that relies on its alternatives" {
   expect broken == lost
 }
 
+// The screen `trap` couldn't have been saved, so a change that checks the stored screens trips on
+// it.
+test "no deletion checks the stored screens again, so it's as quick whatever they are" {
+  var before = with_samples()
+  for major in [2, 3] { add_release(edit before, major) }
+  add_screen(edit before, "home")
+  alternatives = each("[]", `[{"id":"other","component":"Map"}]`)
+  trap = `{"root":{"id":"map","component":"Map","alternatives":` + alternatives + "}}"
+  before.screens.put("trap", samples.screen_of(trap))
+  expect broken_rule(before, :manager, state => add_release(edit state, 1)) is not none
+
+  unused: Name = each("Offer", "Teaser")
+  release = samples.ios(each(2, 3))
+  expect broken_rule(before, :engineer, state => state.remove_component(unused)) is none
+  expect broken_rule(before, :manager, state => state.releases.remove(release.key())) is none
+  expect broken_rule(before, :designer, state => state.screens.remove("home")) is none
+}
+
 fn with_releases(releases: [Release]) -> State {
   var state = State {}
   for it in releases {

@@ -83,8 +83,9 @@
   count, and its children count where its fallback puts them, if it does.
 - A screen has at most 192 KiB and a component 64 KiB, both as it's sent and as it's shown, with its
   defaults filled in. Past that, saving or previewing it gets 413 `too_large`.
-- A change to a component or a supported release reads every screen that has alternatives. With 2,000
-  of the largest that takes up to two seconds, and other changes and some fetches wait for it.
+- Saving a component or a supported release reads every screen that has alternatives. With 2,000 of
+  the largest that takes up to two seconds, or four if each lists one essential property thousands of
+  times, and other changes and some fetches wait for it. Deleting one reads none of them.
 - A reply's size has no limit but those above. A screen that's built to reach them makes a reply of 15
   to 130 MB, or gets 500 `over_cpu`, and many such fetches slow other apps. A screen's loss report
   isn't paged, and gets 507 if it runs to millions of entries.

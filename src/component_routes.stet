@@ -12,7 +12,10 @@ import ./state { database, recheck_cpu }
 pub fn add_routes(edit router: http.Router<Text>) {
   router.read("GET /components", list)
   router.read("GET /components/:name", show)
-  router.write("DELETE /components/:name", delete)
+
+  router.with(http.Options { cpu: recheck_cpu }, group => {
+    group.write("DELETE /components/:name", delete)
+  })
 
   router.with(http.Options { max_body: max_bytes, cpu: recheck_cpu }, group => {
     // allow(mass-assignment): an engineer sets every field of a component.

@@ -25,8 +25,9 @@ const max_releases = 2_000
 const max_components = 500
 const max_screens = 2_000
 
-// What a change to a component or a release may spend. It reads each screen that has alternatives,
-// which takes over a second when the store is full of the largest ones.
+// What a change to a component or a release may spend. Saving one reads each screen that has
+// alternatives, which takes over a second when the store is full of the largest ones. Deleting a
+// component reads none, but still rewrites the whole catalog.
 pub const recheck_cpu = 10s
 
 // A screen with alternatives has more than one way to be sent, which its needs can't express. So it
@@ -438,9 +439,19 @@ fn State.keeps_essentials_since(self, before: State) -> Bool {
     standing?.supported != true or @suits([Release.from_key(key)])
   })
 
-  screens_are_safe
-    and releases_are_safe
-    and (@catalog == before.catalog or @suits(@supported_releases()))
+  catalog_is_safe = @catalog == before.catalog
+    or @only_adds_or_removes_unused(before.catalog)
+    or @suits(@supported_releases())
+  screens_are_safe and releases_are_safe and catalog_is_safe
+}
+
+// Whether each of the earlier components is unchanged, or else is gone and on no screen. Then the
+// screens are drawn as they were, since a catalog has all that its fallbacks use.
+fn State.only_adds_or_removes_unused(self, earlier: Catalog) -> Bool {
+  earlier.components.all((name, was) => match @catalog.components.get(name) {
+    some(now) => now == was
+    none => @screen_using(name) is none
+  })
 }
 
 fn State.suits(self, releases: [Release]) -> Bool {

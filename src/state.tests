@@ -132,6 +132,14 @@ test "no deletion checks the stored screens again, so it's as quick whatever the
   expect broken_rule(before, :designer, state => state.screens.remove("home")) is none
 }
 
+test "a component's removal goes unchecked only if no screen has it" {
+  (name, is_unchecked) = each(("Offer", true), ("Map", false))
+  before = sample_catalog().without("Teaser")
+  var after = State { catalog: Frozen.of(before.without(name)) }
+  after.screens.put("home", Screen { root: Part { id: "map", component: "Map" } })
+  expect after.only_adds_or_removes_unused(before) == is_unchecked
+}
+
 fn with_releases(releases: [Release]) -> State {
   var state = State {}
   for it in releases {

@@ -273,7 +273,7 @@ fn Catalog.check_growth(self) {
   var growths = Map<Name, Growth>()
   for name, component in @components {
     var most = Growth {}
-    for fallback in component.fallbacks { most = most.or_else(Growth.of(fallback, growths)) }
+    for fallback in component.fallbacks { most = most.max_with(Growth.of(fallback, growths)) }
 
     if most.size > max_fallback_size {
       fail refusal.invalid("{name} could grow to over {max_fallback_size} pieces and properties")

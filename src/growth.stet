@@ -22,11 +22,11 @@ pub fn Growth.of(piece: Piece, replaced: Map<Name, Growth>) -> Growth {
 
   size = 1 + piece.properties.size
   staying = Growth { size, depth: 1, slot: Surroundings { size, levels_above: 1 } }
-  staying.or_else(replaced[piece.component]).around(inside)
+  staying.max_with(replaced[piece.component]).around(inside)
 }
 
 // The most that either can grow to.
-pub fn Growth.or_else(self, other: Growth) -> Growth {
+pub fn Growth.max_with(self, other: Growth) -> Growth {
   slot = if @slot is some(own) and other.slot is some(its) {
     some(Surroundings {
       size: max(own.size, its.size),

@@ -1,4 +1,6 @@
 # Reviews
+Each review describes the commit that it names. Since then both bugs have been mended, as have item 2 of
+the first review and items 1 and 4 of the second.
 
 ## 2027-01-07, of cdac744
 One small bug, which took unlikely input. No wrong tree, wrong report, lost data or panic was seen.

@@ -3,12 +3,16 @@ import json
 import tasks
 import server/access_test { Customer }
 import server/request_search
-import server/scenarios { Reply, TestClient, anonymous, as_user, kill, power_loss, start }
+import server/scenarios { Reply, TestClient, anonymous, kill, power_loss, start }
+import ./bodies { alias_of }
 import ./release { RecordedRelease, Standing }
 import ./rewrite { Node }
 import ./samples
+import ./scenes/calls {
+  designer, engineer, fetch, is_refused, manager, put_component, put_release, staff,
+}
 
-fn with_server(scene: fn()) {
+pub fn with_server(scene: fn()) {
   tokens = [
     "DESIGNER_TOKENS=dee:dee-0123456789abcdef",
     "ENGINEER_TOKENS=eng:eng-0123456789abcdef",
@@ -17,123 +21,10 @@ fn with_server(scene: fn()) {
   scenarios.run(main, settings: tokens, scene)
 }
 
-fn staff(name: Str) -> TestClient {
-  as_user(name).with_header("authorization", "Bearer {name}-0123456789abcdef")
-}
-
-fn designer() -> TestClient { staff("dee") }
-fn engineer() -> TestClient { staff("eng") }
-fn manager() -> TestClient { staff("max") }
-
-// `release` is written as in a path, such as "ios/4.2".
-fn put_release(release: Str, supported: Bool = true, customers: Int = 0) -> Reply {
-  body = json.object().put("supported", supported).put("customers", customers).finish()
-  manager().put("/releases/{release}", body)
-}
-
-test "releases are listed in order of version, and survive a crash" with scenarios {
-  with_server(() => {
-    expect put_release("ios/4.10").status() == 201
-    expect put_release("ios/4.9").status() == 201
-    expect put_release("ios/4.9.0", supported: false, customers: 7).status() == 200
-    expect put_release("ios/5").status() == 201
-    expect manager().delete("/releases/ios/5").status() == 204
-    expect manager().delete("/releases/ios/5").status() == 404
-
-    kill()
-    start([])
-    listed = designer().get("/releases")
-    expect listed.int_at("releases.size") == 2
-    expect listed.json_at("releases.0")
-      == `{"platform":"ios","version":"4.9.0","supported":false,"customers":7}`
-    expect listed.text_at("releases.1.version") == "4.10.0"
-  })
-}
-
-test "only a manager records a release, and only a well-formed one" with scenarios {
-  with_server(() => {
-    body = `{"supported":true,"customers":1}`
-    expect anonymous().put("/releases/ios/1", body).status() == 401
-    expect designer().put("/releases/ios/1", body).status() == 403
-    expect engineer().put("/releases/ios/1", body).status() == 403
-    expect put_release("palm/1").status() == 404
-    expect put_release("ios/one").status() == 404
-    expect put_release("ios/1", customers: -1).status() == 400
-  })
-}
-
-fn put_component(name: Str, body: Str) -> Reply { engineer().put("/components/{name}", body) }
-
-test "a component is registered, replaced and removed, by engineers only" with scenarios {
-  with_server(() => {
-    properties = `"properties":{"text":{"type":"text"}}}`
-    label = `{"releases":{"ios":{"from":"2"}},` + properties
-    expect designer().put("/components/Label", label).status() == 403
-    expect manager().put("/components/Label", label).status() == 403
-    expect put_component("Label", `{"releases":{},` + properties).status() == 201
-    expect put_component("Label", label).status() == 200
-
-    kill()
-    start([])
-    expect designer().get("/components").json_at("components") == `["Label"]`
-    expect designer().get("/components/Label").text_at("releases.ios.from") == "2.0.0"
-    expect designer().delete("/components/Label").status() == 403
-    expect engineer().delete("/components/Label").status() == 204
-    expect designer().get("/components/Label").status() == 404
-  })
-}
-
-test "a malformed component is refused" with scenarios {
-  with_server(() => {
-    for body in [
-      `{}`,
-      `{"releases":{"palm":{"from":"1"}}}`,
-      `{"releases":{"ios":{"from":"2","before":"2.0"}}}`,
-      `{"releases":{},"properties":{"a b":{"type":"text"}}}`,
-      `{"releases":{},"properties":{"a":{"type":"color"}}}`,
-      `{"releases":{},"properties":{"a":{"type":"text","required":true,"releases":{}}}}`,
-    ] {
-      expect put_component("Label", body).status() == 400
-    }
-  })
-}
-
 fn register_samples() {
   for (name, definition) in samples.definitions {
     expect put_component(name, definition).status() == 201
   }
-}
-
-// A component whose fallback is just `other`.
-fn alias_of(other: Str) -> Text {
-  `{"releases":{},"fallbacks":[{"component":"` + other + `"}]}`
-}
-
-test "of two changes that would make a loop between them, only one is saved" with scenarios {
-  with_server(() => {
-    for name in ["A", "B"] {
-      expect put_component(name, `{"releases":{}}`).status() == 201
-    }
-
-    pairs = [("A", "B"), ("B", "A")]
-    replies = simulate(only: [], () => {
-      tasks.map_index(2, i => put_component(pairs[i].0, alias_of(pairs[i].1)))
-    })
-
-    expect replies.count(reply => reply.status() == 200) == 1
-    expect replies.any(reply => reply.status() == 409 and reply.text_at("error") == "fallback_loop")
-  })
-}
-
-test "fallbacks survive a crash, and keep what they use from being removed" with scenarios {
-  with_server(() => {
-    register_samples()
-    offer = engineer().get("/components/Offer").body
-    kill()
-    start([])
-    expect engineer().get("/components/Offer").body == offer
-    expect engineer().delete("/components/Card").text_at("error") == "in_use"
-  })
 }
 
 fn put_screen(name: Str, parts: [Str]) -> Reply {
@@ -182,8 +73,6 @@ test "a component that a screen uses can only be extended" with scenarios {
   })
 }
 
-fn fetch(release: Str, name: Str) -> Reply { anonymous().get("/apps/{release}/screens/{name}") }
-
 test "an app is sent the screen as its release can draw it" with scenarios {
   with_server(() => {
     register_samples()
@@ -198,7 +87,9 @@ test "an app is sent the screen as its release can draw it" with scenarios {
       == `{"id":"card","component":"Column","properties":{},"children":[`
         + `{"component":"Label","properties":{"text":"Hi"},"children":[]}]}`
 
-    expect fetch("android/3", "home").status() == 410
+    expect put_release("ios/1", supported: false).status() == 200
+    expect designer().put("/screens/map", `{"root":{"id":"map","component":"Map"}}`).status() == 201
+    expect fetch("android/3", "map").status() == 410
     expect fetch("ios/2", "home").text_at("error") == "unknown_release"
     expect fetch("ios/3", "away").text_at("error") == "not_found"
   })
@@ -535,10 +426,6 @@ const marker = `"children"`
 
 fn put_home(root: Str) -> Reply { designer().put("/screens/home", `{"root":` + root + "}") }
 fn preview_of(root: Str) -> Reply { designer().post("/previews", `{"root":` + root + "}") }
-
-fn is_refused(reply: Reply, status: Int, code: Str) -> Bool {
-  reply.status() == status and reply.text_at("error") == code
-}
 
 const delivery = `{"id":"page","component":"Column","children":[`
   + `{"id":"map","component":"Map","alternatives":[{"id":"photo","component":"Image"},`

@@ -1,23 +1,29 @@
-// A small catalog that the tests share. Every release here is on iOS, and has a whole number.
+// A small catalog that the tests share. Only iOS knows more of it than a Column and a Label.
 import json
+import ./bodies {
+  known_everywhere, properties_field, property_known_from, required_property, takes_children,
+}
 import ./catalog { Catalog }
 import ./component { Component }
 import ./release { Release, Version }
 import ./screen { Screen }
 
+pub const column = known_everywhere([takes_children])
+
+// A Label, with these properties besides its required text.
+pub fn label_with(properties: [Text]) -> Text {
+  known_everywhere([properties_field([required_property("text")] + properties)])
+}
+
 // In the order in which they can be registered.
 pub const definitions: List<(Text, Text)> = [
-  ("Column", `{"releases":{"ios":{"from":"1"}},"takes_children":true}`),
-  ("Label", label),
+  ("Column", column),
+  ("Label", label_with([property_known_from("2", "size", "number")])),
   ("Card", card),
   ("Offer", offer),
   ("Map", `{"releases":{"ios":{"from":"3"}}}`),
   ("Teaser", teaser),
 ]
-
-const label = `{"releases":{"ios":{"from":"1"}},"properties":{`
-  + `"text":{"type":"text","required":true},`
-  + `"size":{"type":"number","releases":{"ios":{"from":"2"}}}}}`
 
 // Before release 3, it's a heading above its children.
 const card = `{"releases":{"ios":{"from":"3"}},"takes_children":true,`

@@ -1,0 +1,44 @@
+// Writes the JSON that tests send. A function whose name ends in `_field` writes one field, for the
+// `fields` of a part, a piece or a component.
+import json
+
+fn field(name: Str, value: Str) -> Text { "{json.quote(name)}:{value}" }
+fn object_of(fields: [Text]) -> Text { "\{" + fields.join(",") + "}" }
+fn list_of(items: [Text]) -> Text { "[{items.join(",")}]" }
+
+// Each entry is a name and its value, as in `"text":"Hi"`.
+pub fn properties_field(entries: [Text]) -> Text { field("properties", object_of(entries)) }
+
+pub fn fallbacks_field(pieces: [Text]) -> Text { field("fallbacks", list_of(pieces)) }
+
+pub const takes_children = `"takes_children":true`
+
+// A component or a property that iOS knows from this version on, and Android never does.
+pub fn known_from(version: Str, fields: [Text] = []) -> Text {
+  object_of([`"releases":{"ios":{"from":"` + version + `"}}`] + fields)
+}
+
+// A component that both platforms know from 1.0 on.
+pub fn known_everywhere(fields: [Text]) -> Text {
+  object_of([`"releases":{"ios":{"from":"1.0"},"android":{"from":"1.0"}}`] + fields)
+}
+
+// A component that no release knows.
+pub fn known_nowhere(fields: [Text] = []) -> Text { object_of([`"releases":{}`] + fields) }
+
+// A component that no release knows, whose fallback is just `other`.
+pub fn alias_of(other: Str) -> Text { known_nowhere([fallbacks_field([piece_of(other)])]) }
+
+pub fn piece_of(component: Str, fields: [Text] = []) -> Text {
+  object_of([field("component", json.quote(component))] + fields)
+}
+
+// These write an entry of a component's properties.
+
+pub fn required_property(name: Str, kind: Str = "text") -> Text {
+  field(name, object_of([field("type", json.quote(kind)), `"required":true`]))
+}
+
+pub fn property_known_from(version: Str, name: Str, kind: Str = "boolean") -> Text {
+  field(name, known_from(version, [field("type", json.quote(kind))]))
+}

@@ -6,6 +6,24 @@ fn field(name: Str, value: Str) -> Text { "{json.quote(name)}:{value}" }
 fn object_of(fields: [Text]) -> Text { "\{" + fields.join(",") + "}" }
 fn list_of(items: [Text]) -> Text { "[{items.join(",")}]" }
 
+pub fn screen_body(root: Str) -> Text { object_of([field("root", root)]) }
+
+pub fn part_of(id: Str, component: Str, fields: [Text] = []) -> Text {
+  object_of([field("id", json.quote(id)), field("component", json.quote(component))] + fields)
+}
+
+pub fn label_of(id: Str, fields: [Text] = [], text: Str = "Hi") -> Text {
+  part_of(id, "Label", [properties_field([field("text", json.quote(text))])] + fields)
+}
+
+// A Column of these parts, whose id is "page".
+pub fn page_of(parts: [Text]) -> Text { part_of("page", "Column", [children_field(parts)]) }
+
+pub const essential = `"essential":true`
+pub const essential_map = part_of("map", "Map", [essential])
+
+pub fn children_field(children: [Text]) -> Text { field("children", list_of(children)) }
+
 // Each entry is a name and its value, as in `"text":"Hi"`.
 pub fn properties_field(entries: [Text]) -> Text { field("properties", object_of(entries)) }
 

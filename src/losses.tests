@@ -1,12 +1,13 @@
+import ./bodies { essential_map, page_of }
 import ./release { Standing }
-import ./samples { column_of, ios, sample_catalog, screen_of }
+import ./samples { ios, sample_catalog, screen_of }
 
 fn shop() -> Screen {
-  screen_of(column_of([
+  screen_of(page_of([
     `{"id":"offer","component":"Offer","properties":{"price":"5","glows":true}}`,
     `{"id":"teaser","component":"Teaser","properties":{"place":"Oslo"},"children":[`
       + `{"id":"box","component":"Column","children":[{"id":"inner","component":"Column"}]}]}`,
-    `{"id":"map","component":"Map","essential":true}`,
+    essential_map,
   ]))
 }
 
@@ -40,16 +41,16 @@ test "releases that lose the same things are one group, and the largest is first
 
 test "a property that's named twice as essential is lost once" {
   label = `{"id":"a","component":"Label","properties":{"text":"a","size":2},`
-  screen = screen_of(column_of([label + `"essential_properties":["size","size"]}`]))
+  screen = screen_of(page_of([label + `"essential_properties":["size","size"]}`]))
   expect losses_on(1, screen).essential == ["the essential size of part a"]
 }
 
-const essential_map = `{"id":"map","component":"Map","essential":true,`
+const map_or_note = `{"id":"map","component":"Map","essential":true,`
   + `"alternatives":[{"id":"note","component":"Label","properties":{"text":"Oslo","size":2}}]}`
 
 // A Teaser that holds these parts. No fallback of it keeps them.
 fn teaser_of(children: Str, alternatives: Str = "") -> Screen {
-  screen_of(column_of([
+  screen_of(page_of([
     `{"id":"t","component":"Teaser","properties":{"place":"Oslo"},`
       + `"children":[`
       + children
@@ -62,7 +63,7 @@ fn teaser_of(children: Str, alternatives: Str = "") -> Screen {
 const list = `{"id":"list","component":"Column","children":["children"]}`
 
 test "a part that's replaced is in no other list" {
-  expect losses_on(2, teaser_of(essential_map, list)) == Losses {
+  expect losses_on(2, teaser_of(map_or_note, list)) == Losses {
     replaced_parts: [
       ReplacedPart { part: "t", by: "list" },
       ReplacedPart { part: "map", by: "note" },
@@ -71,7 +72,7 @@ test "a part that's replaced is in no other list" {
 }
 
 test "a part that's left out with something around it is only dropped" {
-  expect losses_on(2, teaser_of(essential_map)) == Losses {
+  expect losses_on(2, teaser_of(map_or_note)) == Losses {
     essential: ["the essential parts inside part t"],
     dropped_parts: ["map"],
     rebuilt_parts: ["t"],
@@ -80,8 +81,7 @@ test "a part that's left out with something around it is only dropped" {
 }
 
 test "if no alternative will do, the losses are as if there were none" {
-  bare_map = `{"id":"map","component":"Map","essential":true}`
-  losses = losses_on(1, teaser_of(essential_map, list))
-  expect losses == losses_on(1, teaser_of(bare_map))
+  losses = losses_on(1, teaser_of(map_or_note, list))
+  expect losses == losses_on(1, teaser_of(essential_map))
   expect losses.essential.size == 2
 }

@@ -4,12 +4,15 @@ import tasks
 import server/access_test { Customer }
 import server/request_search
 import server/scenarios { Reply, TestClient, anonymous, kill, power_loss, start }
-import ./bodies { alias_of }
+import ./bodies {
+  alias_of, children_field, essential, essential_map, label_of, page_of, part_of, screen_body,
+}
 import ./release { RecordedRelease, Standing }
 import ./rewrite { Node }
 import ./samples
 import ./scenes/calls {
-  designer, engineer, fetch, is_refused, manager, put_component, put_release, staff,
+  designer, engineer, fetch, is_refused, manager, preview, put_component, put_release, put_screen,
+  staff,
 }
 
 pub fn with_server(scene: fn()) {
@@ -27,18 +30,14 @@ fn register_samples() {
   }
 }
 
-fn put_screen(name: Str, parts: [Str]) -> Reply {
-  designer().put("/screens/{name}", samples.column_of(parts))
-}
-
 test "a screen is published, replaced and removed, by designers only" with scenarios {
   with_server(() => {
     register_samples()
-    expect engineer().put("/screens/home", samples.column_of([])).status() == 403
-    expect manager().put("/screens/home", samples.column_of([])).status() == 403
-    expect put_screen("home", []).status() == 201
-    expect put_screen("home", [`{"id":"map","component":"Map"}`]).status() == 200
-    expect put_screen("home", [`{"id":"video","component":"Video"}`]).status() == 422
+    expect engineer().put("/screens/home", screen_body(page_of([]))).status() == 403
+    expect manager().put("/screens/home", screen_body(page_of([]))).status() == 403
+    expect put_screen("home", page_of([])).status() == 201
+    expect put_screen("home", page_of([`{"id":"map","component":"Map"}`])).status() == 200
+    expect put_screen("home", page_of([`{"id":"video","component":"Video"}`])).status() == 422
 
     kill()
     start([])
@@ -54,7 +53,7 @@ test "a property's value can't hold a component" with scenarios {
   with_server(() => {
     register_samples()
     part = `{"id":"a","component":"Label","properties":{"text":{"component":"Map"}}}`
-    expect put_screen("home", [part]).status() == 400
+    expect put_screen("home", page_of([part])).status() == 400
   })
 }
 
@@ -62,12 +61,12 @@ test "a component that a screen uses can only be extended" with scenarios {
   with_server(() => {
     register_samples()
     offer = `{"id":"offer","component":"Offer","properties":{"price":"5"}}`
-    expect put_screen("home", [offer]).status() == 201
+    expect put_screen("home", page_of([offer])).status() == 201
     expect engineer().delete("/components/Offer").text_at("error") == "in_use"
     expect put_component("Offer", `{"releases":{}}`).text_at("message")
       == "screen home uses this component, so price can't be removed"
 
-    expect put_screen("home", []).status() == 200
+    expect put_screen("home", page_of([])).status() == 200
     expect put_component("Offer", `{"releases":{}}`).status() == 200
     expect engineer().delete("/components/Offer").status() == 204
   })
@@ -79,7 +78,7 @@ test "an app is sent the screen as its release can draw it" with scenarios {
     for release in ["ios/1", "ios/3"] { expect put_release(release).status() == 201 }
     expect put_release("android/3", supported: false).status() == 201
     card = `{"id":"card","component":"Card","properties":{"title":"Hi","size":2},"essential":true}`
-    expect put_screen("home", [card]).status() == 201
+    expect put_screen("home", page_of([card])).status() == 201
 
     expect fetch("ios/3", "home").json_at("root.children.0")
       == `{"id":"card","component":"Card","properties":{"title":"Hi","size":2},"children":[]}`
@@ -88,28 +87,26 @@ test "an app is sent the screen as its release can draw it" with scenarios {
         + `{"component":"Label","properties":{"text":"Hi"},"children":[]}]}`
 
     expect put_release("ios/1", supported: false).status() == 200
-    expect designer().put("/screens/map", `{"root":{"id":"map","component":"Map"}}`).status() == 201
+    expect put_screen("map", part_of("map", "Map")).status() == 201
     expect fetch("android/3", "map").status() == 410
     expect fetch("ios/2", "home").text_at("error") == "unknown_release"
     expect fetch("ios/3", "away").text_at("error") == "not_found"
   })
 }
 
-const essential_map = `{"id":"map","component":"Map","essential":true}`
-
 test "a screen is refused until the releases that would lose an essential part are retired"
     with scenarios {
   with_server(() => {
     register_samples()
     for release in ["ios/2", "ios/3"] { expect put_release(release).status() == 201 }
-    refused = put_screen("home", [essential_map])
+    refused = put_screen("home", page_of([essential_map]))
     expect refused.status() == 409 and refused.text_at("error") == "essential_lost"
     expect refused.text_at("message")
       == "on screen home, ios 2.0.0 would lose part map or a required property of it"
     expect designer().get("/screens/home").status() == 404
 
     expect put_release("ios/2", supported: false).status() == 200
-    expect put_screen("home", [essential_map]).status() == 201
+    expect put_screen("home", page_of([essential_map])).status() == 201
     expect fetch("ios/3", "home").status() == 200
     expect fetch("ios/2", "home").text_at("error") == "update_required"
     expect put_release("ios/2").text_at("error") == "essential_lost"
@@ -121,7 +118,7 @@ test "a component can't be withdrawn from under another's fallback" with scenari
     register_samples()
     expect put_release("ios/1").status() == 201
     offer = `{"id":"offer","component":"Offer","properties":{"price":"5"},"essential":true}`
-    expect put_screen("home", [offer]).status() == 201
+    expect put_screen("home", page_of([offer])).status() == 201
 
     newer_label = engineer().get("/components/Label").body.replace(`"1.0.0"`, `"2.0.0"`)
     expect put_component("Label", newer_label).text_at("error") == "essential_lost"
@@ -134,7 +131,7 @@ test "an essential part can't be emptied by making its required property optiona
     register_samples()
     expect put_release("ios/1").status() == 201
     price = `{"id":"price","component":"Label","properties":{"text":"$5"},"essential":true}`
-    expect put_screen("pay", [price]).status() == 201
+    expect put_screen("pay", page_of([price])).status() == 201
 
     label = engineer().get("/components/Label").body
     retired = put_component("Label", label.replace(`"required":true`, `"releases":{}`))
@@ -149,7 +146,7 @@ test "an optional property can't be retired while a part lists it as essential" 
     expect put_release("ios/2").status() == 201
     label = `{"id":"a","component":"Label","properties":{"text":"$5","size":2},`
       + `"essential_properties":["size"]}`
-    expect put_screen("pay", [label]).status() == 201
+    expect put_screen("pay", page_of([label])).status() == 201
 
     retired = engineer().get("/components/Label").body.replace(`{"ios":{"from":"2.0.0"}}`, `{}`)
     expect put_component("Label", retired).text_at("error") == "essential_lost"
@@ -159,7 +156,7 @@ test "an optional property can't be retired while a part lists it as essential" 
 const banner = `{"releases":{"ios":{"from":"1.0"}},"takes_children":false,`
   + `"properties":{"title":{"type":"text","required":true}}}`
 
-const sale = `{"root":{"id":"sale","component":"Banner","properties":{"title":"Sale"}}}`
+const sale = part_of("sale", "Banner", [`"properties":{"title":"Sale"}`])
 
 const promo = `{"releases":{"ios":{"from":"3.0"}},`
   + `"fallbacks":[{"component":"Banner","properties":{"title":{"value":"Sale"}}}]}`
@@ -189,7 +186,7 @@ const banner_with_children = banner.replace(`"takes_children":false`, `"takes_ch
 
 test "a component can't start taking children while a screen uses it" with scenarios {
   with_banner(() => {
-    expect designer().put("/screens/home", sale).status() == 201
+    expect put_screen("home", sale).status() == 201
     check_banner_is_kept(banner_with_children, "home")
 
     expect designer().delete("/screens/home").status() == 204
@@ -208,11 +205,11 @@ const banner_with_optional_title = banner.replace(`"required":true`, `"required"
 
 test "a required property stays required while a screen uses its component" with scenarios {
   with_banner(() => {
-    expect designer().put("/screens/home", sale).status() == 201
+    expect put_screen("home", sale).status() == 201
     check_banner_is_kept(banner_with_optional_title, "home")
 
     listed = sale.replace(`"properties"`, `"essential_properties":["title"],"properties"`)
-    expect designer().put("/screens/home", listed).status() == 200
+    expect put_screen("home", listed).status() == 200
     check_banner_is_kept(banner_with_optional_title, "home")
 
     expect designer().delete("/screens/home").status() == 204
@@ -229,7 +226,7 @@ test "a required property stays required while a fallback uses its component" wi
 
 test "a component that's used can gain an optional property for newer releases" with scenarios {
   with_banner(() => {
-    expect designer().put("/screens/home", sale).status() == 201
+    expect put_screen("home", sale).status() == 201
     subtitle = `"subtitle":{"type":"text","releases":{"ios":{"from":"3.0"}}}`
     expect put_component("Banner", banner.replace(`"title"`, subtitle + `,"title"`)).status() == 200
   })
@@ -237,16 +234,16 @@ test "a component that's used can gain an optional property for newer releases" 
 
 test "a new component can take children in place of one that's used" with scenarios {
   with_banner(() => {
-    expect designer().put("/screens/home", sale).status() == 201
+    expect put_screen("home", sale).status() == 201
     banner2 = `{"releases":{"ios":{"from":"3.0"}},"takes_children":true,`
       + `"properties":{"title":{"type":"text","required":true}},`
       + `"fallbacks":[{"component":"Column","children":[`
       + `{"component":"Banner","properties":{"title":{"from":"title"}}},"children"]}]}`
     expect put_component("Banner2", banner2).status() == 201
 
-    deal = `{"root":{"id":"deal","component":"Banner2","properties":{"title":"Sale"},"children":[`
-      + `{"id":"price","component":"Label","properties":{"text":"$5"},"essential":true}]}}`
-    expect designer().put("/screens/deal", deal).status() == 201
+    deal = `{"id":"deal","component":"Banner2","properties":{"title":"Sale"},"children":[`
+      + `{"id":"price","component":"Label","properties":{"text":"$5"},"essential":true}]}`
+    expect put_screen("deal", deal).status() == 201
     expect fetch("ios/1.0", "deal").json_at("root")
       == `{"id":"deal","component":"Column","properties":{},"children":[`
         + `{"component":"Banner","properties":{"title":"Sale"},"children":[]},`
@@ -270,7 +267,7 @@ fn check_sent_back(by: TestClient, path: Str) {
 fn put_terms(letters: Int) -> Reply {
   label = `{"id":"ID","component":"Label","properties":{"text":"` + "x".repeat(letters) + `"}}`
   labels = List.filled_by(499, number => label.replace("ID", "p{number}"))
-  put_screen("terms", [labels.join(",")])
+  put_screen("terms", page_of([labels.join(",")]))
 }
 
 test "a large screen can be previewed and saved as it's shown" with scenarios {
@@ -330,7 +327,7 @@ test "the largest screen of any shape can be sent back, and 128 KiB is never too
     refused_size = put_largest(designer(), "/screens/home", 300_000, letters => {
       text = json.quote("{letter}".repeat(letters))
       label = `{"id":"text","component":"Label","properties":{"text":` + text + "}}"
-      samples.column_of([(empty + [label]).join(",")])
+      screen_body(page_of([(empty + [label]).join(",")]))
     })
 
     expect refused_size > 128 * 1024
@@ -409,23 +406,9 @@ const bold_text = `"properties":{"text":{"type":"text","required":true},`
 const rated = `"properties":{"stars":{"type":"number","required":true}},`
   + `"fallbacks":[{"component":"Label","properties":{"text":{"value":"Rated"}}}]`
 
-// These write a part's JSON, and its fields.
-fn part_of(id: Str, component: Str, fields: [Str] = []) -> Text {
-  `{"id":"` + id + `","component":"` + component + `"` + fields.map(it => ",{it}").join("") + "}"
-}
+fn offering(alternatives: [Text]) -> Text { `"alternatives":[` + alternatives.join(",") + "]" }
 
-fn label_of(id: Str, fields: [Str] = []) -> Text {
-  part_of(id, "Label", [`"properties":{"text":"Hi"}`] + fields)
-}
-
-fn holding(children: [Str]) -> Text { `"children":[` + children.join(",") + "]" }
-fn offering(alternatives: [Str]) -> Text { `"alternatives":[` + alternatives.join(",") + "]" }
-
-const essential = `"essential":true`
 const marker = `"children"`
-
-fn put_home(root: Str) -> Reply { designer().put("/screens/home", `{"root":` + root + "}") }
-fn preview_of(root: Str) -> Reply { designer().post("/previews", `{"root":` + root + "}") }
 
 const delivery = `{"id":"page","component":"Column","children":[`
   + `{"id":"map","component":"Map","alternatives":[{"id":"photo","component":"Image"},`
@@ -448,7 +431,7 @@ fn ids_in(node: Node) -> Text {
 
 test "each release gets a part, or else the first alternative that it can draw" with scenarios {
   with_checkout(() => {
-    expect put_home(delivery).status() == 201
+    expect put_screen("home", delivery).status() == 201
     expect ids_sent(3) == "page[map eta]"
     expect ids_sent(2) == "page[photo eta]"
     expect ids_sent(1) == "page[street eta]"
@@ -471,9 +454,9 @@ fn just(dropped: Str = "", replaced: Str = "") -> Text {
 
 test "releases that get different alternatives are in different groups" with scenarios {
   with_checkout(() => {
-    expect put_home(delivery).status() == 201
+    expect put_screen("home", delivery).status() == 201
     report = manager().get("/screens/home/losses")
-    expect report.body == preview_of(delivery).body
+    expect report.body == preview(delivery).body
     expect report.int_at("groups.size") == 3
     for at, losses in [
       just(replaced: `{"part":"map","by":"street"}`),
@@ -488,9 +471,10 @@ test "releases that get different alternatives are in different groups" with sce
 
 test "no release gets a piece of an alternative" with scenarios {
   with_checkout(() => {
-    both = part_of("both", "Column", [holding([label_of("street"), part_of("photo", "Image")])])
+    both =
+      part_of("both", "Column", [children_field([label_of("street"), part_of("photo", "Image")])])
     map = part_of("map", "Map", [offering([both])])
-    expect put_home(part_of("page", "Column", [holding([map])])).status() == 201
+    expect put_screen("home", part_of("page", "Column", [children_field([map])])).status() == 201
     expect ids_sent(2) == "page[both[street photo]]"
     expect ids_sent(1) == "page" and losses_of(1) == just(dropped: `"map"`)
   })
@@ -498,18 +482,18 @@ test "no release gets a piece of an alternative" with scenarios {
 
 const pay_by_card = `{"id":"card","component":"Button","properties":{"title":"Pay by card"}}`
 
-fn wallet_or(alternatives: [Str]) -> Text {
+fn wallet_or(alternatives: [Text]) -> Text {
   part_of("pay", "Wallet", [essential, offering(alternatives)])
 }
 
 test "an essential part is kept by an alternative that reaches each supported release"
     with scenarios {
   with_checkout(() => {
-    refused = put_home(wallet_or([]))
+    refused = put_screen("home", wallet_or([]))
     expect is_refused(refused, 409, "essential_lost")
-    expect put_home(wallet_or([part_of("photo", "Image")])).body == refused.body
+    expect put_screen("home", wallet_or([part_of("photo", "Image")])).body == refused.body
 
-    expect put_home(wallet_or([pay_by_card])).status() == 201
+    expect put_screen("home", wallet_or([pay_by_card])).status() == 201
     expect [1, 2, 3].map(major => ids_sent(major)) == ["card", "card", "pay"]
   })
 }
@@ -517,7 +501,9 @@ test "an essential part is kept by an alternative that reaches each supported re
 test "an alternative isn't whole without one of its values" with scenarios {
   with_checkout(() => {
     strong = `{"id":"strong","component":"Label","properties":{"text":"Hi","bold":true}}`
-    expect put_home(part_of("map", "Map", [offering([strong, label_of("plain")])])).status() == 201
+    expect put_screen("home", part_of("map", "Map", [offering([strong, label_of("plain")])]))
+        .status()
+      == 201
     expect [1, 2, 3].map(major => ids_sent(major)) == ["plain", "strong", "map"]
   })
 }
@@ -525,32 +511,33 @@ test "an alternative isn't whole without one of its values" with scenarios {
 test "a fallback comes before an alternative, unless it loses something essential" with scenarios {
   with_checkout(() => {
     fields: List<Text> = [`"properties":{"stars":4}`, offering([label_of("four")])]
-    expect put_home(part_of("score", "Rating", [fields.join(",")])).status() == 201
+    expect put_screen("home", part_of("score", "Rating", [fields.join(",")])).status() == 201
     expect fetch("ios/1.0", "home").json_at("root")
       == `{"id":"score","component":"Label","properties":{"text":"Rated"},"children":[]}`
 
-    expect put_home(part_of("score", "Rating", [fields.join(","), essential])).status() == 200
+    expect put_screen("home", part_of("score", "Rating", [fields.join(","), essential])).status()
+      == 200
     expect [1, 2, 3].map(major => ids_sent(major)) == ["four", "four", "score"]
   })
 }
 
 // Tabs of a price and a map, whose alternative is a Column of `listed`.
-fn tabs_of(price: Str, listed: [Str]) -> Text {
+fn tabs_of(price: Str, listed: [Text]) -> Text {
   map = part_of("map", "Map", [offering([label_of("street")])])
-  list = part_of("list", "Column", [holding(listed)])
-  part_of("tabs", "Tabs", [holding([price, map]), offering([list])])
+  list = part_of("list", "Column", [children_field(listed)])
+  part_of("tabs", "Tabs", [children_field([price, map]), offering([list])])
 }
 
 test "a part's children go at its alternative's marker, or else are left out" with scenarios {
   with_checkout(() => {
     (price, head) = (label_of("price", [essential]), label_of("head"))
-    expect put_home(tabs_of(price, [head, marker])).status() == 201
+    expect put_screen("home", tabs_of(price, [head, marker])).status() == 201
     expect ids_sent(1) == "list[head price street]"
     expect losses_of(1)
       == just(replaced: `{"part":"tabs","by":"list"},{"part":"map","by":"street"}`)
 
-    expect is_refused(put_home(tabs_of(price, [head])), 409, "essential_lost")
-    expect put_home(tabs_of(label_of("price"), [head])).status() == 200
+    expect is_refused(put_screen("home", tabs_of(price, [head])), 409, "essential_lost")
+    expect put_screen("home", tabs_of(label_of("price"), [head])).status() == 200
     expect ids_sent(1) == "list[head]"
     expect losses_of(1) == just(dropped: `"price","map"`, replaced: `{"part":"tabs","by":"list"}`)
   })
@@ -559,7 +546,7 @@ test "a part's children go at its alternative's marker, or else are left out" wi
 test "a change is refused if it leaves a release with neither a part nor an alternative"
     with scenarios {
   with_checkout(() => {
-    expect put_home(wallet_or([pay_by_card])).status() == 201
+    expect put_screen("home", wallet_or([pay_by_card])).status() == 201
 
     // The store rebuilds its indexes as it starts.
     if each(false, true) {
@@ -580,7 +567,7 @@ test "a change is refused if it leaves a release with neither a part nor an alte
 
 test "of two changes that each take one of a part's ways away, only one is saved" with scenarios {
   with_checkout(() => {
-    expect put_home(wallet_or([pay_by_card, label_of("call")])).status() == 201
+    expect put_screen("home", wallet_or([pay_by_card, label_of("call")])).status() == 201
     changes = [("Button", titled), ("Label", bold_text)]
     statuses = simulate(only: [], () => tasks.map_index(2, i => {
       put_component(changes[i].0, known_from("2.0", changes[i].1)).status()
@@ -593,7 +580,7 @@ test "of two changes that each take one of a part's ways away, only one is saved
 
 test "alternatives are shown in a form that can be sent back" with scenarios {
   with_checkout(() => {
-    expect put_home(delivery).status() == 201
+    expect put_screen("home", delivery).status() == 201
     shown = designer().get("/screens/home")
     expect shown.text_at("root.children.0.alternatives.1.properties.text") == "12 High St"
     expect shown.body.count("alternatives") == 1
@@ -603,7 +590,7 @@ test "alternatives are shown in a form that can be sent back" with scenarios {
 
 test "a part with no alternatives is shown without the field" with scenarios {
   with_checkout(() => {
-    expect put_home(part_of("page", "Column", [offering([])])).body
+    expect put_screen("home", part_of("page", "Column", [offering([])])).body
       == `{"root":{"id":"page","component":"Column","properties":{},"essential":false,`
         + `"essential_properties":[],"children":[]}}`
   })
@@ -611,7 +598,9 @@ test "a part with no alternatives is shown without the field" with scenarios {
 
 // A Column of this many Labels.
 fn column_of_labels(count: Int) -> Text {
-  part_of("list", "Column", [holding([List.filled_by(count, i => label_of("p{i}")).join(",")])])
+  part_of("list", "Column", [
+    children_field([List.filled_by(count, i => label_of("p{i}")).join(",")]),
+  ])
 }
 
 test "an alternative that breaks a rule is neither saved nor previewed" with scenarios {
@@ -623,23 +612,24 @@ test "an alternative that breaks a rule is neither saved nor previewed" with sce
       label_of("a", [essential]),
       label_of("a", [`"essential_properties":["text"]`]),
       label_of("a", [offering([label_of("b")])]),
-      part_of("a", "Column", [holding([marker])]),
+      part_of("a", "Column", [children_field([marker])]),
       column_of_labels(499),
     ] {
       map = part_of("map", "Map", [offering([alternatives])])
-      expect is_refused(put_home(map), 422, "invalid")
-      expect is_refused(preview_of(map), 422, "invalid")
+      expect is_refused(put_screen("home", map), 422, "invalid")
+      expect is_refused(preview(map), 422, "invalid")
     }
 
     expect designer().get("/screens/home").status() == 404
-    expect put_home(part_of("map", "Map", [offering([column_of_labels(498)])])).status() == 201
+    expect put_screen("home", part_of("map", "Map", [offering([column_of_labels(498)])])).status()
+      == 201
   })
 }
 
 test "the marker is malformed anywhere but among an alternative's children" with scenarios {
   with_checkout(() => {
-    for field in [holding([marker]), offering([marker])] {
-      expect put_home(part_of("page", "Column", [field])).status() == 400
+    for field in [children_field([marker]), offering([marker])] {
+      expect put_screen("home", part_of("page", "Column", [field])).status() == 400
     }
   })
 }
@@ -649,7 +639,7 @@ test "alternatives count toward a screen's size as it's shown" with scenarios {
     refused_size = put_largest(designer(), "/screens/home", 300_000, letters => {
       long = column_of_labels(497)
       text = label_of("text").replace("Hi", "x".repeat(letters))
-      `{"root":` + part_of("page", "Column", [offering([long, text])]) + "}"
+      screen_body(part_of("page", "Column", [offering([long, text])]))
     })
 
     expect 128 * 1024 < refused_size < 192 * 1024
@@ -662,37 +652,43 @@ fn tower(levels: Int) -> Text {
   if levels == 0 {
     ""
   } else {
-    part_of("p{levels}", "Column", [holding([tower(levels - 1)])])
+    part_of("p{levels}", "Column", [children_field([tower(levels - 1)])])
   }
 }
 
 test "a screen has at most 20 levels, whichever alternatives are chosen" with scenarios {
   with_checkout(() => {
-    inner = part_of("inner", "Column", [holding([marker])])
-    nested = offering([part_of("outer", "Column", [holding([inner])])])
-    expect put_home(part_of("tabs", "Tabs", [nested, holding([tower(18)])])).status() == 201
-    too_deep = put_home(part_of("tabs", "Tabs", [nested, holding([tower(19)])]))
+    inner = part_of("inner", "Column", [children_field([marker])])
+    nested = offering([part_of("outer", "Column", [children_field([inner])])])
+    expect put_screen("home", part_of("tabs", "Tabs", [nested, children_field([tower(18)])]))
+        .status()
+      == 201
+    too_deep = put_screen("home", part_of("tabs", "Tabs", [nested, children_field([tower(19)])]))
     expect is_refused(too_deep, 422, "invalid")
   })
 }
 
 test "an alternative of 20 levels is saved and sent, and a deeper one is refused" with scenarios {
   with_checkout(() => {
-    expect put_home(part_of("map", "Map", [offering([tower(20)])])).status() == 201
+    expect put_screen("home", part_of("map", "Map", [offering([tower(20)])])).status() == 201
     check_sent_back(designer(), "/screens/home")
     expect ids_sent(1).count("p") == 20
 
     var nested = label_of("a")
     for level in 0..60 { nested = label_of("a{level}", [offering([nested])]) }
     for alternative in [tower(21), tower(60), nested] {
-      expect is_refused(put_home(part_of("map", "Map", [offering([alternative])])), 422, "invalid")
+      expect is_refused(
+        put_screen("home", part_of("map", "Map", [offering([alternative])])),
+        422,
+        "invalid",
+      )
     }
   })
 }
 
 test "a component in an alternative is used, even if no release gets it" with scenarios {
   with_checkout(() => {
-    expect put_home(label_of("a", [offering([part_of("b", "Image")])])).status() == 201
+    expect put_screen("home", label_of("a", [offering([part_of("b", "Image")])])).status() == 201
     expect is_refused(engineer().delete("/components/Image"), 409, "in_use")
     container = known_from("2.0", `"takes_children":true`)
     expect is_refused(put_component("Image", container), 409, "in_use")
@@ -719,7 +715,7 @@ fn with_order(scene: fn()) {
 
     map = part_of("map", "Map", [offering([label_of("street")])])
     eta = part_of("eta", "Label", [`"properties":{"text":"Due at 6","bold":true}`, essential])
-    expect put_screen("order", [map, part_of("new", "Badge"), eta]).status() == 201
+    expect put_screen("order", page_of([map, part_of("new", "Badge"), eta])).status() == 201
     scene()
   })
 }
@@ -768,7 +764,7 @@ test "a hotfix is refused a screen as its base is" with scenarios {
       expect put_release(release, supported: false).status() == 200
     }
 
-    expect designer().put("/screens/track", `{"root":` + essential_map + "}").status() == 201
+    expect put_screen("track", essential_map).status() == 201
     expect is_refused(fetch("ios/2.0.1", "track"), 410, "update_required")
     expect get_the_same("2.0.1", "2.0", "track", 410) and get_the_same("2.0.1", "2.0")
     expect get_the_same("3.0.1", "3.0", "track") and get_the_same("3.0.1", "3.0")
@@ -841,7 +837,7 @@ test "a hotfix isn't sent a component or a property that only its base knows" wi
 
     // Its other screens are still its base's, without the Badge that it could draw.
     expect put_component("Badge", known_from("3.0.1")).status() == 200
-    expect put_screen("home", [label_of("hi"), part_of("new", "Badge")]).status() == 201
+    expect put_screen("home", page_of([label_of("hi"), part_of("new", "Badge")])).status() == 201
     expect get_the_same("3.0.1", "3.0", "home")
   })
 }
@@ -855,7 +851,8 @@ test "a hotfix doesn't get the alternative of a part that it can draw" with scen
     // Its base isn't sent this alternative, since it can't draw the part around it.
     expect put_component("Tabs", known_from("3.0.1", `"takes_children":true`)).status() == 201
     map = part_of("map", "Map", [offering([label_of("street")])])
-    expect put_screen("home", [part_of("tabs", "Tabs", [holding([map])])]).status() == 201
+    expect put_screen("home", page_of([part_of("tabs", "Tabs", [children_field([map])])])).status()
+      == 201
     expect get_the_same("3.0.1", "3.0", "home")
   })
 }
@@ -868,7 +865,7 @@ test "a hotfix that would lose an essential part is told to update, and blocks n
       expect manager().delete("/releases/ios/{version}").status() == 204
     }
 
-    expect put_screen("track", [essential_map]).status() == 201
+    expect put_screen("track", page_of([essential_map])).status() == 201
     expect fetch("ios/3.0.1", "track").status() == 200
     expect put_component("Map", `{"releases":` + just_in_3_0 + "}").status() == 200
     expect fetch("ios/3.0", "track").status() == 200
@@ -906,7 +903,7 @@ fn is_in_use_for(reply: Reply, property: Str) -> Bool {
 test "an old app isn't sent a property because its releases were left out" with scenarios {
   with_label(() => {
     hi = part_of("hi", "Label", [`"properties":{"text":"Hi","bold":true}`])
-    expect designer().put("/screens/hi", `{"root":` + hi + "}").status() == 201
+    expect put_screen("hi", hi).status() == 201
     expect is_in_use_for(put_label([unlisted("bold")]), "bold")
     expect is_in_use_for(put_label([`"bold":{"type":"boolean","releases":null}`]), "bold")
     expect fetch("ios/1.0", "hi").json_at("root.properties") == `{"text":"Hi"}`
@@ -958,9 +955,9 @@ test "a component can have many versions, each of which falls back to the last" 
   with_label(() => {
     register_versions("Card", versions: 30, properties: 20)
     values = numbered(20, `"KEY"`)
-    expect put_home(part_of("card", "Card30", [values])).status() == 201
+    expect put_screen("home", part_of("card", "Card30", [values])).status() == 201
     expect fetch("ios/1.0", "home").json_at("root")
-      == part_of("card", "Card1", [values, holding([])])
+      == part_of("card", "Card1", [values, children_field([])])
   })
 }
 
@@ -970,7 +967,7 @@ test "the limit of 200 pieces and properties measures the finished tree" with sc
     fields = List.filled(22, piece_of("Field4", numbered(8, `{"value":"x"}`)))
     replies = List.filled_by(3, columns => {
       inside = (fields + List.filled(columns, piece_of("Column"))).join(",")
-      form = known_from("5", falling_back_to(piece_of("Column", holding([inside]))))
+      form = known_from("5", falling_back_to(piece_of("Column", children_field([inside]))))
       put_component("Form{columns}", form)
     })
 
@@ -982,7 +979,7 @@ test "the limit of 200 pieces and properties measures the finished tree" with sc
 // This many pieces of one component, inside each other and around an empty Column.
 fn around_column(component: Str, count: Int) -> Text {
   if count == 0 { return piece_of("Column") }
-  piece_of(component, holding([around_column(component, count - 1)]))
+  piece_of(component, children_field([around_column(component, count - 1)]))
 }
 
 fn put_deck(cards: Int) -> Reply {
@@ -991,7 +988,8 @@ fn put_deck(cards: Int) -> Reply {
 
 test "the limit of 12 levels measures the finished tree" with scenarios {
   with_label(() => {
-    rebuilt = falling_back_to(piece_of("Column", holding([around_column("Column", 2), marker])))
+    rebuilt =
+      falling_back_to(piece_of("Column", children_field([around_column("Column", 2), marker])))
     card = known_from("2.0", `"takes_children":true,` + rebuilt)
     expect put_component("Card", card).status() == 201
     expect put_deck(cards: 3).status() == 201
@@ -1006,7 +1004,7 @@ fn tag_of(reply: Reply) -> Text { reply.header("etag") }
 fn is_unmet(reply: Reply) -> Bool { is_refused(reply, 412, "precondition_failed") }
 
 // A screen of one Label.
-fn saying(text: Str) -> Text { `{"root":` + label_of("hi").replace("Hi", text) + "}" }
+fn saying(text: Str) -> Text { screen_body(label_of("hi", text: text)) }
 
 test "a designer can save on condition that a colleague hasn't" with scenarios {
   with_label(() => {
@@ -1099,7 +1097,7 @@ type Wording = Int where 0 <= it <= 2
 fn worded(path: Str, wording: Wording) -> Text {
   if path.starts_with("/screens/") {
     values = [`"text":"Hi","bold":true`, `"bold":true,"text":"Hi"`, `"text":"Bye"`][wording]
-    return `{"root":` + part_of("hi", "Label", [`"properties":{` + values + "}"]) + "}"
+    return screen_body(part_of("hi", "Label", [`"properties":{` + values + "}"]))
   }
 
   names = [("a", "b"), ("b", "a"), ("a", "c")][wording]
@@ -1215,12 +1213,12 @@ test "a hotfix gets its base's tree if it knows all of it, and would otherwise g
 
     price = part_of("price", "Price", [`"properties":{"tax":"5%"},"essential_properties":["tax"]`])
     video = part_of("video", "Video", [offering([label_of("still")])])
-    expect put_screen("shop", [price, video]).status() == 201
+    expect put_screen("shop", page_of([price, video])).status() == 201
     expect get_the_same("3.0.1", "3.0", "shop")
     expect ids_sent_to("ios/3.0.1", "shop") == "page[price still]"
     expect fetch("ios/3.0.1", "shop").text_at("root.children.0.component") == "Note"
 
-    expect put_screen("film", [video]).status() == 201
+    expect put_screen("film", page_of([video])).status() == 201
     expect ids_sent_to("ios/3.0.1", "film") == "page[video]"
 
     expect put_component("Note", note.replace(`"1.0"`, `"1.0","before":"3.0.1"`)).status() == 200
@@ -1233,7 +1231,7 @@ test "of a screen and a release that clash, only the first to arrive is saved" w
     register_samples()
     statuses = simulate(only: [], () => tasks.map_index(2, i => {
       if i == 0 {
-        put_screen("home", [essential_map]).status()
+        put_screen("home", page_of([essential_map])).status()
       } else {
         put_release("ios/2").status()
       }
@@ -1251,14 +1249,13 @@ test "a manager sees what each group would lose, and a designer sees it before p
     expect put_release("ios/2", supported: false, customers: 10).status() == 201
     expect put_release("ios/3", customers: 900).status() == 201
 
-    preview = designer().post("/previews", samples.column_of([essential_map]))
+    previewed = preview(page_of([essential_map]))
     expect designer().get("/screens").int_at("screens.size") == 0
-    expect designer().post("/previews", samples.column_of([essential_map, essential_map])).status()
-      == 422
+    expect preview(page_of([essential_map, essential_map])).status() == 422
 
-    expect put_screen("home", [essential_map]).status() == 201
+    expect put_screen("home", page_of([essential_map])).status() == 201
     report = manager().get("/screens/home/losses")
-    expect report.body == preview.body
+    expect report.body == previewed.body
     expect report.int_at("groups.size") == 2 and report.int_at("groups.1.customers") == 15
     expect report.json_at("groups.0.losses.dropped_parts") == "[]"
     expect report.json_at("groups.1.losses.dropped_parts") == `["map"]`
@@ -1270,7 +1267,8 @@ test "a manager pages through what one release loses on each screen" with scenar
   with_server(() => {
     register_samples()
     expect put_release("ios/1", supported: false).status() == 201
-    expect put_screen("a", []).status() == 201 and put_screen("b", [essential_map]).status() == 201
+    expect put_screen("a", page_of([])).status() == 201
+      and put_screen("b", page_of([essential_map])).status() == 201
 
     first = manager().get("/releases/ios/1/losses?limit=1")
     expect first.text_at("screens.0.screen") == "a"
@@ -1289,7 +1287,7 @@ test "whatever fails, a change that was acknowledged is kept" with scenarios {
     replies = simulate(() => tasks.map_index(3, i => match i {
       0 => put_component("Chart", alias_of("Map"))
       1 => put_release("ios/4")
-      else => put_screen("home", [essential_map])
+      else => put_screen("home", page_of([essential_map]))
     }))
 
     paths = ["/components/Chart", "/releases/ios/4/losses", "/apps/ios/3/screens/home"]
@@ -1324,9 +1322,7 @@ fn stored_at(path: Str) -> Text? {
 // These two fill in the defaults, as the server does when it shows a record.
 fn shown_component(body: Str) -> Text { json.encode_deep(samples.component_of(body)) }
 
-fn shown_screen(parts: [Str]) -> Text {
-  json.encode_deep(samples.screen_of(samples.column_of(parts)))
-}
+fn shown_screen(parts: [Text]) -> Text { json.encode_deep(samples.screen_of(page_of(parts))) }
 
 const essential_chart = `{"id":"chart","component":"Chart","essential":true}`
 
@@ -1407,12 +1403,12 @@ test "a change that was refused leaves nothing behind" with scenarios {
     register_samples()
     expect put_release("ios/3").status() == 201
     expect put_release("ios/2", supported: false).status() == 201
-    expect put_screen("home", [essential_map]).status() == 201
+    expect put_screen("home", page_of([essential_map])).status() == 201
     paths = ["/components/Map", "/releases/ios/2.0.0", "/screens/home"]
     before = paths.map(path => stored_at(path))
 
     teaser = `{"id":"t","component":"Teaser","properties":{"place":"Oslo"},"essential":true}`
-    expect put_screen("home", [teaser]).status() == 409
+    expect put_screen("home", page_of([teaser])).status() == 409
     expect put_component("Map", `{"releases":{}}`).status() == 409
     expect put_release("ios/2").status() == 409
 
@@ -1441,13 +1437,12 @@ fn set_up_team(name: Str) -> Customer {
   }
 
   label = `{"id":"a","component":"Label","properties":{"text":"a"},"essential_properties":["text"]}`
-  _ = put_screen(name, [essential_map, label])
-  _ = designer().put("/screens/{name}Note", `{"root":` + label + "}")
+  _ = put_screen(name, page_of([essential_map, label]))
+  _ = put_screen("{name}Note", label)
   box = `{"id":"box","component":"Column","properties":{},"essential":false,`
     + `"essential_properties":[],"children":["children"],"alternatives":[]}`
-  _ = designer()
-    .put("/screens/{name}Page", `{"root":` + part_of("page", "Column", [offering([box])]) + "}")
-  _ = designer().post("/previews", samples.column_of([essential_map]))
+  _ = put_screen("{name}Page", part_of("page", "Column", [offering([box])]))
+  _ = preview(page_of([essential_map]))
   _ = fetch("ios/3", name)
   _ = manager().get("/releases/ios/1/losses")
 
@@ -1479,7 +1474,7 @@ test "a guest can only fetch screens" with scenarios {
     }
 
     expect fetch("ios/3", "home").status() == 200
-    expect anonymous().post("/previews", samples.column_of([])).status() == 401
+    expect anonymous().post("/previews", screen_body(page_of([]))).status() == 401
   })
 }
 

@@ -1,4 +1,5 @@
-import ./samples { column_of, ios, sample_catalog, screen_of }
+import ./bodies { page_of }
+import ./samples { ios, sample_catalog, screen_of }
 
 // Writes a tree on one line, as in `Column#page[Label(text="Hi")]`.
 fn Node.outline(self) -> Text {
@@ -14,9 +15,8 @@ fn Node.outline(self) -> Text {
 }
 
 // What a release is sent in place of these parts.
-fn sent(major: Int, parts: [Str]) -> Text {
-  page =
-    for_release(screen_of(column_of(parts)), sample_catalog(), ios(major)) else panic("no page")
+fn sent(major: Int, parts: [Text]) -> Text {
+  page = for_release(screen_of(page_of(parts)), sample_catalog(), ios(major)) else panic("no page")
   page.children.map(child => child.outline()).join(" ")
 }
 
@@ -57,12 +57,12 @@ test "the first fallback that can be drawn is used, even if it has no place for 
 }
 
 test "there's nothing to send if the root can't be drawn" {
-  expect for_release(screen_of(column_of([])), sample_catalog(), ios(0)) is none
+  expect for_release(screen_of(page_of([])), sample_catalog(), ios(0)) is none
 }
 
 // The oldest release that can be sent a screen with this part.
 fn oldest_release(part: Str) -> Int? {
-  (screen, samples) = (screen_of(column_of([part])), sample_catalog())
+  (screen, samples) = (screen_of(page_of([part])), sample_catalog())
   [1, 2, 3, 4].first_where(major => for_release(screen, samples, ios(major)) is not none)
 }
 
@@ -93,30 +93,30 @@ test "an essential part needs all of the parts around it to keep their children"
 // Adds fields to a part's JSON.
 fn with_fields(part: Str, fields: Str) -> Text { part[..part.size - 1] + "," + fields + "}" }
 
-fn offering(part: Str, alternatives: [Str]) -> Text {
+fn with_alternatives(part: Str, alternatives: [Str]) -> Text {
   with_fields(part, `"alternatives":[` + alternatives.join(",") + "]")
 }
 
 test "a release that can't draw a part gets the first alternative with all of its values" {
-  part = offering(map, [first, last])
+  part = with_alternatives(map, [first, last])
   expect sent(3, [part]) == `Map#map`
   expect sent(2, [part]) == `Label#first(text="1" size=1.50)`
   expect sent(1, [part]) == `Label#last(text="2")`
-  expect sent(1, [offering(map, [first])]) == ""
+  expect sent(1, [with_alternatives(map, [first])]) == ""
 }
 
 test "an alternative may arrive by fallbacks, but never without one of its parts" {
   card = `{"id":"card","component":"Card","properties":{"title":"T"},"children":[` + "{first}]}"
-  expect sent(2, [offering(map, [card])])
+  expect sent(2, [with_alternatives(map, [card])])
     == `Column#card[Label(text="T") Label#first(text="1" size=1.50)]`
-  expect sent(1, [offering(map, [card])]) == ""
+  expect sent(1, [with_alternatives(map, [card])]) == ""
 }
 
 const oslo = `{"id":"t","component":"Teaser","properties":{"place":"Oslo"}}`
 
 test "a part is rebuilt by its fallback, unless that loses something essential" {
-  expect sent(3, [offering(oslo, [last])]) == `Map#t`
-  expect sent(3, [offering(with_fields(oslo, `"essential":true`), [last])])
+  expect sent(3, [with_alternatives(oslo, [last])]) == `Map#t`
+  expect sent(3, [with_alternatives(with_fields(oslo, `"essential":true`), [last])])
     == `Label#last(text="2")`
 }
 
@@ -124,13 +124,13 @@ test "an alternative has to place the essential parts inside its original" {
   part = with_fields(oslo, `"children":[` + "{map},{with_fields(last, `"essential":true`)}]")
   empty = `{"id":"empty","component":"Column"}`
   list = `{"id":"list","component":"Column","children":["children",` + "{first}]}"
-  expect sent(2, [offering(part, [empty, list])])
+  expect sent(2, [with_alternatives(part, [empty, list])])
     == `Column#list[Label#last(text="2") Label#first(text="1" size=1.50)]`
-  expect oldest_release(offering(part, [empty])) == 4
+  expect oldest_release(with_alternatives(part, [empty])) == 4
 }
 
 test "an alternative never stands in for an essential part inside its original" {
   part = with_fields(oslo, `"children":[` + with_fields(map, `"essential":true`) + "]")
   list = `{"id":"list","component":"Column","children":["children"]}`
-  expect oldest_release(offering(part, [list])) == 3
+  expect oldest_release(with_alternatives(part, [list])) == 3
 }

@@ -1,7 +1,8 @@
 // A small catalog that the tests share. Only iOS knows more of it than a Column and a Label.
 import json
 import ./bodies {
-  known_everywhere, properties_field, property_known_from, required_property, takes_children,
+  known_everywhere, properties_field, property_known_from, required_property, screen_body,
+  takes_children,
 }
 import ./catalog { Catalog }
 import ./component { Component }
@@ -53,11 +54,6 @@ pub fn sample_catalog() -> Catalog {
   built
 }
 
-// The JSON of a screen that has these parts in a Column, whose id is "page".
-pub fn column_of(parts: [Str]) -> Text {
-  `{"root":{"id":"page","component":"Column","children":[` + parts.join(",") + `]}}`
-}
-
-pub fn screen_of(body: Str) -> Screen { json.decode_strict<Screen>(body) }
+pub fn screen_of(root: Str) -> Screen { json.decode_strict<Screen>(screen_body(root)) }
 
 pub fn ios(major: Int) -> Release { Release { platform: :ios, version: Version { major } } }

@@ -1,6 +1,7 @@
 import ./alternative { Item }
+import ./bodies { page_of }
 import ./refusal { Refusal }
-import ./samples { column_of, sample_catalog, screen_of }
+import ./samples { sample_catalog, screen_of }
 
 fn problem_with(screen: Screen) -> Text? {
   screen.check(sample_catalog()) catch Refusal(refused) { return refused.message }
@@ -26,7 +27,7 @@ test "each part has to fit its component" {
     ),
     (`{"id":"page","component":"Map"}`, "two parts have the id page"),
   )
-  expect problem_with(screen_of(column_of([part]))) == problem
+  expect problem_with(screen_of(page_of([part]))) == problem
 }
 
 test "a screen has at most 500 parts" {
@@ -67,7 +68,7 @@ test "each part of an alternative has to fit its component, and the marker its o
     (`{"id":"b","component":"Map"},{"id":"b","component":"Map"}`, "two parts have the id b"),
   )
   part = `{"id":"a","component":"Column","alternatives":[` + alternative + "]}"
-  expect problem_with(screen_of(column_of([part]))) == problem
+  expect problem_with(screen_of(page_of([part]))) == problem
 }
 
 // Columns inside each other, to this many levels, with `innermost` in the last.

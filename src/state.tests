@@ -1,6 +1,7 @@
 // Most of these tests break a rule in `State.rules` on purpose. The routes never do, so nothing
 // else would notice if a rule were weakened or removed.
 import random
+import ./bodies { property_known_from }
 import ./component { Component }
 import ./release { Platform, Support, Version }
 import ./samples { sample_catalog }
@@ -55,16 +56,16 @@ fn add_screen(edit state: State, name: Str) {
   state.screens.put(name, Screen { root: Part { id: "page", component: "Column" } })
 }
 
-fn with_samples() -> State { State { catalog: Frozen.of(sample_catalog()) } }
+fn sample_state() -> State { State { catalog: Frozen.of(sample_catalog()) } }
 
 test "only designers change screens" {
   role = each(Role.all)
-  broken = broken_rule(with_samples(), role, state => add_screen(edit state, "home"))
+  broken = broken_rule(sample_state(), role, state => add_screen(edit state, "home"))
   expect broken == if role is :designer { none } else { "only designers change screens" }
 }
 
 test "there are at most 2,000 screens" {
-  var full = with_samples()
+  var full = sample_state()
   for number in 0..2_000 { add_screen(edit full, "s{number}") }
   expect broken_rule(full, :designer, state => add_screen(edit state, "s0")) is none
   expect broken_rule(full, :designer, state => add_screen(edit state, "s2000"))
@@ -75,11 +76,11 @@ test "no change to a screen, a release or a component loses an essential part" {
   lost = "no supported release loses an essential part"
   needs_map = Screen { root: Part { id: "map", component: "Map", essential: true } }
 
-  var old_app = with_samples()
+  var old_app = sample_state()
   add_release(edit old_app, 2)
   expect broken_rule(old_app, :designer, state => state.screens.put("home", needs_map)) == lost
 
-  var safe = with_samples()
+  var safe = sample_state()
   add_release(edit safe, 3)
   safe.screens.put("home", needs_map)
   expect broken_rule(safe, :manager, state => add_release(edit state, 4)) is none
@@ -91,22 +92,22 @@ test "no change to a screen, a release or a component loses an essential part" {
 test "nor does one lose a part that relies on its alternatives" {
   lost = "no supported release loses an essential part"
   map = samples.screen_of(
-    `{"root":{"id":"map","component":"Map","essential":true,"alternatives":[`
-      + `{"id":"note","component":"Label","properties":{"text":"Oslo","size":2}}]}}`
+    `{"id":"map","component":"Map","essential":true,"alternatives":[`
+      + `{"id":"note","component":"Label","properties":{"text":"Oslo","size":2}}]}`
   )
 
-  var old_app = with_samples()
+  var old_app = sample_state()
   add_release(edit old_app, 1)
   expect broken_rule(old_app, :designer, state => state.screens.put("home", map)) == lost
 
-  var safe = with_samples()
+  var safe = sample_state()
   add_release(edit safe, 2)
   expect broken_rule(safe, :designer, state => state.screens.put("home", map)) is none
   safe.screens.put("home", map)
   expect broken_rule(safe, :manager, state => add_release(edit state, 1)) == lost
   expect broken_rule(safe, :engineer, state => add_component(edit state, "Map")) is none
 
-  no_size = samples.component_of(samples.definitions[1].1.replace(`"from":"2"`, `"from":"3"`))
+  no_size = samples.component_of(samples.label_with([property_known_from("3", "size", "number")]))
   broken = broken_rule(safe, :engineer, state => {
     state.catalog = Frozen.of(state.catalog.including("Label", no_size))
   })
@@ -117,11 +118,11 @@ test "nor does one lose a part that relies on its alternatives" {
 // The screen `trap` couldn't have been saved, so a change that checks the stored screens trips on
 // it.
 test "no deletion checks the stored screens again, so it's as quick whatever they are" {
-  var before = with_samples()
+  var before = sample_state()
   for major in [2, 3] { add_release(edit before, major) }
   add_screen(edit before, "home")
   alternatives = each("[]", `[{"id":"other","component":"Map"}]`)
-  trap = `{"root":{"id":"map","component":"Map","alternatives":` + alternatives + "}}"
+  trap = `{"id":"map","component":"Map","alternatives":` + alternatives + "}"
   before.screens.put("trap", samples.screen_of(trap))
   expect broken_rule(before, :manager, state => add_release(edit state, 1)) is not none
 
@@ -140,7 +141,7 @@ test "a component's removal goes unchecked only if no screen has it" {
   expect after.only_adds_or_removes_unused(before) == is_unchecked
 }
 
-fn with_releases(releases: [Release]) -> State {
+fn state_recording(releases: [Release]) -> State {
   var state = State {}
   for it in releases {
     state.releases.put(it.key(), Standing { supported: false, customers: 1 })
@@ -154,7 +155,7 @@ fn on_ios(version: Str) -> Release {
 }
 
 test "a base is the highest recorded release below, with the same first two numbers" {
-  state = with_releases(["3.0", "3.0.2", "3.1"].map(it => on_ios(it)))
+  state = state_recording(["3.0", "3.0.2", "3.1"].map(it => on_ios(it)))
   expect state.base_of(on_ios("3.0.1")) == on_ios("3.0")
   expect state.base_of(on_ios(each("3.0.10", "3.0.999999999"))) == on_ios("3.0.2")
   expect state.base_of(on_ios(each("0", "3.2", "3.2.1", "4.0.1"))) is none
@@ -176,7 +177,7 @@ test "a base is what a search of every recorded release finds" (seed: u64) {
   }
 
   recorded = all.filter(_ => rng.below(3) == 0)
-  state = with_releases(recorded)
+  state = state_recording(recorded)
   for release in all {
     below = recorded.filter(it => {
       (it.platform, it.version.major, it.version.minor)

@@ -1,6 +1,7 @@
 // The callers and the requests that scenes share.
 import json
 import server/scenarios { Reply, TestClient, anonymous, as_user, kill, start }
+import ../bodies { screen_body }
 
 pub fn staff(name: Str) -> TestClient {
   as_user(name).with_header("authorization", "Bearer {name}-0123456789abcdef")
@@ -17,6 +18,12 @@ pub fn put_release(release: Str, supported: Bool = true, customers: Int = 90_000
 }
 
 pub fn put_component(name: Str, body: Str) -> Reply { engineer().put("/components/{name}", body) }
+
+pub fn put_screen(name: Str, root: Str) -> Reply {
+  designer().put("/screens/{name}", screen_body(root))
+}
+
+pub fn preview(root: Str) -> Reply { designer().post("/previews", screen_body(root)) }
 
 pub fn fetch(release: Str, name: Str) -> Reply { anonymous().get("/apps/{release}/screens/{name}") }
 

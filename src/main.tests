@@ -30,33 +30,6 @@ fn register_samples() {
   }
 }
 
-test "a screen is published, replaced and removed, by designers only" with scenarios {
-  with_server(() => {
-    register_samples()
-    expect engineer().put("/screens/home", screen_body(page_of([]))).status() == 403
-    expect manager().put("/screens/home", screen_body(page_of([]))).status() == 403
-    expect put_screen("home", page_of([])).status() == 201
-    expect put_screen("home", page_of([`{"id":"map","component":"Map"}`])).status() == 200
-    expect put_screen("home", page_of([`{"id":"video","component":"Video"}`])).status() == 422
-
-    kill()
-    start([])
-    expect manager().get("/screens").json_at("screens") == `["home"]`
-    expect manager().get("/screens/home").text_at("root.children.0.id") == "map"
-    expect engineer().delete("/screens/home").status() == 403
-    expect designer().delete("/screens/home").status() == 204
-    expect manager().get("/screens/home").status() == 404
-  })
-}
-
-test "a property's value can't hold a component" with scenarios {
-  with_server(() => {
-    register_samples()
-    part = `{"id":"a","component":"Label","properties":{"text":{"component":"Map"}}}`
-    expect put_screen("home", page_of([part])).status() == 400
-  })
-}
-
 test "a component that a screen uses can only be extended" with scenarios {
   with_server(() => {
     register_samples()
@@ -69,87 +42,6 @@ test "a component that a screen uses can only be extended" with scenarios {
     expect put_screen("home", page_of([])).status() == 200
     expect put_component("Offer", `{"releases":{}}`).status() == 200
     expect engineer().delete("/components/Offer").status() == 204
-  })
-}
-
-test "an app is sent the screen as its release can draw it" with scenarios {
-  with_server(() => {
-    register_samples()
-    for release in ["ios/1", "ios/3"] { expect put_release(release).status() == 201 }
-    expect put_release("android/3", supported: false).status() == 201
-    card = `{"id":"card","component":"Card","properties":{"title":"Hi","size":2},"essential":true}`
-    expect put_screen("home", page_of([card])).status() == 201
-
-    expect fetch("ios/3", "home").json_at("root.children.0")
-      == `{"id":"card","component":"Card","properties":{"title":"Hi","size":2},"children":[]}`
-    expect fetch("ios/1.0.0", "home").json_at("root.children.0")
-      == `{"id":"card","component":"Column","properties":{},"children":[`
-        + `{"component":"Label","properties":{"text":"Hi"},"children":[]}]}`
-
-    expect put_release("ios/1", supported: false).status() == 200
-    expect put_screen("map", part_of("map", "Map")).status() == 201
-    expect fetch("android/3", "map").status() == 410
-    expect fetch("ios/2", "home").text_at("error") == "unknown_release"
-    expect fetch("ios/3", "away").text_at("error") == "not_found"
-  })
-}
-
-test "a screen is refused until the releases that would lose an essential part are retired"
-    with scenarios {
-  with_server(() => {
-    register_samples()
-    for release in ["ios/2", "ios/3"] { expect put_release(release).status() == 201 }
-    refused = put_screen("home", page_of([essential_map]))
-    expect refused.status() == 409 and refused.text_at("error") == "essential_lost"
-    expect refused.text_at("message")
-      == "on screen home, ios 2.0.0 would lose part map or a required property of it"
-    expect designer().get("/screens/home").status() == 404
-
-    expect put_release("ios/2", supported: false).status() == 200
-    expect put_screen("home", page_of([essential_map])).status() == 201
-    expect fetch("ios/3", "home").status() == 200
-    expect fetch("ios/2", "home").text_at("error") == "update_required"
-    expect put_release("ios/2").text_at("error") == "essential_lost"
-  })
-}
-
-test "a component can't be withdrawn from under another's fallback" with scenarios {
-  with_server(() => {
-    register_samples()
-    expect put_release("ios/1").status() == 201
-    offer = `{"id":"offer","component":"Offer","properties":{"price":"5"},"essential":true}`
-    expect put_screen("home", page_of([offer])).status() == 201
-
-    newer_label = engineer().get("/components/Label").body.replace(`"1.0.0"`, `"2.0.0"`)
-    expect put_component("Label", newer_label).text_at("error") == "essential_lost"
-    expect fetch("ios/1", "home").status() == 200
-  })
-}
-
-test "an essential part can't be emptied by making its required property optional" with scenarios {
-  with_server(() => {
-    register_samples()
-    expect put_release("ios/1").status() == 201
-    price = `{"id":"price","component":"Label","properties":{"text":"$5"},"essential":true}`
-    expect put_screen("pay", page_of([price])).status() == 201
-
-    label = engineer().get("/components/Label").body
-    retired = put_component("Label", label.replace(`"required":true`, `"releases":{}`))
-    expect fetch("ios/1", "pay").json_at("root.children.0.properties") == `{"text":"$5"}`
-    expect retired.status() == 409 and retired.text_at("error") == "in_use"
-  })
-}
-
-test "an optional property can't be retired while a part lists it as essential" with scenarios {
-  with_server(() => {
-    register_samples()
-    expect put_release("ios/2").status() == 201
-    label = `{"id":"a","component":"Label","properties":{"text":"$5","size":2},`
-      + `"essential_properties":["size"]}`
-    expect put_screen("pay", page_of([label])).status() == 201
-
-    retired = engineer().get("/components/Label").body.replace(`{"ios":{"from":"2.0.0"}}`, `{}`)
-    expect put_component("Label", retired).text_at("error") == "essential_lost"
   })
 }
 
@@ -1223,59 +1115,6 @@ test "a hotfix gets its base's tree if it knows all of it, and would otherwise g
 
     expect put_component("Note", note.replace(`"1.0"`, `"1.0","before":"3.0.1"`)).status() == 200
     expect is_refused(fetch("ios/3.0.1", "shop"), 410, "update_required")
-  })
-}
-
-test "of a screen and a release that clash, only the first to arrive is saved" with scenarios {
-  with_server(() => {
-    register_samples()
-    statuses = simulate(only: [], () => tasks.map_index(2, i => {
-      if i == 0 {
-        put_screen("home", page_of([essential_map])).status()
-      } else {
-        put_release("ios/2").status()
-      }
-    }))
-
-    expect statuses.has(201) and statuses.has(409)
-  })
-}
-
-test "a manager sees what each group would lose, and a designer sees it before publishing"
-    with scenarios {
-  with_server(() => {
-    register_samples()
-    expect put_release("ios/1", supported: false, customers: 5).status() == 201
-    expect put_release("ios/2", supported: false, customers: 10).status() == 201
-    expect put_release("ios/3", customers: 900).status() == 201
-
-    previewed = preview(page_of([essential_map]))
-    expect designer().get("/screens").int_at("screens.size") == 0
-    expect preview(page_of([essential_map, essential_map])).status() == 422
-
-    expect put_screen("home", page_of([essential_map])).status() == 201
-    report = manager().get("/screens/home/losses")
-    expect report.body == previewed.body
-    expect report.int_at("groups.size") == 2 and report.int_at("groups.1.customers") == 15
-    expect report.json_at("groups.0.losses.dropped_parts") == "[]"
-    expect report.json_at("groups.1.losses.dropped_parts") == `["map"]`
-    expect anonymous().get("/screens/home/losses").status() == 401
-  })
-}
-
-test "a manager pages through what one release loses on each screen" with scenarios {
-  with_server(() => {
-    register_samples()
-    expect put_release("ios/1", supported: false).status() == 201
-    expect put_screen("a", page_of([])).status() == 201
-      and put_screen("b", page_of([essential_map])).status() == 201
-
-    first = manager().get("/releases/ios/1/losses?limit=1")
-    expect first.text_at("screens.0.screen") == "a"
-    second = manager().get("/releases/ios/1/losses?from={first.text_at("next")}")
-    expect second.json_at("screens.0.losses.dropped_parts") == `["map"]`
-    expect second.json_at("next") == "null"
-    expect manager().get("/releases/ios/9/losses").status() == 404
   })
 }
 

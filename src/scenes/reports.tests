@@ -1,0 +1,41 @@
+// The reports of what customers would lose.
+import server/scenarios { anonymous }
+import ../bodies { essential_map, page_of }
+import ./calls { designer, manager, preview, put_release, put_screen }
+import ./worlds { with_samples }
+
+test "a manager sees what each group would lose, and a designer sees it before publishing"
+    with scenarios {
+  with_samples([], () => {
+    expect put_release("ios/1", supported: false, customers: 5).status() == 201
+    expect put_release("ios/2", supported: false, customers: 10).status() == 201
+    expect put_release("ios/3", customers: 900).status() == 201
+
+    previewed = preview(page_of([essential_map]))
+    expect designer().get("/screens").int_at("screens.size") == 0
+    expect preview(page_of([essential_map, essential_map])).status() == 422
+
+    expect put_screen("home", page_of([essential_map])).status() == 201
+    report = manager().get("/screens/home/losses")
+    expect report.body == previewed.body
+    expect report.int_at("groups.size") == 2 and report.int_at("groups.1.customers") == 15
+    expect report.json_at("groups.0.losses.dropped_parts") == "[]"
+    expect report.json_at("groups.1.losses.dropped_parts") == `["map"]`
+    expect anonymous().get("/screens/home/losses").status() == 401
+  })
+}
+
+test "a manager pages through what one release loses on each screen" with scenarios {
+  with_samples([], () => {
+    expect put_release("ios/1", supported: false).status() == 201
+    expect put_screen("a", page_of([])).status() == 201
+    expect put_screen("b", page_of([essential_map])).status() == 201
+
+    first = manager().get("/releases/ios/1/losses?limit=1")
+    expect first.text_at("screens.0.screen") == "a"
+    second = manager().get("/releases/ios/1/losses?from={first.text_at("next")}")
+    expect second.json_at("screens.0.losses.dropped_parts") == `["map"]`
+    expect second.json_at("next") == "null"
+    expect manager().get("/releases/ios/9/losses").status() == 404
+  })
+}

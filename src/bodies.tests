@@ -22,6 +22,9 @@ pub fn page_of(parts: [Text]) -> Text { part_of("page", "Column", [children_fiel
 pub const essential = `"essential":true`
 pub const essential_map = part_of("map", "Map", [essential])
 
+// Stands among a fallback's or an alternative's children, for those of the part that's replaced.
+pub const marker = `"children"`
+
 pub fn children_field(children: [Text]) -> Text { field("children", list_of(children)) }
 
 // Each entry is a name and its value, as in `"text":"Hi"`.
@@ -55,6 +58,11 @@ pub fn piece_of(component: Str, fields: [Text] = []) -> Text {
 
 pub fn required_property(name: Str, kind: Str = "text") -> Text {
   field(name, object_of([field("type", json.quote(kind)), `"required":true`]))
+}
+
+// It's optional, and doesn't list its releases.
+pub fn unlisted_property(name: Str, kind: Str = "boolean") -> Text {
+  field(name, object_of([field("type", json.quote(kind))]))
 }
 
 pub fn property_known_from(version: Str, name: Str, kind: Str = "boolean") -> Text {

@@ -5,7 +5,8 @@ import server/access_test { Customer }
 import server/request_search
 import server/scenarios { Reply, TestClient, anonymous, kill, power_loss, start }
 import ./bodies {
-  alias_of, children_field, essential, essential_map, label_of, page_of, part_of, screen_body,
+  alias_of, children_field, essential, essential_map, label_of, marker, page_of, part_of,
+  property_known_from, screen_body,
 }
 import ./release { RecordedRelease, Standing }
 import ./rewrite { Node }
@@ -14,6 +15,7 @@ import ./scenes/calls {
   designer, engineer, fetch, is_refused, manager, preview, put_component, put_release, put_screen,
   staff,
 }
+import ./scenes/worlds { with_basics }
 
 pub fn with_server(scene: fn()) {
   tokens = [
@@ -28,119 +30,6 @@ fn register_samples() {
   for (name, definition) in samples.definitions {
     expect put_component(name, definition).status() == 201
   }
-}
-
-test "a component that a screen uses can only be extended" with scenarios {
-  with_server(() => {
-    register_samples()
-    offer = `{"id":"offer","component":"Offer","properties":{"price":"5"}}`
-    expect put_screen("home", page_of([offer])).status() == 201
-    expect engineer().delete("/components/Offer").text_at("error") == "in_use"
-    expect put_component("Offer", `{"releases":{}}`).text_at("message")
-      == "screen home uses this component, so price can't be removed"
-
-    expect put_screen("home", page_of([])).status() == 200
-    expect put_component("Offer", `{"releases":{}}`).status() == 200
-    expect engineer().delete("/components/Offer").status() == 204
-  })
-}
-
-const banner = `{"releases":{"ios":{"from":"1.0"}},"takes_children":false,`
-  + `"properties":{"title":{"type":"text","required":true}}}`
-
-const sale = part_of("sale", "Banner", [`"properties":{"title":"Sale"}`])
-
-const promo = `{"releases":{"ios":{"from":"3.0"}},`
-  + `"fallbacks":[{"component":"Banner","properties":{"title":{"value":"Sale"}}}]}`
-
-// Releases 1.0 and 3.0 are supported, and both know a Column, a Label and a Banner.
-fn with_banner(scene: fn()) {
-  with_server(() => {
-    for release in ["ios/1.0", "ios/3.0"] { expect put_release(release).status() == 201 }
-    column = `{"releases":{"ios":{"from":"1.0"}},"takes_children":true}`
-    expect put_component("Column", column).status() == 201
-    expect put_component("Label", banner.replace("title", "text")).status() == 201
-    expect put_component("Banner", banner).status() == 201
-    scene()
-  })
-}
-
-// Expects this change to Banner to be refused, because of the screen or the component `user`.
-fn check_banner_is_kept(changed: Str, user: Str) {
-  before = engineer().get("/components/Banner").body
-  refused = put_component("Banner", changed)
-  expect refused.status() == 409 and refused.text_at("error") == "in_use"
-  expect refused.text_at("message").contains("Banner") and refused.text_at("message").contains(user)
-  expect engineer().get("/components/Banner").body == before
-}
-
-const banner_with_children = banner.replace(`"takes_children":false`, `"takes_children":true`)
-
-test "a component can't start taking children while a screen uses it" with scenarios {
-  with_banner(() => {
-    expect put_screen("home", sale).status() == 201
-    check_banner_is_kept(banner_with_children, "home")
-
-    expect designer().delete("/screens/home").status() == 204
-    expect put_component("Banner", banner_with_children).status() == 200
-  })
-}
-
-test "a component can't start taking children while a fallback uses it" with scenarios {
-  with_banner(() => {
-    expect put_component("Promo", promo).status() == 201
-    check_banner_is_kept(banner_with_children, "Promo")
-  })
-}
-
-const banner_with_optional_title = banner.replace(`"required":true`, `"required":false`)
-
-test "a required property stays required while a screen uses its component" with scenarios {
-  with_banner(() => {
-    expect put_screen("home", sale).status() == 201
-    check_banner_is_kept(banner_with_optional_title, "home")
-
-    listed = sale.replace(`"properties"`, `"essential_properties":["title"],"properties"`)
-    expect put_screen("home", listed).status() == 200
-    check_banner_is_kept(banner_with_optional_title, "home")
-
-    expect designer().delete("/screens/home").status() == 204
-    expect put_component("Banner", banner_with_optional_title).status() == 200
-  })
-}
-
-test "a required property stays required while a fallback uses its component" with scenarios {
-  with_banner(() => {
-    expect put_component("Promo", promo).status() == 201
-    check_banner_is_kept(banner_with_optional_title, "Promo")
-  })
-}
-
-test "a component that's used can gain an optional property for newer releases" with scenarios {
-  with_banner(() => {
-    expect put_screen("home", sale).status() == 201
-    subtitle = `"subtitle":{"type":"text","releases":{"ios":{"from":"3.0"}}}`
-    expect put_component("Banner", banner.replace(`"title"`, subtitle + `,"title"`)).status() == 200
-  })
-}
-
-test "a new component can take children in place of one that's used" with scenarios {
-  with_banner(() => {
-    expect put_screen("home", sale).status() == 201
-    banner2 = `{"releases":{"ios":{"from":"3.0"}},"takes_children":true,`
-      + `"properties":{"title":{"type":"text","required":true}},`
-      + `"fallbacks":[{"component":"Column","children":[`
-      + `{"component":"Banner","properties":{"title":{"from":"title"}}},"children"]}]}`
-    expect put_component("Banner2", banner2).status() == 201
-
-    deal = `{"id":"deal","component":"Banner2","properties":{"title":"Sale"},"children":[`
-      + `{"id":"price","component":"Label","properties":{"text":"$5"},"essential":true}]}`
-    expect put_screen("deal", deal).status() == 201
-    expect fetch("ios/1.0", "deal").json_at("root")
-      == `{"id":"deal","component":"Column","properties":{},"children":[`
-        + `{"component":"Banner","properties":{"title":"Sale"},"children":[]},`
-        + `{"id":"price","component":"Label","properties":{"text":"$5"},"children":[]}]}`
-  })
 }
 
 // Sends the record at this path back as it's shown, and expects it to read the same afterwards.
@@ -163,14 +52,14 @@ fn put_terms(letters: Int) -> Reply {
 }
 
 test "a large screen can be previewed and saved as it's shown" with scenarios {
-  with_banner(() => {
+  with_basics(["1.0", "3.0"], () => {
     expect put_terms(letters: 190).status() == 201
     check_sent_back(designer(), "/screens/terms")
   })
 }
 
 test "a large component can be saved as it's shown" with scenarios {
-  with_banner(() => {
+  with_basics(["1.0", "3.0"], () => {
     columns = List<Text>.filled(199, `{"component":"Column"}`).join(",")
     fallbacks = List.filled(4, `{"component":"Column","children":[` + columns + "]}").join(",")
     grid = `{"releases":{"ios":{"from":"3.0"}},"fallbacks":[` + fallbacks + "]}"
@@ -180,7 +69,7 @@ test "a large component can be saved as it's shown" with scenarios {
 }
 
 test "a screen that's too large isn't saved" with scenarios {
-  with_banner(() => {
+  with_basics(["1.0", "3.0"], () => {
     refused = put_terms(letters: 2_000)
     expect refused.status() == 413 and refused.text_at("error") == "too_large"
     expect designer().get("/screens/terms").status() == 404
@@ -215,7 +104,7 @@ test "the largest screen of any shape can be sent back, and 128 KiB is never too
 ) with scenarios {
   set_time_limit(120s)
   empty = List.filled_by(columns, i => `{"id":"ID","component":"Column"}`.replace("ID", "p{i}"))
-  with_banner(() => {
+  with_basics(["1.0", "3.0"], () => {
     refused_size = put_largest(designer(), "/screens/home", 300_000, letters => {
       text = json.quote("{letter}".repeat(letters))
       label = `{"id":"text","component":"Label","properties":{"text":` + text + "}}"
@@ -255,7 +144,7 @@ test "the largest component of any shape can be sent back, and 32 KiB is never t
   properties: PropertyCount,
 ) with scenarios {
   set_time_limit(120s)
-  with_banner(() => {
+  with_basics(["1.0", "3.0"], () => {
     refused_size = put_largest(engineer(), "/components/Grid", 4 * labels * 256, letters => {
       padded_component(labels, properties, letters)
     })
@@ -299,8 +188,6 @@ const rated = `"properties":{"stars":{"type":"number","required":true}},`
   + `"fallbacks":[{"component":"Label","properties":{"text":{"value":"Rated"}}}]`
 
 fn offering(alternatives: [Text]) -> Text { `"alternatives":[` + alternatives.join(",") + "]" }
-
-const marker = `"children"`
 
 const delivery = `{"id":"page","component":"Column","children":[`
   + `{"id":"map","component":"Map","alternatives":[{"id":"photo","component":"Image"},`
@@ -765,61 +652,6 @@ test "a hotfix that would lose an essential part is told to update, and blocks n
   })
 }
 
-// iOS 1.0 and 2.0 are supported. Both know a Column and a Label, and only 2.0 knows its `bold`.
-fn with_label(scene: fn()) {
-  with_server(() => {
-    for release in ["ios/1.0", "ios/2.0"] { expect put_release(release).status() == 201 }
-    expect put_component("Column", known_from("1.0", `"takes_children":true`)).status() == 201
-    expect put_label([listed_from("2.0", "bold")]).status() == 201
-    scene()
-  })
-}
-
-// Sends a Label that has these properties besides its text.
-fn put_label(properties: [Text]) -> Reply {
-  text = `"text":{"type":"text","required":true}`
-  put_component("Label", known_from("1.0", `"properties":{` + "{text},{properties.join(",")}}"))
-}
-
-// These write an optional boolean property, with and without its releases.
-fn listed_from(version: Str, name: Str) -> Text {
-  json.quote(name) + ":" + known_from(version, `"type":"boolean"`)
-}
-
-fn unlisted(name: Str) -> Text { json.quote(name) + `:{"type":"boolean"}` }
-
-fn is_in_use_for(reply: Reply, property: Str) -> Bool {
-  is_refused(reply, 409, "in_use") and reply.text_at("message").contains(property)
-}
-
-test "an old app isn't sent a property because its releases were left out" with scenarios {
-  with_label(() => {
-    hi = part_of("hi", "Label", [`"properties":{"text":"Hi","bold":true}`])
-    expect put_screen("hi", hi).status() == 201
-    expect is_in_use_for(put_label([unlisted("bold")]), "bold")
-    expect is_in_use_for(put_label([`"bold":{"type":"boolean","releases":null}`]), "bold")
-    expect fetch("ios/1.0", "hi").json_at("root.properties") == `{"text":"Hi"}`
-
-    expect put_label([listed_from("1.0", "bold")]).status() == 200
-    expect fetch("ios/1.0", "hi").json_at("root.properties") == `{"text":"Hi","bold":true}`
-  })
-}
-
-test "an unused component has to list releases too, unless it's registered afresh" with scenarios {
-  with_label(() => {
-    bold = listed_from("2.0", "bold")
-    size: Text = `"size":{"type":"number","required":true}`
-    expect is_in_use_for(put_label([unlisted("bold")]), "bold")
-    expect is_in_use_for(put_label([`"bold":{"type":"boolean","required":true}`]), "bold")
-    expect is_in_use_for(put_label([bold, unlisted("tint")]), "tint")
-    expect is_in_use_for(put_label([bold, size]), "size")
-    expect put_label([bold, listed_from("2.0", "tint")]).status() == 200
-
-    expect engineer().delete("/components/Label").status() == 204
-    expect put_label([unlisted("bold"), unlisted("tint"), size]).status() == 201
-  })
-}
-
 // The field "properties", with `count` of them, from p0 on. Each has this JSON, with its own name
 // in place of KEY.
 fn numbered(count: Int, value: Str) -> Text {
@@ -844,7 +676,7 @@ fn register_versions(name: Str, versions: Int, properties: Int) {
 }
 
 test "a component can have many versions, each of which falls back to the last" with scenarios {
-  with_label(() => {
+  with_basics(["1.0", "2.0"], () => {
     register_versions("Card", versions: 30, properties: 20)
     values = numbered(20, `"KEY"`)
     expect put_screen("home", part_of("card", "Card30", [values])).status() == 201
@@ -854,7 +686,7 @@ test "a component can have many versions, each of which falls back to the last" 
 }
 
 test "the limit of 200 pieces and properties measures the finished tree" with scenarios {
-  with_label(() => {
+  with_basics(["1.0", "2.0"], () => {
     register_versions("Field", versions: 4, properties: 8)
     fields = List.filled(22, piece_of("Field4", numbered(8, `{"value":"x"}`)))
     replies = List.filled_by(3, columns => {
@@ -879,7 +711,7 @@ fn put_deck(cards: Int) -> Reply {
 }
 
 test "the limit of 12 levels measures the finished tree" with scenarios {
-  with_label(() => {
+  with_basics(["1.0", "2.0"], () => {
     rebuilt =
       falling_back_to(piece_of("Column", children_field([around_column("Column", 2), marker])))
     card = known_from("2.0", `"takes_children":true,` + rebuilt)
@@ -899,7 +731,7 @@ fn is_unmet(reply: Reply) -> Bool { is_refused(reply, 412, "precondition_failed"
 fn saying(text: Str) -> Text { screen_body(label_of("hi", text: text)) }
 
 test "a designer can save on condition that a colleague hasn't" with scenarios {
-  with_label(() => {
+  with_basics(["1.0", "2.0"], () => {
     path = "/screens/hi"
     created = if_new(designer()).put(path, saying("Hi"))
     expect created.status() == 201
@@ -930,7 +762,7 @@ test "a designer can save on condition that a colleague hasn't" with scenarios {
 }
 
 test "of eight engineers who change what they all read, only one is saved" with scenarios {
-  with_label(() => {
+  with_basics(["1.0", "2.0"], () => {
     path = "/components/Label"
     replies = simulate(only: [], () => {
       seen = tasks.map_index(8, _ => engineer().get(path))
@@ -951,7 +783,7 @@ test "of eight engineers who change what they all read, only one is saved" with 
 
 test "a condition is checked before the rules on a change, and a repeat gets the first reply"
     with scenarios {
-  with_label(() => {
+  with_basics(["1.0", "2.0"], () => {
     once = if_new(designer()).with_header("idempotency-key", "first-save-of-hi")
     replies = List.filled_by(2, _ => once.put("/screens/hi", saying("Hi")))
     expect replies.all(it => it.status() == 201 and tag_of(it) == tag_of(replies[0]))
@@ -970,7 +802,7 @@ test "a condition is checked before the rules on a change, and a repeat gets the
 }
 
 test "conditions are ignored by reads and by releases, and so are dates" with scenarios {
-  with_label(() => {
+  with_basics(["1.0", "2.0"], () => {
     dated = designer().with_header("if-unmodified-since", "Thu, 07 Jan 2027 00:00:00 GMT")
     tag = tag_of(dated.put("/screens/hi", saying("Hi")))
     expect designer().with_header("if-none-match", tag).get("/screens/hi").status() == 200
@@ -993,7 +825,7 @@ fn worded(path: Str, wording: Wording) -> Text {
   }
 
   names = [("a", "b"), ("b", "a"), ("a", "c")][wording]
-  properties = "{listed_from("2.0", names.0)},{listed_from("2.0", names.1)}"
+  properties = "{property_known_from("2.0", names.0)},{property_known_from("2.0", names.1)}"
   known_from("1.0", `"properties":{` + properties + "}")
 }
 
@@ -1049,7 +881,7 @@ test "of any two changes at once, each is made just if the record then meets its
 ) with scenarios {
   set_time_limit(120s)
   (by, path) = if is_screen { (designer(), "/screens/hi") } else { (engineer(), "/components/Pin") }
-  with_label(() => {
+  with_basics(["1.0", "2.0"], () => {
     saved = List.filled_by(3, wording => by.put(path, worded(path, wording)))
     tags = saved.map(it => tag_of(it))
     expect Set.of(tags).size == 3
@@ -1088,7 +920,7 @@ test "of any two changes at once, each is made just if the record then meets its
 
 test "a hotfix gets its base's tree if it knows all of it, and would otherwise get none"
     with scenarios {
-  with_label(() => {
+  with_basics(["1.0", "2.0"], () => {
     expect put_release("ios/3.0").status() == 201
     note = known_from("1.0", `"properties":{"text":{"type":"text"}}`)
     taxed = `"properties":{"tax":`

@@ -1,14 +1,14 @@
 // Registering and deleting components, and the limits on them and on their fallbacks.
 import tasks
 import server/scenarios
-import ../bodies { alias_of, known_from, known_nowhere, properties_field }
+import ../bodies { alias_of, known_from, known_nowhere, properties_field, unlisted_property }
 import ../main { with_server }
 import ./calls { crash_and_restart, designer, engineer, is_refused, manager, put_component }
 import ./worlds { register, with_samples }
 
 test "a component is registered, replaced and removed, by engineers only" with scenarios {
   with_server(() => {
-    properties = properties_field([`"text":{"type":"text"}`])
+    properties = properties_field([unlisted_property("text", "text")])
     label = known_from("2", [properties])
     expect designer().put("/components/Label", label).status() == 403
     expect manager().put("/components/Label", label).status() == 403

@@ -12,8 +12,8 @@ import ./release { RecordedRelease, Standing }
 import ./rewrite { Node }
 import ./samples
 import ./scenes/calls {
-  designer, engineer, fetch, is_refused, manager, preview, put_component, put_release, put_screen,
-  staff,
+  check_sent_back, designer, engineer, fetch, is_refused, manager, preview, put_component,
+  put_largest, put_release, put_screen, staff,
 }
 import ./scenes/worlds { with_basics }
 
@@ -30,128 +30,6 @@ fn register_samples() {
   for (name, definition) in samples.definitions {
     expect put_component(name, definition).status() == 201
   }
-}
-
-// Sends the record at this path back as it's shown, and expects it to read the same afterwards.
-fn check_sent_back(by: TestClient, path: Str) {
-  shown = by.get(path).body
-  if path.starts_with("/screens/") { expect by.post("/previews", shown).status() == 200 }
-  expect by.put(path, shown).status() == 200
-  expect by.get(path).body == shown
-
-  kill()
-  start([])
-  expect by.get(path).body == shown
-}
-
-// Publishes a Column of 499 Labels, each with this many letters.
-fn put_terms(letters: Int) -> Reply {
-  label = `{"id":"ID","component":"Label","properties":{"text":"` + "x".repeat(letters) + `"}}`
-  labels = List.filled_by(499, number => label.replace("ID", "p{number}"))
-  put_screen("terms", page_of([labels.join(",")]))
-}
-
-test "a large screen can be previewed and saved as it's shown" with scenarios {
-  with_basics(["1.0", "3.0"], () => {
-    expect put_terms(letters: 190).status() == 201
-    check_sent_back(designer(), "/screens/terms")
-  })
-}
-
-test "a large component can be saved as it's shown" with scenarios {
-  with_basics(["1.0", "3.0"], () => {
-    columns = List<Text>.filled(199, `{"component":"Column"}`).join(",")
-    fallbacks = List.filled(4, `{"component":"Column","children":[` + columns + "]}").join(",")
-    grid = `{"releases":{"ios":{"from":"3.0"}},"fallbacks":[` + fallbacks + "]}"
-    expect put_component("Grid", grid).status() == 201
-    check_sent_back(engineer(), "/components/Grid")
-  })
-}
-
-test "a screen that's too large isn't saved" with scenarios {
-  with_basics(["1.0", "3.0"], () => {
-    refused = put_terms(letters: 2_000)
-    expect refused.status() == 413 and refused.text_at("error") == "too_large"
-    expect designer().get("/screens/terms").status() == 404
-  })
-}
-
-// Saves `padded(letters)` with as many letters as the server takes, which has to be fewer than
-// `too_many`. Returns the size of the smallest body that it refused.
-fn put_largest(by: TestClient, path: Str, too_many: Int, padded: fn(Int) -> Text) -> Int {
-  expect by.put(path, padded(0)).status() == 201
-  expect by.put(path, padded(too_many)).status() == 413
-  var accepted = 0, refused = too_many
-  while refused - accepted > 1 {
-    letters = (accepted + refused) / 2
-    reply = by.put(path, padded(letters))
-    if reply.status() == 200 {
-      accepted = letters
-    } else {
-      expect reply.status() == 413 and reply.text_at("error") == "too_large"
-      refused = letters
-    }
-  }
-
-  padded(refused).size
-}
-
-type ColumnCount = Int where 0 <= it <= 498
-
-test "the largest screen of any shape can be sent back, and 128 KiB is never too large" (
-  columns: ColumnCount,
-  letter: Char,
-) with scenarios {
-  set_time_limit(120s)
-  empty = List.filled_by(columns, i => `{"id":"ID","component":"Column"}`.replace("ID", "p{i}"))
-  with_basics(["1.0", "3.0"], () => {
-    refused_size = put_largest(designer(), "/screens/home", 300_000, letters => {
-      text = json.quote("{letter}".repeat(letters))
-      label = `{"id":"text","component":"Label","properties":{"text":` + text + "}}"
-      screen_body(page_of([(empty + [label]).join(",")]))
-    })
-
-    expect refused_size > 128 * 1024
-    check_sent_back(designer(), "/screens/home")
-  })
-}
-
-// With fewer Labels in each fallback, a component couldn't be made too large.
-type LabelCount = Int where 30 <= it <= 99
-type PropertyCount = Int where 0 <= it <= 32
-
-// Has four fallbacks, each of as many Columns as fit beside its Labels, which share the letters.
-fn padded_component(labels: Int, properties: Int, letters: Int) -> Text {
-  fallbacks = List.filled_by(4, fallback => {
-    pieces = List.filled_by(labels, label => {
-      text = "x".repeat((letters + fallback * labels + label) / (4 * labels))
-      `{"component":"Label","properties":{"text":{"value":"` + text + `"}}}`
-    }) + List<Text>.filled(199 - 2 * labels, `{"component":"Column"}`)
-
-    `{"component":"Column","children":[` + pieces.join(",") + "]}"
-  })
-
-  listed = List.filled_by(properties, number => json.quote("p{number}") + `:{"type":"text"}`)
-  `{"releases":{},"properties":{`
-    + listed.join(",")
-    + `},"fallbacks":[`
-    + fallbacks.join(",")
-    + "]}"
-}
-
-test "the largest component of any shape can be sent back, and 32 KiB is never too large" (
-  labels: LabelCount,
-  properties: PropertyCount,
-) with scenarios {
-  set_time_limit(120s)
-  with_basics(["1.0", "3.0"], () => {
-    refused_size = put_largest(engineer(), "/components/Grid", 4 * labels * 256, letters => {
-      padded_component(labels, properties, letters)
-    })
-
-    expect refused_size > 32 * 1024
-    check_sent_back(engineer(), "/components/Grid")
-  })
 }
 
 // Releases 1.0, 2.0 and 3.0 are supported, and each knows more of these components than the last.
@@ -652,75 +530,11 @@ test "a hotfix that would lose an essential part is told to update, and blocks n
   })
 }
 
-// The field "properties", with `count` of them, from p0 on. Each has this JSON, with its own name
-// in place of KEY.
-fn numbered(count: Int, value: Str) -> Text {
-  entries = List.filled_by(count, i => (`"KEY":` + value).replace("KEY", "p{i}"))
-  `"properties":{` + entries.join(",") + "}"
-}
-
 fn piece_of(component: Str, field: Str = `"children":[]`) -> Text {
   `{"component":"` + component + `",` + field + "}"
 }
 
 fn falling_back_to(piece: Str) -> Text { `"fallbacks":[` + piece + "]" }
-
-// Registers versions of a component. Each passes all of its properties to the one before.
-fn register_versions(name: Str, versions: Int, properties: Int) {
-  for number in 1..=versions {
-    earlier = piece_of("{name}{number - 1}", numbered(properties, `{"from":"KEY"}`))
-    fallbacks = falling_back_to(if number == 1 { "" } else { earlier })
-    fields = "{numbered(properties, `{"type":"text"}`)},{fallbacks}"
-    expect put_component("{name}{number}", known_from("{number}", fields)).status() == 201
-  }
-}
-
-test "a component can have many versions, each of which falls back to the last" with scenarios {
-  with_basics(["1.0", "2.0"], () => {
-    register_versions("Card", versions: 30, properties: 20)
-    values = numbered(20, `"KEY"`)
-    expect put_screen("home", part_of("card", "Card30", [values])).status() == 201
-    expect fetch("ios/1.0", "home").json_at("root")
-      == part_of("card", "Card1", [values, children_field([])])
-  })
-}
-
-test "the limit of 200 pieces and properties measures the finished tree" with scenarios {
-  with_basics(["1.0", "2.0"], () => {
-    register_versions("Field", versions: 4, properties: 8)
-    fields = List.filled(22, piece_of("Field4", numbered(8, `{"value":"x"}`)))
-    replies = List.filled_by(3, columns => {
-      inside = (fields + List.filled(columns, piece_of("Column"))).join(",")
-      form = known_from("5", falling_back_to(piece_of("Column", children_field([inside]))))
-      put_component("Form{columns}", form)
-    })
-
-    expect replies[0].status() == 201 and replies[1].status() == 201
-    expect is_refused(replies[2], 422, "invalid")
-  })
-}
-
-// This many pieces of one component, inside each other and around an empty Column.
-fn around_column(component: Str, count: Int) -> Text {
-  if count == 0 { return piece_of("Column") }
-  piece_of(component, children_field([around_column(component, count - 1)]))
-}
-
-fn put_deck(cards: Int) -> Reply {
-  put_component("Deck", known_from("2.0", falling_back_to(around_column("Card", cards))))
-}
-
-test "the limit of 12 levels measures the finished tree" with scenarios {
-  with_basics(["1.0", "2.0"], () => {
-    rebuilt =
-      falling_back_to(piece_of("Column", children_field([around_column("Column", 2), marker])))
-    card = known_from("2.0", `"takes_children":true,` + rebuilt)
-    expect put_component("Card", card).status() == 201
-    expect put_deck(cards: 3).status() == 201
-    expect put_deck(cards: 9).status() == 200
-    expect is_refused(put_deck(cards: 10), 422, "invalid")
-  })
-}
 
 fn if_new(by: TestClient) -> TestClient { by.with_header("if-none-match", "*") }
 fn if_still(by: TestClient, tag: Str) -> TestClient { by.with_header("if-match", tag) }

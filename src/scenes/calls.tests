@@ -35,3 +35,34 @@ pub fn crash_and_restart() {
   kill()
   start([])
 }
+
+// Sends the record at this path back as it's shown, and expects it to read the same afterwards.
+pub fn check_sent_back(by: TestClient, path: Str) {
+  shown = by.get(path).body
+  if path.starts_with("/screens/") { expect by.post("/previews", shown).status() == 200 }
+  expect by.put(path, shown).status() == 200
+  expect by.get(path).body == shown
+
+  crash_and_restart()
+  expect by.get(path).body == shown
+}
+
+// Saves `padded(letters)` with as many letters as the server takes, which has to be fewer than
+// `too_many`. Returns the size of the smallest body that it refused.
+pub fn put_largest(by: TestClient, path: Str, too_many: Int, padded: fn(Int) -> Text) -> Int {
+  expect by.put(path, padded(0)).status() == 201
+  expect by.put(path, padded(too_many)).status() == 413
+  var accepted = 0, refused = too_many
+  while refused - accepted > 1 {
+    letters = (accepted + refused) / 2
+    reply = by.put(path, padded(letters))
+    if reply.status() == 200 {
+      accepted = letters
+    } else {
+      expect reply.status() == 413 and reply.text_at("error") == "too_large"
+      refused = letters
+    }
+  }
+
+  padded(refused).size
+}

@@ -1,4 +1,4 @@
-// Registering and deleting components, and the limits on them and on their fallbacks.
+// Registering and deleting components, and the limits on one component.
 import tasks
 import server/scenarios
 import ../bodies { alias_of, known_from, known_nowhere, properties_field, unlisted_property }

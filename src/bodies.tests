@@ -19,6 +19,11 @@ pub fn label_of(id: Str, fields: [Text] = [], text: Str = "Hi") -> Text {
 // A Column of these parts, whose id is "page".
 pub fn page_of(parts: [Text]) -> Text { part_of("page", "Column", [children_field(parts)]) }
 
+// A Map that has these alternatives.
+pub fn map_or(alternatives: [Text]) -> Text {
+  part_of("map", "Map", [alternatives_field(alternatives)])
+}
+
 pub const essential = `"essential":true`
 pub const essential_map = part_of("map", "Map", [essential])
 
@@ -26,6 +31,8 @@ pub const essential_map = part_of("map", "Map", [essential])
 pub const marker = `"children"`
 
 pub fn children_field(children: [Text]) -> Text { field("children", list_of(children)) }
+
+pub fn alternatives_field(parts: [Text]) -> Text { field("alternatives", list_of(parts)) }
 
 // Each entry is a name and its value, as in `"text":"Hi"`.
 pub fn properties_field(entries: [Text]) -> Text { field("properties", object_of(entries)) }

@@ -45,7 +45,7 @@ test "a property that's named twice as essential is lost once" {
   expect losses_on(1, screen).essential == ["the essential size of part a"]
 }
 
-const map_or_note = `{"id":"map","component":"Map","essential":true,`
+const essential_map_or_note = `{"id":"map","component":"Map","essential":true,`
   + `"alternatives":[{"id":"note","component":"Label","properties":{"text":"Oslo","size":2}}]}`
 
 // A Teaser that holds these parts. No fallback of it keeps them.
@@ -63,7 +63,7 @@ fn teaser_of(children: Str, alternatives: Str = "") -> Screen {
 const list = `{"id":"list","component":"Column","children":["children"]}`
 
 test "a part that's replaced is in no other list" {
-  expect losses_on(2, teaser_of(map_or_note, list)) == Losses {
+  expect losses_on(2, teaser_of(essential_map_or_note, list)) == Losses {
     replaced_parts: [
       ReplacedPart { part: "t", by: "list" },
       ReplacedPart { part: "map", by: "note" },
@@ -72,7 +72,7 @@ test "a part that's replaced is in no other list" {
 }
 
 test "a part that's left out with something around it is only dropped" {
-  expect losses_on(2, teaser_of(map_or_note)) == Losses {
+  expect losses_on(2, teaser_of(essential_map_or_note)) == Losses {
     essential: ["the essential parts inside part t"],
     dropped_parts: ["map"],
     rebuilt_parts: ["t"],
@@ -81,7 +81,7 @@ test "a part that's left out with something around it is only dropped" {
 }
 
 test "if no alternative will do, the losses are as if there were none" {
-  losses = losses_on(1, teaser_of(map_or_note, list))
+  losses = losses_on(1, teaser_of(essential_map_or_note, list))
   expect losses == losses_on(1, teaser_of(essential_map))
   expect losses.essential.size == 2
 }

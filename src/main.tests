@@ -5,15 +5,14 @@ import server/access_test { Customer }
 import server/request_search
 import server/scenarios { Reply, TestClient, anonymous, kill, power_loss, start }
 import ./bodies {
-  alias_of, children_field, essential, essential_map, label_of, marker, page_of, part_of,
-  property_known_from, screen_body,
+  alias_of, alternatives_field, children_field, essential, essential_map, label_of, marker, page_of,
+  part_of, property_known_from, screen_body,
 }
 import ./release { RecordedRelease, Standing }
-import ./rewrite { Node }
 import ./samples
 import ./scenes/calls {
-  check_sent_back, designer, engineer, fetch, is_refused, manager, preview, put_component,
-  put_largest, put_release, put_screen, staff,
+  check_sent_back, designer, engineer, fetch, ids_sent_to, is_refused, manager, preview,
+  put_component, put_largest, put_release, put_screen, staff,
 }
 import ./scenes/worlds { with_basics }
 
@@ -32,325 +31,12 @@ fn register_samples() {
   }
 }
 
-// Releases 1.0, 2.0 and 3.0 are supported, and each knows more of these components than the last.
-fn with_checkout(scene: fn()) {
-  with_server(() => {
-    for major in 1..=3 { expect put_release("ios/{major}.0").status() == 201 }
-    for (name, definition) in [
-      ("Column", known_from("1.0", `"takes_children":true`)),
-      ("Button", known_from("1.0", titled)),
-      ("Label", known_from("1.0", bold_text)),
-      ("Image", known_from("2.0")),
-      ("Map", known_from("3.0")),
-      ("Wallet", known_from("3.0")),
-      ("Tabs", known_from("3.0", `"takes_children":true`)),
-      ("Rating", known_from("3.0", rated)),
-    ] {
-      expect put_component(name, definition).status() == 201
-    }
-
-    scene()
-  })
-}
-
 fn known_from(version: Str, fields: Str = `"fallbacks":[]`) -> Text {
   `{"releases":{"ios":{"from":"` + version + `"}},` + fields + "}"
 }
 
-const titled = `"properties":{"title":{"type":"text","required":true}}`
-
 const bold_text = `"properties":{"text":{"type":"text","required":true},`
   + `"bold":{"type":"boolean","releases":{"ios":{"from":"2.0"}}}}`
-
-const rated = `"properties":{"stars":{"type":"number","required":true}},`
-  + `"fallbacks":[{"component":"Label","properties":{"text":{"value":"Rated"}}}]`
-
-fn offering(alternatives: [Text]) -> Text { `"alternatives":[` + alternatives.join(",") + "]" }
-
-const delivery = `{"id":"page","component":"Column","children":[`
-  + `{"id":"map","component":"Map","alternatives":[{"id":"photo","component":"Image"},`
-  + `{"id":"street","component":"Label","properties":{"text":"12 High St"}}]},`
-  + `{"id":"eta","component":"Label","properties":{"text":"Due at 6"}}]}`
-
-// The ids that this release is sent for home, as in `page[map eta]`.
-fn ids_sent(major: Int) -> Text { ids_sent_to("ios/{major}.0", "home") }
-
-fn ids_sent_to(release: Str, name: Str) -> Text {
-  reply = fetch(release, name)
-  expect reply.status() == 200 and not reply.contains("alternatives")
-  ids_in(json.decode_strict<Node>(reply.json_at("root")))
-}
-
-fn ids_in(node: Node) -> Text {
-  inside = node.children.map(child => ids_in(child)).join(" ")
-  "{node.id else "?"}" + if inside.is_empty() { "" } else { "[{inside}]" }
-}
-
-test "each release gets a part, or else the first alternative that it can draw" with scenarios {
-  with_checkout(() => {
-    expect put_screen("home", delivery).status() == 201
-    expect ids_sent(3) == "page[map eta]"
-    expect ids_sent(2) == "page[photo eta]"
-    expect ids_sent(1) == "page[street eta]"
-  })
-}
-
-// What this release loses of home, as JSON.
-fn losses_of(major: Int) -> Text {
-  manager().get("/releases/ios/{major}.0/losses").json_at("screens.0.losses")
-}
-
-// Losses with just these two lists, each of which is given as its JSON's items.
-fn just(dropped: Str = "", replaced: Str = "") -> Text {
-  `{"essential":[],"dropped_parts":[`
-    + dropped
-    + `],"rebuilt_parts":[],"dropped_properties":[],"replaced_parts":[`
-    + replaced
-    + "]}"
-}
-
-test "releases that get different alternatives are in different groups" with scenarios {
-  with_checkout(() => {
-    expect put_screen("home", delivery).status() == 201
-    report = manager().get("/screens/home/losses")
-    expect report.body == preview(delivery).body
-    expect report.int_at("groups.size") == 3
-    for at, losses in [
-      just(replaced: `{"part":"map","by":"street"}`),
-      just(replaced: `{"part":"map","by":"photo"}`),
-      just(),
-    ] {
-      expect report.text_at("groups.{at}.releases.0.version") == "{at + 1}.0.0"
-      expect report.json_at("groups.{at}.losses") == losses and losses_of(at + 1) == losses
-    }
-  })
-}
-
-test "no release gets a piece of an alternative" with scenarios {
-  with_checkout(() => {
-    both =
-      part_of("both", "Column", [children_field([label_of("street"), part_of("photo", "Image")])])
-    map = part_of("map", "Map", [offering([both])])
-    expect put_screen("home", part_of("page", "Column", [children_field([map])])).status() == 201
-    expect ids_sent(2) == "page[both[street photo]]"
-    expect ids_sent(1) == "page" and losses_of(1) == just(dropped: `"map"`)
-  })
-}
-
-const pay_by_card = `{"id":"card","component":"Button","properties":{"title":"Pay by card"}}`
-
-fn wallet_or(alternatives: [Text]) -> Text {
-  part_of("pay", "Wallet", [essential, offering(alternatives)])
-}
-
-test "an essential part is kept by an alternative that reaches each supported release"
-    with scenarios {
-  with_checkout(() => {
-    refused = put_screen("home", wallet_or([]))
-    expect is_refused(refused, 409, "essential_lost")
-    expect put_screen("home", wallet_or([part_of("photo", "Image")])).body == refused.body
-
-    expect put_screen("home", wallet_or([pay_by_card])).status() == 201
-    expect [1, 2, 3].map(major => ids_sent(major)) == ["card", "card", "pay"]
-  })
-}
-
-test "an alternative isn't whole without one of its values" with scenarios {
-  with_checkout(() => {
-    strong = `{"id":"strong","component":"Label","properties":{"text":"Hi","bold":true}}`
-    expect put_screen("home", part_of("map", "Map", [offering([strong, label_of("plain")])]))
-        .status()
-      == 201
-    expect [1, 2, 3].map(major => ids_sent(major)) == ["plain", "strong", "map"]
-  })
-}
-
-test "a fallback comes before an alternative, unless it loses something essential" with scenarios {
-  with_checkout(() => {
-    fields: List<Text> = [`"properties":{"stars":4}`, offering([label_of("four")])]
-    expect put_screen("home", part_of("score", "Rating", [fields.join(",")])).status() == 201
-    expect fetch("ios/1.0", "home").json_at("root")
-      == `{"id":"score","component":"Label","properties":{"text":"Rated"},"children":[]}`
-
-    expect put_screen("home", part_of("score", "Rating", [fields.join(","), essential])).status()
-      == 200
-    expect [1, 2, 3].map(major => ids_sent(major)) == ["four", "four", "score"]
-  })
-}
-
-// Tabs of a price and a map, whose alternative is a Column of `listed`.
-fn tabs_of(price: Str, listed: [Text]) -> Text {
-  map = part_of("map", "Map", [offering([label_of("street")])])
-  list = part_of("list", "Column", [children_field(listed)])
-  part_of("tabs", "Tabs", [children_field([price, map]), offering([list])])
-}
-
-test "a part's children go at its alternative's marker, or else are left out" with scenarios {
-  with_checkout(() => {
-    (price, head) = (label_of("price", [essential]), label_of("head"))
-    expect put_screen("home", tabs_of(price, [head, marker])).status() == 201
-    expect ids_sent(1) == "list[head price street]"
-    expect losses_of(1)
-      == just(replaced: `{"part":"tabs","by":"list"},{"part":"map","by":"street"}`)
-
-    expect is_refused(put_screen("home", tabs_of(price, [head])), 409, "essential_lost")
-    expect put_screen("home", tabs_of(label_of("price"), [head])).status() == 200
-    expect ids_sent(1) == "list[head]"
-    expect losses_of(1) == just(dropped: `"price","map"`, replaced: `{"part":"tabs","by":"list"}`)
-  })
-}
-
-test "a change is refused if it leaves a release with neither a part nor an alternative"
-    with scenarios {
-  with_checkout(() => {
-    expect put_screen("home", wallet_or([pay_by_card])).status() == 201
-
-    // The store rebuilds its indexes as it starts.
-    if each(false, true) {
-      kill()
-      start([])
-    }
-
-    expect is_refused(engineer().delete("/components/Button"), 409, "in_use")
-    expect is_refused(put_component("Button", known_from("2.0", titled)), 409, "essential_lost")
-    expect is_refused(put_release("ios/0.9"), 409, "essential_lost")
-    expect put_release("ios/0.9", supported: false).status() == 201
-    expect is_refused(fetch("ios/0.9", "home"), 410, "update_required")
-
-    expect put_component("Wallet", known_from("4.0")).status() == 200
-    expect ids_sent(3) == "card"
-  })
-}
-
-test "of two changes that each take one of a part's ways away, only one is saved" with scenarios {
-  with_checkout(() => {
-    expect put_screen("home", wallet_or([pay_by_card, label_of("call")])).status() == 201
-    changes = [("Button", titled), ("Label", bold_text)]
-    statuses = simulate(only: [], () => tasks.map_index(2, i => {
-      put_component(changes[i].0, known_from("2.0", changes[i].1)).status()
-    }))
-
-    expect statuses.has(200) and statuses.has(409)
-    expect ids_sent(1) == if statuses[0] == 200 { "call" } else { "card" }
-  })
-}
-
-test "alternatives are shown in a form that can be sent back" with scenarios {
-  with_checkout(() => {
-    expect put_screen("home", delivery).status() == 201
-    shown = designer().get("/screens/home")
-    expect shown.text_at("root.children.0.alternatives.1.properties.text") == "12 High St"
-    expect shown.body.count("alternatives") == 1
-    check_sent_back(designer(), "/screens/home")
-  })
-}
-
-test "a part with no alternatives is shown without the field" with scenarios {
-  with_checkout(() => {
-    expect put_screen("home", part_of("page", "Column", [offering([])])).body
-      == `{"root":{"id":"page","component":"Column","properties":{},"essential":false,`
-        + `"essential_properties":[],"children":[]}}`
-  })
-}
-
-// A Column of this many Labels.
-fn column_of_labels(count: Int) -> Text {
-  part_of("list", "Column", [
-    children_field([List.filled_by(count, i => label_of("p{i}")).join(",")]),
-  ])
-}
-
-test "an alternative that breaks a rule is neither saved nor previewed" with scenarios {
-  with_checkout(() => {
-    for alternatives in [
-      ["a", "b", "c", "d"].map(id => label_of(id)).join(","),
-      label_of("map"),
-      part_of("a", "Label"),
-      label_of("a", [essential]),
-      label_of("a", [`"essential_properties":["text"]`]),
-      label_of("a", [offering([label_of("b")])]),
-      part_of("a", "Column", [children_field([marker])]),
-      column_of_labels(499),
-    ] {
-      map = part_of("map", "Map", [offering([alternatives])])
-      expect is_refused(put_screen("home", map), 422, "invalid")
-      expect is_refused(preview(map), 422, "invalid")
-    }
-
-    expect designer().get("/screens/home").status() == 404
-    expect put_screen("home", part_of("map", "Map", [offering([column_of_labels(498)])])).status()
-      == 201
-  })
-}
-
-test "the marker is malformed anywhere but among an alternative's children" with scenarios {
-  with_checkout(() => {
-    for field in [children_field([marker]), offering([marker])] {
-      expect put_screen("home", part_of("page", "Column", [field])).status() == 400
-    }
-  })
-}
-
-test "alternatives count toward a screen's size as it's shown" with scenarios {
-  with_checkout(() => {
-    refused_size = put_largest(designer(), "/screens/home", 300_000, letters => {
-      long = column_of_labels(497)
-      text = label_of("text").replace("Hi", "x".repeat(letters))
-      screen_body(part_of("page", "Column", [offering([long, text])]))
-    })
-
-    expect 128 * 1024 < refused_size < 192 * 1024
-    check_sent_back(designer(), "/screens/home")
-  })
-}
-
-// Columns inside each other, to this many levels.
-fn tower(levels: Int) -> Text {
-  if levels == 0 {
-    ""
-  } else {
-    part_of("p{levels}", "Column", [children_field([tower(levels - 1)])])
-  }
-}
-
-test "a screen has at most 20 levels, whichever alternatives are chosen" with scenarios {
-  with_checkout(() => {
-    inner = part_of("inner", "Column", [children_field([marker])])
-    nested = offering([part_of("outer", "Column", [children_field([inner])])])
-    expect put_screen("home", part_of("tabs", "Tabs", [nested, children_field([tower(18)])]))
-        .status()
-      == 201
-    too_deep = put_screen("home", part_of("tabs", "Tabs", [nested, children_field([tower(19)])]))
-    expect is_refused(too_deep, 422, "invalid")
-  })
-}
-
-test "an alternative of 20 levels is saved and sent, and a deeper one is refused" with scenarios {
-  with_checkout(() => {
-    expect put_screen("home", part_of("map", "Map", [offering([tower(20)])])).status() == 201
-    check_sent_back(designer(), "/screens/home")
-    expect ids_sent(1).count("p") == 20
-
-    var nested = label_of("a")
-    for level in 0..60 { nested = label_of("a{level}", [offering([nested])]) }
-    for alternative in [tower(21), tower(60), nested] {
-      expect is_refused(
-        put_screen("home", part_of("map", "Map", [offering([alternative])])),
-        422,
-        "invalid",
-      )
-    }
-  })
-}
-
-test "a component in an alternative is used, even if no release gets it" with scenarios {
-  with_checkout(() => {
-    expect put_screen("home", label_of("a", [offering([part_of("b", "Image")])])).status() == 201
-    expect is_refused(engineer().delete("/components/Image"), 409, "in_use")
-    container = known_from("2.0", `"takes_children":true`)
-    expect is_refused(put_component("Image", container), 409, "in_use")
-  })
-}
 
 // iOS 1.0, 2.0, 3.0 and 3.0.2 are supported, and each gets more of the screen `order` than the
 // last.
@@ -370,7 +56,7 @@ fn with_order(scene: fn()) {
       expect put_component(name, definition).status() == 201
     }
 
-    map = part_of("map", "Map", [offering([label_of("street")])])
+    map = part_of("map", "Map", [alternatives_field([label_of("street")])])
     eta = part_of("eta", "Label", [`"properties":{"text":"Due at 6","bold":true}`, essential])
     expect put_screen("order", page_of([map, part_of("new", "Badge"), eta])).status() == 201
     scene()
@@ -507,7 +193,7 @@ test "a hotfix doesn't get the alternative of a part that it can draw" with scen
 
     // Its base isn't sent this alternative, since it can't draw the part around it.
     expect put_component("Tabs", known_from("3.0.1", `"takes_children":true`)).status() == 201
-    map = part_of("map", "Map", [offering([label_of("street")])])
+    map = part_of("map", "Map", [alternatives_field([label_of("street")])])
     expect put_screen("home", page_of([part_of("tabs", "Tabs", [children_field([map])])])).status()
       == 201
     expect get_the_same("3.0.1", "3.0", "home")
@@ -750,7 +436,7 @@ test "a hotfix gets its base's tree if it knows all of it, and would otherwise g
     }
 
     price = part_of("price", "Price", [`"properties":{"tax":"5%"},"essential_properties":["tax"]`])
-    video = part_of("video", "Video", [offering([label_of("still")])])
+    video = part_of("video", "Video", [alternatives_field([label_of("still")])])
     expect put_screen("shop", page_of([price, video])).status() == 201
     expect get_the_same("3.0.1", "3.0", "shop")
     expect ids_sent_to("ios/3.0.1", "shop") == "page[price still]"
@@ -926,7 +612,7 @@ fn set_up_team(name: Str) -> Customer {
   _ = put_screen("{name}Note", label)
   box = `{"id":"box","component":"Column","properties":{},"essential":false,`
     + `"essential_properties":[],"children":["children"],"alternatives":[]}`
-  _ = put_screen("{name}Page", part_of("page", "Column", [offering([box])]))
+  _ = put_screen("{name}Page", part_of("page", "Column", [alternatives_field([box])]))
   _ = preview(page_of([essential_map]))
   _ = fetch("ios/3", name)
   _ = manager().get("/releases/ios/1/losses")

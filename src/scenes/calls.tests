@@ -2,6 +2,7 @@
 import json
 import server/scenarios { Reply, TestClient, anonymous, as_user, kill, start }
 import ../bodies { screen_body }
+import ../rewrite { Node }
 
 pub fn staff(name: Str) -> TestClient {
   as_user(name).with_header("authorization", "Bearer {name}-0123456789abcdef")
@@ -26,6 +27,18 @@ pub fn put_screen(name: Str, root: Str) -> Reply {
 pub fn preview(root: Str) -> Reply { designer().post("/previews", screen_body(root)) }
 
 pub fn fetch(release: Str, name: Str) -> Reply { anonymous().get("/apps/{release}/screens/{name}") }
+
+// The ids in the tree that this release is sent, as in `page[map eta]`.
+pub fn ids_sent_to(release: Str, name: Str) -> Text {
+  reply = fetch(release, name)
+  expect reply.status() == 200 and not reply.contains("alternatives")
+  ids_in(json.decode_strict<Node>(reply.json_at("root")))
+}
+
+fn ids_in(node: Node) -> Text {
+  inside = node.children.map(child => ids_in(child)).join(" ")
+  "{node.id else "?"}" + if inside.is_empty() { "" } else { "[{inside}]" }
+}
 
 pub fn is_refused(reply: Reply, status: Int, code: Str) -> Bool {
   reply.status() == status and reply.text_at("error") == code

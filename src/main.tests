@@ -5,8 +5,8 @@ import server/access_test { Customer }
 import server/request_search
 import server/scenarios { Reply, TestClient, anonymous, kill, power_loss, start }
 import ./bodies {
-  alias_of, alternatives_field, children_field, essential, essential_map, label_of, marker, page_of,
-  part_of, property_known_from, screen_body,
+  alias_of, alternatives_field, children_field, essential, essential_map, known_from, label_of,
+  marker, page_of, part_of, properties_field, property_known_from, screen_body,
 }
 import ./release { RecordedRelease, Standing }
 import ./samples
@@ -30,197 +30,6 @@ fn register_samples() {
     expect put_component(name, definition).status() == 201
   }
 }
-
-fn known_from(version: Str, fields: Str = `"fallbacks":[]`) -> Text {
-  `{"releases":{"ios":{"from":"` + version + `"}},` + fields + "}"
-}
-
-const bold_text = `"properties":{"text":{"type":"text","required":true},`
-  + `"bold":{"type":"boolean","releases":{"ios":{"from":"2.0"}}}}`
-
-// iOS 1.0, 2.0, 3.0 and 3.0.2 are supported, and each gets more of the screen `order` than the
-// last.
-fn with_order(scene: fn()) {
-  with_server(() => {
-    for version in ["1.0", "2.0", "3.0", "3.0.2"] {
-      expect put_release("ios/{version}").status() == 201
-    }
-
-    everywhere = `{"releases":{"ios":{"from":"1.0"},"android":{"from":"1.0"}},`
-    for (name, definition) in [
-      ("Column", everywhere + `"takes_children":true}`),
-      ("Label", everywhere + bold_text + "}"),
-      ("Map", known_from("3.0")),
-      ("Badge", known_from("3.0.2")),
-    ] {
-      expect put_component(name, definition).status() == 201
-    }
-
-    map = part_of("map", "Map", [alternatives_field([label_of("street")])])
-    eta = part_of("eta", "Label", [`"properties":{"text":"Due at 6","bold":true}`, essential])
-    expect put_screen("order", page_of([map, part_of("new", "Badge"), eta])).status() == 201
-    scene()
-  })
-}
-
-// Whether two iOS versions get this status for the screen, with the same body.
-fn get_the_same(first: Str, second: Str, name: Str = "order", status: Int = 200) -> Bool {
-  (one, other) = (fetch("ios/{first}", name), fetch("ios/{second}", name))
-  one.status() == status and other.status() == status and one.body == other.body
-}
-
-fn is_unknown(release: Str) -> Bool { is_refused(fetch(release, "order"), 404, "unknown_release") }
-
-test "a hotfix that isn't recorded gets what its base gets" with scenarios {
-  with_order(() => {
-    expect get_the_same("1.0.3", "1.0") and get_the_same("2.0.1", "2.0")
-    expect ids_sent_to("ios/1.0.3", "order") == "page[street eta]"
-    expect not fetch("ios/1.0.3", "order").contains("bold")
-    expect fetch("ios/2.0.1", "order").json_at("root.children.1.properties.bold") == "true"
-
-    expect get_the_same("3.0.1", "3.0") and ids_sent_to("ios/3.0.1", "order") == "page[map eta]"
-    for version in ["3.0.3", "3.0.10"] {
-      expect get_the_same(version, "3.0.2")
-      expect ids_sent_to("ios/{version}", "order") == "page[map new eta]"
-    }
-  })
-}
-
-test "an unrecorded release with no base gets no screen" with scenarios {
-  with_order(() => {
-    for release in ["ios/3.1", "ios/3.1.1", "ios/4.0", "ios/0.9.1", "android/3.0.1"] {
-      expect is_unknown(release)
-    }
-
-    expect put_release("ios/2.5.4").status() == 201
-    expect get_the_same("2.5.5", "2.5.4")
-    expect is_unknown("ios/2.5.3") and is_unknown("ios/2.5")
-  })
-}
-
-test "a hotfix is refused a screen as its base is" with scenarios {
-  with_order(() => {
-    expect get_the_same("3.0.1", "3.0", "nothing", 404)
-    expect fetch("ios/3.0.1", "nothing").text_at("error") == "not_found"
-
-    for release in ["ios/1.0", "ios/2.0"] {
-      expect put_release(release, supported: false).status() == 200
-    }
-
-    expect put_screen("track", essential_map).status() == 201
-    expect is_refused(fetch("ios/2.0.1", "track"), 410, "update_required")
-    expect get_the_same("2.0.1", "2.0", "track", 410) and get_the_same("2.0.1", "2.0")
-    expect get_the_same("3.0.1", "3.0", "track") and get_the_same("3.0.1", "3.0")
-  })
-}
-
-test "a fetch doesn't record a hotfix" with scenarios {
-  with_order(() => {
-    paths = ["/releases", "/screens/order/losses"]
-    before = paths.map(path => manager().get(path).body)
-    expect fetch("ios/2.0.1", "order").status() == 200
-
-    expect manager().get("/releases").int_at("releases.size") == 4
-    expect paths.map(path => manager().get(path).body) == before
-    expect manager().get("/releases/ios/2.0.1/losses").status() == 404
-    expect put_release("ios/2.0.1").status() == 201
-  })
-}
-
-test "recording or deleting a release changes a hotfix's base from the next fetch" with scenarios {
-  with_order(() => {
-    expect fetch("ios/1.0.3", "order").status() == 200
-    expect manager().delete("/releases/ios/1.0").status() == 204
-    expect is_unknown("ios/1.0.3")
-    expect put_release("ios/1.0.1", supported: false).status() == 201
-    expect get_the_same("1.0.3", "1.0.1")
-
-    kill()
-    start([])
-    expect get_the_same("1.0.3", "1.0.1") and is_unknown("ios/1.0")
-  })
-}
-
-test "a hotfix that fetches as its base is deleted gets what one base or the next gets"
-    with scenarios {
-  with_order(() => {
-    bodies = ["ios/3.0", "ios/3.0.2"].map(release => fetch(release, "order").body)
-    replies = simulate(only: [], () => tasks.map_index(3, i => {
-      if i == 0 { manager().delete("/releases/ios/3.0.2") } else { fetch("ios/3.0.3", "order") }
-    }))
-
-    expect replies[0].status() == 204 and replies[1..].all(reply => bodies.has(reply.body))
-    expect fetch("ios/3.0.3", "order").body == bodies[0]
-  })
-}
-
-test "a hotfix gets no more than its base until it's recorded" with scenarios {
-  with_order(() => {
-    expect put_component("Badge", known_from("3.0.1")).status() == 200
-    expect get_the_same("3.0.1", "3.0")
-    expect put_release("ios/3.0.1").status() == 201
-    expect ids_sent_to("ios/3.0.1", "order") == "page[map new eta]"
-  })
-}
-
-const just_in_3_0 = `{"ios":{"from":"3.0","before":"3.0.1"}}`
-
-test "a hotfix isn't sent a component or a property that only its base knows" with scenarios {
-  with_order(() => {
-    expect put_component("Map", `{"releases":` + just_in_3_0 + "}").status() == 200
-    expect ids_sent_to("ios/3.0", "order") == "page[map eta]"
-    expect ids_sent_to("ios/3.0.1", "order") == "page[street eta]"
-
-    expect put_component("Map", known_from("3.0")).status() == 200
-    label = known_from("1.0", bold_text.replace(`{"ios":{"from":"2.0"}}`, just_in_3_0))
-    expect put_component("Label", label).status() == 200
-    expect fetch("ios/3.0.1", "order").body
-      == fetch("ios/3.0", "order").body.replace(`,"bold":true`, "")
-    expect fetch("ios/3.0", "order").contains("bold")
-
-    // Its other screens are still its base's, without the Badge that it could draw.
-    expect put_component("Badge", known_from("3.0.1")).status() == 200
-    expect put_screen("home", page_of([label_of("hi"), part_of("new", "Badge")])).status() == 201
-    expect get_the_same("3.0.1", "3.0", "home")
-  })
-}
-
-test "a hotfix doesn't get the alternative of a part that it can draw" with scenarios {
-  with_order(() => {
-    expect put_component("Map", known_from("3.0.1")).status() == 200
-    expect ids_sent_to("ios/3.0", "order") == "page[street eta]"
-    expect ids_sent_to("ios/3.0.1", "order") == "page[map eta]"
-
-    // Its base isn't sent this alternative, since it can't draw the part around it.
-    expect put_component("Tabs", known_from("3.0.1", `"takes_children":true`)).status() == 201
-    map = part_of("map", "Map", [alternatives_field([label_of("street")])])
-    expect put_screen("home", page_of([part_of("tabs", "Tabs", [children_field([map])])])).status()
-      == 201
-    expect get_the_same("3.0.1", "3.0", "home")
-  })
-}
-
-test "a hotfix that would lose an essential part is told to update, and blocks no change"
-    with scenarios {
-  with_order(() => {
-    expect put_release("ios/1.0", supported: false).status() == 200
-    for version in ["2.0", "3.0.2"] {
-      expect manager().delete("/releases/ios/{version}").status() == 204
-    }
-
-    expect put_screen("track", page_of([essential_map])).status() == 201
-    expect fetch("ios/3.0.1", "track").status() == 200
-    expect put_component("Map", `{"releases":` + just_in_3_0 + "}").status() == 200
-    expect fetch("ios/3.0", "track").status() == 200
-    expect is_refused(fetch("ios/3.0.1", "track"), 410, "update_required")
-  })
-}
-
-fn piece_of(component: Str, field: Str = `"children":[]`) -> Text {
-  `{"component":"` + component + `",` + field + "}"
-}
-
-fn falling_back_to(piece: Str) -> Text { `"fallbacks":[` + piece + "]" }
 
 fn if_new(by: TestClient) -> TestClient { by.with_header("if-none-match", "*") }
 fn if_still(by: TestClient, tag: Str) -> TestClient { by.with_header("if-match", tag) }
@@ -325,8 +134,8 @@ fn worded(path: Str, wording: Wording) -> Text {
   }
 
   names = [("a", "b"), ("b", "a"), ("a", "c")][wording]
-  properties = "{property_known_from("2.0", names.0)},{property_known_from("2.0", names.1)}"
-  known_from("1.0", `"properties":{` + properties + "}")
+  properties = [names.0, names.1].map(name => property_known_from("2.0", name))
+  known_from("1.0", [properties_field(properties)])
 }
 
 type Condition = always | is_new | exists | is_either(Wording, Wording) | is_weakly(Wording)
@@ -415,38 +224,6 @@ test "of any two changes at once, each is made just if the record then meets its
     } else {
       expect by.get(path).status() == 404
     }
-  })
-}
-
-test "a hotfix gets its base's tree if it knows all of it, and would otherwise get none"
-    with scenarios {
-  with_basics(["1.0", "2.0"], () => {
-    expect put_release("ios/3.0").status() == 201
-    note = known_from("1.0", `"properties":{"text":{"type":"text"}}`)
-    taxed = `"properties":{"tax":`
-      + known_from("3.1", `"type":"text"`)
-      + "},"
-      + falling_back_to(piece_of("Note", `"properties":{"text":{"from":"tax"}}`))
-    for (name, definition) in [
-      ("Note", note),
-      ("Price", known_from("3.0.1", taxed)),
-      ("Video", known_from("3.0.1")),
-    ] {
-      expect put_component(name, definition).status() == 201
-    }
-
-    price = part_of("price", "Price", [`"properties":{"tax":"5%"},"essential_properties":["tax"]`])
-    video = part_of("video", "Video", [alternatives_field([label_of("still")])])
-    expect put_screen("shop", page_of([price, video])).status() == 201
-    expect get_the_same("3.0.1", "3.0", "shop")
-    expect ids_sent_to("ios/3.0.1", "shop") == "page[price still]"
-    expect fetch("ios/3.0.1", "shop").text_at("root.children.0.component") == "Note"
-
-    expect put_screen("film", page_of([video])).status() == 201
-    expect ids_sent_to("ios/3.0.1", "film") == "page[video]"
-
-    expect put_component("Note", note.replace(`"1.0"`, `"1.0","before":"3.0.1"`)).status() == 200
-    expect is_refused(fetch("ios/3.0.1", "shop"), 410, "update_required")
   })
 }
 

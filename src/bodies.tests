@@ -26,6 +26,7 @@ pub fn map_or(alternatives: [Text]) -> Text {
 
 pub const essential = `"essential":true`
 pub const essential_map = part_of("map", "Map", [essential])
+pub const bold_label = part_of("hi", "Label", [`"properties":{"text":"Hi","bold":true}`])
 
 // Stands among a fallback's or an alternative's children, for those of the part that's replaced.
 pub const marker = `"children"`

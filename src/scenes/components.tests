@@ -1,10 +1,13 @@
 // Registering and deleting components, and the limits on one component.
 import tasks
 import server/scenarios
-import ../bodies { alias_of, known_from, known_nowhere, properties_field, unlisted_property }
+import ../bodies {
+  alias_of, fallbacks_field, known_from, known_nowhere, piece_of, properties_field,
+  unlisted_property,
+}
 import ../main { with_server }
 import ./calls { crash_and_restart, designer, engineer, is_refused, manager, put_component }
-import ./worlds { register, with_samples }
+import ./worlds { register, with_basics, with_samples }
 
 test "a component is registered, replaced and removed, by engineers only" with scenarios {
   with_server(() => {
@@ -58,5 +61,26 @@ test "fallbacks survive a crash, and keep what they use from being removed" with
     crash_and_restart()
     expect engineer().get("/components/Offer").body == offer
     expect is_refused(engineer().delete("/components/Card"), 409, "in_use")
+  })
+}
+
+// A component's field at each of its limits, or past each by `excess`.
+fn fields_at_limits(excess: Int) -> List<Text> {
+  fixed_text = "é".repeat(128) + "x".repeat(excess)
+  [
+    properties_field(List.filled_by(32 + excess, i => unlisted_property("p{i}"))),
+    fallbacks_field(List.filled(4 + excess, piece_of("Column"))),
+    properties_field([unlisted_property("a".repeat(64 + excess))]),
+    fallbacks_field([piece_of("Label", [`"properties":{"text":{"value":"` + fixed_text + `"}}`])]),
+  ]
+}
+
+test "a component is accepted at each of its limits, and is malformed just past it" with scenarios {
+  with_basics(["1.0", "2.0"], () => {
+    for (excess, status) in [(1, 400), (0, 201)] {
+      for at, field in fields_at_limits(excess) {
+        expect put_component("New{at}", known_nowhere([field])).status() == status
+      }
+    }
   })
 }

@@ -2,9 +2,9 @@
 import tasks
 import server/scenarios { Reply, TestClient, anonymous }
 import ../bodies {
-  known_from, label_of, part_of, properties_field, property_known_from, screen_body,
+  bold_label, known_from, label_of, part_of, properties_field, property_known_from, screen_body,
 }
-import ./calls { crash_and_restart, designer, engineer, is_refused, manager }
+import ./calls { crash_and_restart, designer, engineer, is_refused, manager, put_screen }
 import ./worlds { with_basics }
 
 fn if_new(by: TestClient) -> TestClient { by.with_header("if-none-match", "*") }
@@ -81,6 +81,20 @@ test "a condition is checked before the rules on a change, and a repeat gets the
     for tag in [",", tag_of(replies[0]).replace(`"`, ""), `"`] {
       expect is_unmet(if_still(designer(), tag).delete("/screens/hi"))
     }
+  })
+}
+
+test "a body's form is checked before a condition, and If-None-Match may list tags" with scenarios {
+  with_basics(["1.0", "2.0"], () => {
+    path = "/screens/hi"
+    first = tag_of(put_screen("hi", bold_label))
+    expect if_still(designer(), `"other"`).put(path, "\{}").status() == 400
+
+    bye = screen_body(bold_label.replace("Hi", "Bye"))
+    expect is_unmet(designer().with_header("if-none-match", `"other", ` + first).put(path, bye))
+    changed = designer().with_header("if-none-match", `"other"`).put(path, bye)
+    expect changed.status() == 200 and tag_of(changed) != first
+    expect tag_of(put_screen("hi", bold_label)) == first
   })
 }
 

@@ -1,9 +1,9 @@
 // How a component may change once it's registered.
 import server/scenarios { Reply }
 import ../bodies {
-  children_field, essential, fallbacks_field, known_from, known_nowhere, label_of, marker, page_of,
-  part_of, piece_of, properties_field, property_known_from, required_property, takes_children,
-  unlisted_property,
+  bold_label, children_field, essential, fallbacks_field, known_from, known_nowhere, label_of,
+  marker, page_of, part_of, piece_of, properties_field, property_known_from, required_property,
+  takes_children, unlisted_property,
 }
 import ../samples { label_with }
 import ./calls { designer, engineer, fetch, is_refused, put_component, put_screen }
@@ -124,8 +124,7 @@ fn put_label(properties: [Text]) -> Reply { put_component("Label", label_with(pr
 
 test "an old app isn't sent a property because its releases were left out" with scenarios {
   with_basics(["1.0", "2.0"], () => {
-    hi = part_of("hi", "Label", [`"properties":{"text":"Hi","bold":true}`])
-    expect put_screen("hi", hi).status() == 201
+    expect put_screen("hi", bold_label).status() == 201
     expect is_in_use(put_label([unlisted_property("bold")]), "bold")
     expect is_in_use(put_label([`"bold":{"type":"boolean","releases":null}`]), "bold")
     expect fetch("ios/1.0", "hi").json_at("root.properties") == `{"text":"Hi"}`
@@ -146,5 +145,33 @@ test "an unused component has to list releases too, unless it's registered afres
 
     expect engineer().delete("/components/Label").status() == 204
     expect put_label([unlisted_property("bold"), unlisted_property("tint"), size]).status() == 201
+  })
+}
+
+// The message with which this Label is refused as `in_use`.
+fn refusal_of_label(properties: [Text]) -> Text {
+  refused = put_label(properties)
+  expect is_refused(refused, 409, "in_use")
+  refused.text_at("message")
+}
+
+test "only the refusal of a new property names a user, which is a screen if there is one"
+    with scenarios {
+  with_basics(["1.0", "2.0"], () => {
+    tint = unlisted_property("tint")
+    rule = "has to be optional, and list its releases"
+    expect refusal_of_label([bold, tint]) == "Label is already registered, so tint {rule}"
+
+    fallback = piece_of("Label", [`"properties":{"text":{"value":"Note"}}`])
+    register([("Note", known_nowhere([fallbacks_field([fallback])]))])
+    expect refusal_of_label([bold, tint])
+      == "the fallback of Note uses this component, so the new tint {rule}"
+
+    expect put_screen("hi", bold_label).status() == 201
+    by_screen = "screen hi uses this component, so the new tint {rule}"
+    expect refusal_of_label([bold, tint]) == by_screen
+    expect refusal_of_label([unlisted_property("bold"), tint]) == by_screen
+    expect refusal_of_label([unlisted_property("bold")])
+      == "Label is already registered, so bold {rule}"
   })
 }

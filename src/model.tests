@@ -207,17 +207,24 @@ fn Model.base(self, release: Release) -> Release? {
   below.max_by(it => age(it.version))
 }
 
-// The rule in NOTES.md that the release would break, if it were sent this tree.
-fn Model.broken_rule(self, release: Release, screen: Screen, root: Node) -> Int? {
+// Why another release's tree may not suit this one. It has a component or a property that the
+// release doesn't know, or else an alternative of a part that it can have.
+type Mismatch = unknown_content | needless_alternative
+
+fn Model.mismatch(self, release: Release, screen: Screen, root: Node) -> Mismatch? {
   nodes = nodes_in(root)
   for node in nodes {
     component = @components[node.component]
     own = node.properties.keys().filter_map(key => component.properties[key].releases)
-    if not ([component.releases] + own).all(it => understands(it, release)) { return 1 }
+    if not ([component.releases] + own).all(it => understands(it, release)) {
+      return :unknown_content
+    }
   }
 
   for part in parts_in(screen.root) {
-    if offered(part).any(it => has_id(nodes, it.id)) and @can_have(release, part) { return 10 }
+    if offered(part).any(it => has_id(nodes, it.id)) and @can_have(release, part) {
+      return :needless_alternative
+    }
   }
 
   none
@@ -229,8 +236,8 @@ type Fetched = tree(Node) | refused(Int)
 fn Model.fetch(self, release: Release, screen: Screen) -> Fetched {
   if not @supported.has(release) {
     root = @reply(@base(release) else return :refused(404), screen) else return :refused(410)
-    rule = @broken_rule(release, screen, root) else return :tree(root)
-    if rule == 10 and @reply(release, screen) is none { return :tree(root) }
+    mismatch = @mismatch(release, screen, root) else return :tree(root)
+    if mismatch is :needless_alternative and @reply(release, screen) is none { return :tree(root) }
   }
 
   :tree(@reply(release, screen) else return :refused(410))
@@ -483,8 +490,18 @@ fn check_sent_back(take state: State, model: Model) {
   }
 }
 
+// The outcomes that a comparison had at least five times in these runs, in order.
+fn common_outcomes(runs: [List<Text>]) -> List<Text> {
+  var counts = Map<Text, Int>()
+  for outcomes in runs {
+    for outcome in outcomes { counts.increment(outcome) }
+  }
+
+  counts.filter((_, count) => count >= 5).keys().sorted()
+}
+
 // Tries 80 changes on both, and returns how each ended, as in "put_screen invalid".
-fn compare_with_model(seed: u64) -> List<Text> {
+fn compare_changes(seed: u64) -> List<Text> {
   var rng = random.new(seed), state = State {}, model = Model {}, outcomes = List<Text>()
   for step in 1..=80 {
     change = random_change(edit rng, model.components)
@@ -512,18 +529,13 @@ fn compare_with_model(seed: u64) -> List<Text> {
 
 test "refusals, replies and reports all agree with the model" (seed: u64) {
   set_time_limit(120s)
-  _ = compare_with_model(seed)
+  _ = compare_changes(seed)
 }
 
 // Otherwise the test above could pass without trying a rule.
 test "the random changes are saved and refused in every way that they can be" {
   set_time_limit(120s)
-  var counts = Map<Text, Int>()
-  for seed in 0..20 {
-    for outcome in compare_with_model(u64(seed)) { counts.increment(outcome) }
-  }
-
-  expect counts.filter((_, count) => count >= 5).keys().sorted() == [
+  expect common_outcomes(List.filled_by(20, seed => compare_changes(u64(seed)))) == [
     "put_component essential_lost",
     "put_component fallback_loop",
     "put_component in_use",
@@ -634,12 +646,7 @@ test "the choice among alternatives agrees with the model" (seed: u64) {
 
 test "the random screens try each kind of choice" {
   set_time_limit(120s)
-  var counts = Map<Text, Int>()
-  for seed in 0..200 {
-    for outcome in compare_choices(u64(seed)) { counts.increment(outcome) }
-  }
-
-  expect counts.filter((_, count) => count >= 5).keys().sorted() == [
+  expect common_outcomes(List.filled_by(200, seed => compare_choices(u64(seed)))) == [
     "drawable part, alternative 1",
     "drawable part, alternative 2",
     "drawable part, alternative 3",
@@ -680,10 +687,13 @@ fn Model.hotfix_outcome(self, hotfix: Release, screen: Screen) -> Text {
   base = @base(hotfix) else panic("a hotfix has no base")
   root = @reply(base, screen)
     else return if own is none { "both refused" } else { "only the base refused" }
-  rule = @broken_rule(hotfix, screen, root)
+  mismatch = @mismatch(hotfix, screen, root)
     else return if own == root { "the same tree" } else { "the base's tree" }
-  if own is none and rule == 10 { return "the base's tree despite rule 10" }
-  if own is none { "refused by rule {rule}" } else { "its own tree by rule {rule}" }
+  if own is not none { return "its own tree for {mismatch}" }
+  match mismatch {
+    :unknown_content => "refused for {mismatch}"
+    :needless_alternative => "the base's tree despite {mismatch}"
+  }
 }
 
 test "what a hotfix gets agrees with the model" (seed: u64) {
@@ -693,17 +703,12 @@ test "what a hotfix gets agrees with the model" (seed: u64) {
 
 test "the random screens try each way that a hotfix can differ from its base" {
   set_time_limit(120s)
-  var counts = Map<Text, Int>()
-  for seed in 0..200 {
-    for outcome in compare_hotfixes(u64(seed)) { counts.increment(outcome) }
-  }
-
-  expect counts.filter((_, count) => count >= 5).keys().sorted() == [
+  expect common_outcomes(List.filled_by(200, seed => compare_hotfixes(u64(seed)))) == [
     "both refused",
-    "its own tree by rule 1",
-    "its own tree by rule 10",
+    "its own tree for needless_alternative",
+    "its own tree for unknown_content",
     "only the base refused",
-    "refused by rule 1",
+    "refused for unknown_content",
     "the base's tree",
     "the same tree",
   ]

@@ -1,5 +1,5 @@
-// Draws random changes for model.tests. Most fit what's already registered, so that many are
-// accepted, and the rest have one thing wrong.
+// Draws random changes for comparisons.tests. Most fit what's already registered, so that many
+// are accepted, and the rest have one thing wrong.
 import format
 import json
 import random { Rng }

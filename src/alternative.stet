@@ -2,9 +2,9 @@
 // original, for the releases that can't be sent that one.
 import format
 import json { Json }
+import ./alternative_rules { markers_in, mentions }
 import ./component { Name, Value }
 import ./fallback { Slot }
-import ./offers { markers_in, mentions }
 
 // A part of an alternative. It's written as any other part is, but its children may have the
 // marker.
@@ -25,7 +25,7 @@ pub type Item = part(Alternative) | marker(Slot)
 pub Item is Json { tag = :untagged }
 
 // A part's field `alternatives`. It has a record of its own so that JSON leaves it out when it's
-// empty, and still shows the part's other defaults.
+// empty, and still shows the part's other defaults. Saved screens have it under the name `offer`.
 pub data Offer { alternatives: List<Alternative> = [] }
 pub Offer is Json { omits_defaults = true }
 

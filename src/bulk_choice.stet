@@ -2,12 +2,14 @@
 // on every stored screen, so it reads the coverages in place.
 import bitset { BitSet }
 import ./alternative { Alternative }
+import ./alternative_rules { arrives_whole, is_enough, is_served, places_children, stands_in }
 import ./coverage { Survey, intersection }
 import ./drawing { draws, keeps_children, shows }
-import ./essentials { can_be_sent, has_essentials, holds_essentials, keeps_essentials, meets }
+import ./essentials {
+  can_be_sent, contains_essential, is_or_contains_essential, keeps_essentials, meets,
+}
 import ./known { App }
 import ./need { Need }
-import ./offers { arrives_whole, is_enough, is_served, places_children, stands_in }
 import ./screen { Part, Screen }
 
 // Whether each release gets something for the screen's root, and loses no essential part.
@@ -34,8 +36,8 @@ pub fn replacing(part: Part, survey: Survey) -> List<BitSet> {
   undecided.remove_all(taking_part(part, needs_place, survey))
 
   var chosen = List<BitSet>()
-  for offered in part.alternatives() {
-    releases = intersection(undecided, taking_alternative(offered, needs_place, survey))
+  for alternative in part.alternatives() {
+    releases = intersection(undecided, taking_alternative(alternative, needs_place, survey))
     undecided.remove_all(releases)
     chosen.push(releases)
   }
@@ -46,7 +48,7 @@ pub fn replacing(part: Part, survey: Survey) -> List<BitSet> {
 // Removes the releases that lose an essential part among these, or inside them. Returns whether
 // there's any such part to lose.
 fn retain_keeping(edit releases: BitSet, parts: [Part], survey: Survey) -> Bool {
-  claim result == any part in parts { has_essentials(part) }
+  claim result == any part in parts { is_or_contains_essential(part) }
   claim every app: App, at: Size {
     if survey.has_app(app, at) {
       releases.has(at)
@@ -56,7 +58,7 @@ fn retain_keeping(edit releases: BitSet, parts: [Part], survey: Survey) -> Bool 
 
   var has_any = false
   for done, part in parts {
-    invariant has_any == any i in 0..done { has_essentials(parts[i]) }
+    invariant has_any == any i in 0..done { is_or_contains_essential(parts[i]) }
 
     needs_place = retain_keeping(edit releases, part.children, survey)
     if needs_place or part.is_essential() {
@@ -71,13 +73,13 @@ fn retain_keeping(edit releases: BitSet, parts: [Part], survey: Survey) -> Bool 
 // The releases for which the part or one of its alternatives will do. `needs_place` says whether
 // there's an essential part inside it.
 fn serving(part: Part, needs_place: Bool, survey: Survey) -> BitSet {
-  proved require needs_place == holds_essentials(part)
+  proved require needs_place == contains_essential(part)
   claim every app: App, at: Size {
     if survey.has_app(app, at) { result.has(at) == is_served(app, part) }
   }
 
   var releases = taking_part(part, needs_place, survey)
-  for done, offered in part.alternatives() {
+  for done, alternative in part.alternatives() {
     invariant every app: App, at: Size {
       if survey.has_app(app, at) {
         releases.has(at)
@@ -86,14 +88,14 @@ fn serving(part: Part, needs_place: Bool, survey: Survey) -> BitSet {
       }
     }
 
-    releases.add_all(taking_alternative(offered, needs_place, survey))
+    releases.add_all(taking_alternative(alternative, needs_place, survey))
   }
 
   releases
 }
 
 fn taking_part(part: Part, needs_place: Bool, survey: Survey) -> BitSet {
-  proved require needs_place == holds_essentials(part)
+  proved require needs_place == contains_essential(part)
   claim every app: App, at: Size {
     if survey.has_app(app, at) { result.has(at) == is_enough(app, part) }
   }
@@ -131,16 +133,17 @@ fn taking_part(part: Part, needs_place: Bool, survey: Survey) -> BitSet {
   releases
 }
 
-fn taking_alternative(offered: Alternative, needs_place: Bool, survey: Survey) -> BitSet {
+fn taking_alternative(alternative: Alternative, needs_place: Bool, survey: Survey) -> BitSet {
   claim every app: App, at: Size {
     if survey.has_app(app, at) {
       result.has(at)
-        == (arrives_whole(app, offered) and (not needs_place or places_children(app, offered)))
+        == (arrives_whole(app, alternative)
+          and (not needs_place or places_children(app, alternative)))
     }
   }
 
-  var releases = if needs_place { placing(offered, survey) } else { survey.all_but(BitSet()) }
-  retain_whole(edit releases, offered, survey)
+  var releases = if needs_place { placing(alternative, survey) } else { survey.all_but(BitSet()) }
+  retain_whole(edit releases, alternative, survey)
   releases
 }
 

@@ -17,11 +17,11 @@ const max_fallback_depth = 12
 pub type Catalog { pub readonly components: Map<Name, Component> }
   claim every name, component in @components {
     every fallback in component.fallbacks {
-      every used in fallback.mentions() { comes_before(@components, used, name) }
+      every used in fallback.mentions() { is_listed_before(@components, used, name) }
     }
   }
 
-spec fn comes_before(components: Map<Name, Component>, first: Name, second: Name) -> Bool {
+spec fn is_listed_before(components: Map<Name, Component>, first: Name, second: Name) -> Bool {
   components.position(first) is some(i) and components.position(second) is some(j) and i < j
 }
 
@@ -202,7 +202,7 @@ pub fn Catalog.reachable_from(self, take names: Set<Name>) -> List<Name> {
     }
 
     invariant every j in 0..found.size {
-      every i in 0..j { comes_before(@components, found[j], found[i]) }
+      every i in 0..j { is_listed_before(@components, found[j], found[i]) }
     }
 
     name = @components.key_at(at)

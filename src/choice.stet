@@ -1,12 +1,12 @@
 // Whether one release gets a part itself, or one of its alternatives.
 import ./alternative { Alternative }
+import ./alternative_rules {
+  arrives_whole, first_standing_in, is_enough, is_served, places_children, replacement,
+}
 import ./catalog { Catalog }
 import ./essentials { can_be_sent, keeps_essentials }
 import ./known { App }
 import ./need { Need }
-import ./offers {
-  arrives_whole, first_standing_in, is_enough, is_served, places_children, replacement,
-}
 import ./plan { Plan }
 import ./recipe { covers, covers_alternative }
 import ./screen { Part, Screen }
@@ -23,7 +23,7 @@ pub fn can_send(screen: Screen, plan: Plan, catalog: Catalog) -> Bool {
 // Whether the release can draw the part itself, and keep all that's essential in it.
 pub fn can_have(part: Part, plan: Plan, catalog: Catalog) -> Bool {
   claim every app: App {
-    if covers(app, plan, catalog, part) { result == offers.can_have(app, part) }
+    if covers(app, plan, catalog, part) { result == alternative_rules.can_have(app, part) }
   }
 
   will_do(part, plan, catalog) and can_keep(part.children, plan, catalog)
@@ -37,7 +37,7 @@ fn can_keep(parts: [Part], plan: Plan, catalog: Catalog) -> Bool {
   }
 
   for part in parts {
-    if not part.has_essentials() { continue }
+    if not part.is_or_contains_essential() { continue }
     if not can_serve(part, plan, catalog) { return false }
     if not can_keep(part.children, plan, catalog) { return false }
   }
@@ -78,7 +78,7 @@ fn will_do(part: Part, plan: Plan, catalog: Catalog) -> Bool {
     and (not part.is_essential()
       or Need { component, aspect: :required_properties }.is_met(plan, catalog))
     and part.essential_properties.all(name => plan.recipes[component].shows(name))
-    and (not part.holds_essentials() or plan.recipes[component].slot_count() > 0)
+    and (not part.contains_essential() or plan.recipes[component].slot_count() > 0)
 }
 
 fn first_that_will_do(part: Part, plan: Plan) -> read Alternative? {
@@ -88,7 +88,7 @@ fn first_that_will_do(part: Part, plan: Plan) -> read Alternative? {
     }
   }
 
-  needs_place = part.holds_essentials()
+  needs_place = part.contains_essential()
   part.alternatives().first_where(it => {
     is_whole(it, plan) and (not needs_place or has_place(it, plan))
   })

@@ -10,7 +10,8 @@ import ./coverage { Survey }
 import ./fallback { Child, Piece }
 import ./losses { ReplacedPart }
 import ./model {
-  Fetched, Model, has_id, has_value, label, labeled, nodes_in, offered, parts_in, understands,
+  Fetched, Model, alternatives_of, has_id, has_value, label, labeled, nodes_in, parts_in,
+  understands,
 }
 import ./random_changes {
   Change, every_release, random_change, random_fallback, random_screen, versions,
@@ -57,7 +58,7 @@ fn check_screen(state: State, model: Model, screen: Screen) {
       expect losses.for_release(screen, survey, release) == group.losses
       expect group.losses.essential.is_empty() == (expected is not none)
       expect bulk_choice.can_all_be_sent(screen, survey) == (expected is not none)
-      if parts.all(part => offered(part).is_empty()) {
+      if parts.all(part => alternatives_of(part).is_empty()) {
         expect (coverage.find_shortfall(screen.distinct_needs(), state.catalog, [release]) is none)
           == (expected is not none)
       }
@@ -65,7 +66,7 @@ fn check_screen(state: State, model: Model, screen: Screen) {
       nodes = model.labeled_nodes(release, screen)
       kept = parts.filter(part => nodes.any(node => node.id == part.id))
       replaced = parts.flat_map(part => {
-        arrived = offered(part).filter(it => has_id(nodes, it.id))
+        arrived = alternatives_of(part).filter(it => has_id(nodes, it.id))
         arrived.map(it => ReplacedPart { part: part.id, by: it.id })
       })
 
@@ -239,7 +240,7 @@ fn compare_choices(seed: u64) -> List<Text> {
     if not model.fits_screen(screen) { continue }
     check_screen(state, model, screen)
     for release in every_release() {
-      for part in parts_in(screen.root).filter(it => not offered(it).is_empty()) {
+      for part in parts_in(screen.root).filter(it => not alternatives_of(it).is_empty()) {
         outcomes.push(model.outcome(release, part))
       }
     }
@@ -252,8 +253,8 @@ fn Model.outcome(self, release: Release, part: Part) -> Text {
   is_drawn = @draw(release, part.component, part.properties, []) is not none
   kind = if is_drawn { "drawable" } else { "undrawable" }
   at = @choose(release, part) else return "{kind} part, no alternative"
-  holds_essentials = parts_in(part)[1..].any(it => it.essential)
-  if holds_essentials { "essential parts inside" } else { "{kind} part, alternative {at + 1}" }
+  contains_essential = parts_in(part)[1..].any(it => it.essential)
+  if contains_essential { "essential parts inside" } else { "{kind} part, alternative {at + 1}" }
 }
 
 test "the choice among alternatives agrees with the model" (seed: u64) {

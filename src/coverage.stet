@@ -125,11 +125,11 @@ fn coverages_of(names: [Name], catalog: Catalog, timeline: Timeline) -> Map<Name
 type Timeline { releases: List<Release> }
   claim every j in 0..@releases.size {
     every i in 0..j {
-      not comes_before(@releases[j], @releases[i].platform, @releases[i].version)
+      not sorts_before(@releases[j], @releases[i].platform, @releases[i].version)
     }
   }
 
-spec fn comes_before(release: Release, platform: Platform, version: Version?) -> Bool {
+spec fn sorts_before(release: Release, platform: Platform, version: Version?) -> Bool {
   if release.platform != platform { return release.platform is :ios }
   version is not some(end) or is_older(release.version, end)
 }
@@ -154,7 +154,7 @@ fn Timeline.within(self, support: Support) -> BitSet {
 
 // With no version, this counts to the end of the platform's releases.
 fn Timeline.count_before(self, platform: Platform, version: Version?) -> Size {
-  claim every at, release in @releases { (at < result) == comes_before(release, platform, version) }
+  claim every at, release in @releases { (at < result) == sorts_before(release, platform, version) }
 
   @releases.partition_point(it => {
     if it.platform != platform { return Int(it.platform) < Int(platform) }

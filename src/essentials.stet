@@ -1,10 +1,10 @@
 // What it means for a release to keep a screen's essential parts. Only claims use this.
+import ./alternative_rules { has_alternatives, is_enough, is_served, mentions }
 import ./catalog { Catalog }
 import ./component { Name }
 import ./drawing { draws, keeps_children, shows }
 import ./known { App }
 import ./need { Need }
-import ./offers { has_alternatives, is_enough, is_served, mentions }
 import ./screen { Part, Screen }
 
 // Whether the release gets the screen's root or an alternative of it, and loses no essential part.
@@ -14,7 +14,7 @@ pub spec fn can_be_sent(app: App, screen: Screen) -> Bool {
 
 // An alternative stands in for one part, so each part inside still has to be kept.
 pub spec fn keeps_essentials(app: App, part: Part) -> Bool {
-  not has_essentials(part)
+  not is_or_contains_essential(part)
     or (is_served(app, part) and every child in part.children { keeps_essentials(app, child) })
 }
 
@@ -28,12 +28,12 @@ pub spec fn is_essential(part: Part) -> Bool {
   part.essential or part.essential_properties.size > 0
 }
 
-pub spec fn has_essentials(part: Part) -> Bool {
-  is_essential(part) or any child in part.children { has_essentials(child) }
+pub spec fn is_or_contains_essential(part: Part) -> Bool {
+  is_essential(part) or any child in part.children { is_or_contains_essential(child) }
 }
 
-pub spec fn holds_essentials(part: Part) -> Bool {
-  any child in part.children { has_essentials(child) }
+pub spec fn contains_essential(part: Part) -> Bool {
+  any child in part.children { is_or_contains_essential(child) }
 }
 
 pub spec fn is_vital(part: Part, name: Name, catalog: Catalog) -> Bool {
@@ -73,7 +73,7 @@ pub spec fn has_own_need(part: Part, need: Need) -> Bool {
   need.component == part.component and match need.aspect {
     :presence => false
     :required_properties => is_essential(part)
-    :children => any child in part.children { has_essentials(child) }
+    :children => any child in part.children { is_or_contains_essential(child) }
     :property(name) => part.essential_properties.has(name)
   }
 }
@@ -121,7 +121,7 @@ proof fn needs_are_enough(app: App, part: Part) {
     needs_are_enough(app, child)
   }
 
-  prove if any child in part.children { has_essentials(child) } {
+  prove if any child in part.children { is_or_contains_essential(child) } {
     has_need(part, Need { component: part.component, aspect: :children })
   }
 
@@ -136,12 +136,12 @@ proof fn needs_are_enough(app: App, part: Part) {
 
 proof fn need_is_necessary(app: App, part: Part, need: Need) {
   require not has_alternatives(part)
-  claim if has_need(part, need) { has_essentials(part) }
+  claim if has_need(part, need) { is_or_contains_essential(part) }
   claim if has_need(part, need) and keeps_essentials(app, part) { meets(app, need) }
 
   prove every child in part.children {
     if has_need(child, need) {
-      has_essentials(child) and (not keeps_essentials(app, child) or meets(app, need))
+      is_or_contains_essential(child) and (not keeps_essentials(app, child) or meets(app, need))
     }
   } by {
     need_is_necessary(app, child, need)

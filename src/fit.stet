@@ -1,10 +1,10 @@
 // What it means for a screen to fit the components that it uses. Only claims use this.
 import ./alternative { Alternative }
+import ./alternative_rules { markers_in, marks_children_once, mentions }
 import ./catalog { Catalog }
 import ./component { Component, Name, Value }
 import ./essentials { has_component, has_need }
 import ./need { Need }
-import ./offers { markers_in, marks_children_once, mentions }
 import ./screen { Part }
 
 pub spec fn fits(part: Part, catalog: Catalog) -> Bool {

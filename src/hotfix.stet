@@ -1,10 +1,10 @@
 // What an app gets when its release isn't recorded, and patches one that is.
+import ./alternative_rules { has_alternatives, is_replaced_in, replaces_only_if_needed }
 import ./catalog { Catalog }
 import ./choice
 import ./component { Name }
 import ./essentials { can_be_sent }
 import ./known { App }
-import ./offers { has_alternatives, is_replaced_in, replaces_only_if_needed }
 import ./order { node_ids }
 import ./plan { Plan }
 import ./release { Release }

@@ -125,13 +125,13 @@ fn add_risks(
   component = part.component
   var kept = intersection(placed, survey.meeting(Need { component, aspect: :presence }))
   var dropped = survey.all_but(kept), with_children = BitSet()
-  for at, offered in part.alternatives() {
+  for at, alternative in part.alternatives() {
     replaced = intersection(placed, replacements[part.id][at])
     kept.remove_all(replaced)
     dropped.remove_all(replaced)
-    with_children.add_all(intersection(replaced, bulk_choice.placing(offered, survey)))
+    with_children.add_all(intersection(replaced, bulk_choice.placing(alternative, survey)))
     risks.push(Risk {
-      loss: :replaced_part(ReplacedPart { part: part.id, by: offered.id }),
+      loss: :replaced_part(ReplacedPart { part: part.id, by: alternative.id }),
       releases: replaced,
     })
   }

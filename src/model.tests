@@ -69,7 +69,7 @@ pub fn Model.draw_piece(
 fn Model.draw_part(self, release: Release, part: Part) -> Node? {
   children = part.children.filter_map(child => @draw_part(release, child))
   if @choose(release, part) is some(at) {
-    return @draw_alternative(release, offered(part)[at], children)
+    return @draw_alternative(release, alternatives_of(part)[at], children)
   }
 
   Node { ..try @draw(release, part.component, part.properties, children), id: part.id }
@@ -102,12 +102,12 @@ fn Model.is_enough(self, release: Release, part: Part, children: [Node]) -> Bool
 
 // Which alternative the release gets, if any. It draws each in turn, and looks at what arrives.
 pub fn Model.choose(self, release: Release, original: Part) -> Int? {
-  if offered(original).is_empty() { return none }
+  if alternatives_of(original).is_empty() { return none }
   part = labeled(original)
   children = part.children.filter_map(child => @draw_part(release, child))
   if @is_enough(release, part, children) { return none }
 
-  try offered(part).find_where(alternative => {
+  try alternatives_of(part).find_where(alternative => {
     nodes = nodes_in(@draw_alternative(release, alternative, children) else return false)
     own_parts(alternative).all(it => {
       has_id(nodes, it.id) and it.properties.values().all(value => has_value(nodes, value))
@@ -127,7 +127,7 @@ fn pieces_in(piece: Piece) -> List<Piece> {
   [piece] + piece.children.flat_map(child => if child is :piece(it) { pieces_in(it) } else { [] })
 }
 
-pub fn offered(part: Part) -> [Alternative] { part.offer.value.alternatives }
+pub fn alternatives_of(part: Part) -> [Alternative] { part.offer.value.alternatives }
 
 // An alternative's own parts.
 fn own_parts(part: Alternative) -> List<Alternative> {
@@ -136,7 +136,7 @@ fn own_parts(part: Alternative) -> List<Alternative> {
 
 // The parts of all of the screen's alternatives.
 fn spare_parts(screen: Screen) -> List<Alternative> {
-  parts_in(screen.root).flat_map(part => offered(part).flat_map(it => own_parts(it)))
+  parts_in(screen.root).flat_map(part => alternatives_of(part).flat_map(it => own_parts(it)))
 }
 
 pub fn label(part: Name, key: Name) -> Value { :text("{part}.{key}") }
@@ -145,7 +145,7 @@ pub fn label(part: Name, key: Name) -> Value { :text("{part}.{key}") }
 pub fn labeled(part: Part) -> Part {
   properties = Map.of(part.properties.keys(), key => (key, label(part.id, key)))
   children = part.children.map(child => labeled(child))
-  alternatives = offered(part).map(it => labeled_alternative(it))
+  alternatives = alternatives_of(part).map(it => labeled_alternative(it))
   Part { ..part, properties, children, offer: format.Flat(Offer { alternatives }) }
 }
 
@@ -179,7 +179,7 @@ fn Model.vital_keys(self, part: Part) -> List<Name> {
 fn Model.keeps_essentials(self, tree: Part, nodes: [Node]) -> Bool {
   parts_in(tree).all(part => {
     (not part.essential and part.essential_properties.is_empty())
-      or offered(part).any(it => has_id(nodes, it.id))
+      or alternatives_of(part).any(it => has_id(nodes, it.id))
       or (has_id(nodes, part.id)
         and @vital_keys(part).all(key => has_value(nodes, label(part.id, key))))
   })
@@ -217,7 +217,7 @@ pub fn Model.mismatch(self, release: Release, screen: Screen, root: Node) -> Mis
   }
 
   for part in parts_in(screen.root) {
-    if offered(part).any(it => has_id(nodes, it.id)) and @can_have(release, part) {
+    if alternatives_of(part).any(it => has_id(nodes, it.id)) and @can_have(release, part) {
       return :needless_alternative
     }
   }
@@ -301,8 +301,8 @@ pub fn Model.fits_screen(self, screen: Screen) -> Bool {
     settings = part.properties.map((key, value) => fixed_setting(key, value))
     @accepts(part.component, settings, part.children.size)
       and part.essential_properties.all(key => part.properties.has(key))
-      and offered(part).size <= 3
-      and offered(part).all(it => @fits_alternative(@components[part.component], it))
+      and alternatives_of(part).size <= 3
+      and alternatives_of(part).all(it => @fits_alternative(@components[part.component], it))
   })
 }
 

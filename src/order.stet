@@ -1,8 +1,8 @@
 // What it means for parts to keep their order. Only claims use this.
 import ./alternative { Alternative, Item }
+import ./alternative_rules { markers_in, marks_children_once, replacement }
 import ./component { Name }
 import ./known { App }
-import ./offers { markers_in, marks_children_once, replacement }
 import ./rewrite { Node }
 import ./screen { Part }
 

@@ -1,9 +1,9 @@
 // What it means for parts to stay where the designer put them. Only claims use this.
 import ./alternative { Alternative, Item }
+import ./alternative_rules { replacement }
 import ./component { Name }
 import ./drawing { draws, keeps_children }
 import ./known { App }
-import ./offers { replacement }
 import ./rewrite { Node }
 import ./screen { Part }
 

@@ -1,12 +1,12 @@
 // What it means for a plan's recipes to be right. Only claims use this.
 import ./alternative { Alternative }
+import ./alternative_rules { mentions }
 import ./catalog { Catalog }
 import ./component { Name }
 import ./drawing { draws, draws_piece, keeps_children, piece_keeps_children, piece_shows, shows }
 import ./essentials { has_component }
 import ./fallback { Child, Piece }
 import ./known { App }
-import ./offers { mentions }
 import ./plan { Plan }
 import ./screen { Part }
 

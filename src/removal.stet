@@ -1,5 +1,6 @@
 // Why removing a component that nothing uses needs no check of the screens. Only claims use this.
 import ./alternative { Alternative }
+import ./alternative_rules { arrives_whole, is_served, places_children }
 import ./catalog { Catalog }
 import ./component { Name }
 import ./drawing {
@@ -10,7 +11,6 @@ import ./essentials { can_be_sent, keeps_essentials }
 import ./fallback { Piece }
 import ./fit { alternative_fits, fits }
 import ./known { App }
-import ./offers { arrives_whole, is_served, places_children }
 import ./release { Release }
 import ./screen { Part, Screen }
 

@@ -1,6 +1,9 @@
 // Rewrites a screen into the tree that one release is sent.
 import json { Json }
 import ./alternative { Alternative }
+import ./alternative_rules {
+  arrives_whole, is_drawn, markers_in, marks_children_once, places_children, replacement,
+}
 import ./catalog { Catalog }
 import ./choice
 import ./component { Name, Value }
@@ -8,9 +11,6 @@ import ./essentials { can_be_sent, keeps_essentials }
 import ./fallback { Piece, Source }
 import ./filling { all_build, filled, filled_children, places_children_once, slots_in }
 import ./known { App }
-import ./offers {
-  arrives_whole, is_drawn, markers_in, marks_children_once, places_children, replacement,
-}
 import ./order {
   Reading, ids_of_nodes, is_subsequence, items_around, node_ids, reading_among, reading_around,
   reading_of,

@@ -2,12 +2,14 @@
 import format
 import json { Json }
 import ./alternative { Alternative, Offer }
+import ./alternative_rules { has_alternatives, markers_in, mentions }
 import ./catalog { Catalog }
 import ./component { Component, Name, Value }
-import ./essentials { has_component, has_essentials, has_need, holds_essentials, screen_has_need }
+import ./essentials {
+  contains_essential, has_component, has_need, is_or_contains_essential, screen_has_need,
+}
 import ./fit { alternative_fits, fits, fits_component, takes }
 import ./need { Aspect, Need }
-import ./offers { has_alternatives, markers_in, mentions }
 import ./order { ids_of_alternatives, ids_of_items, ids_of_parts, own_ids, part_ids }
 import ./refusal
 import ./reply
@@ -53,7 +55,7 @@ fn Part.check(self, catalog: Catalog, level: Int, edit ids: Set<Name>) {
 
   count_part(@id, level, edit ids)
   place = "part {@id}'s {@component}"
-  used = check_use(catalog, place, @component, @properties, not @children.is_empty())
+  used = fitting_component(catalog, place, @component, @properties, not @children.is_empty())
 
   for name in @essential_properties {
     if not @properties.has(name) {
@@ -99,17 +101,19 @@ fn Part.check_alternatives(
     fail refusal.invalid("part {@id} has more than {max_alternatives} alternatives")
   }
 
-  for offered in @alternatives() {
-    markers = offered.marker_count()
+  for alternative in @alternatives() {
+    markers = alternative.marker_count()
     if markers > 1 {
-      fail refusal.invalid("alternative {offered.id} can place the children only once")
+      fail refusal.invalid("alternative {alternative.id} can place the children only once")
     }
 
     if markers == 1 and not takes_children {
-      fail refusal.invalid("alternative {offered.id} places children, but part {@id} takes none")
+      fail refusal.invalid(
+        "alternative {alternative.id} places children, but part {@id} takes none"
+      )
     }
 
-    check_alternative(offered, catalog, level, edit ids)
+    check_alternative(alternative, catalog, level, edit ids)
   }
 }
 
@@ -119,7 +123,13 @@ fn check_alternative(part: Alternative, catalog: Catalog, level: Int, edit ids: 
 
   count_part(part.id, level, edit ids)
   place = "part {part.id}'s {part.component}"
-  _ = check_use(catalog, place, part.component, part.properties, not part.children.is_empty())
+  _ = fitting_component(
+    catalog,
+    place,
+    part.component,
+    part.properties,
+    not part.children.is_empty(),
+  )
 
   if part.essential or not part.essential_properties.is_empty() {
     fail refusal.invalid("part {part.id} is in an alternative, so it can't be essential")
@@ -150,7 +160,7 @@ fn count_part(id: Name, level: Int, edit ids: Set<Name>) {
 }
 
 // Returns the component, and fails unless it can be given these values.
-fn check_use(
+fn fitting_component(
   catalog: Catalog,
   place: Str,
   name: Name,
@@ -204,7 +214,7 @@ fn Part.add_components(self, edit names: Set<Name>) {
   }
 
   names.add(@component)
-  for offered in @alternatives() { offered.add_components(edit names) }
+  for alternative in @alternatives() { alternative.add_components(edit names) }
   for at, child in @children {
     invariant every name: Name {
       names.has(name)
@@ -220,17 +230,17 @@ fn Part.add_components(self, edit names: Set<Name>) {
 
 pub fn Part.is_essential(self) -> Bool { @essential or not @essential_properties.is_empty() }
 
-// Whether the part is essential, or one inside it is.
-pub fn Part.has_essentials(self) -> Bool {
-  claim result == has_essentials(self)
+pub fn Part.is_or_contains_essential(self) -> Bool {
+  claim result == is_or_contains_essential(self)
 
-  @is_essential() or @children.any(child => child.has_essentials())
+  @is_essential() or @children.any(child => child.is_or_contains_essential())
 }
 
-pub fn Part.holds_essentials(self) -> Bool {
-  claim result == holds_essentials(self)
+// Whether there's an essential part inside this one, at any depth.
+pub fn Part.contains_essential(self) -> Bool {
+  claim result == contains_essential(self)
 
-  @children.any(child => child.has_essentials())
+  @children.any(child => child.is_or_contains_essential())
 }
 
 // Whether the part has alternatives, or one inside it has.
@@ -264,7 +274,7 @@ pub fn Screen.distinct_needs(self) -> List<Need> {
 }
 
 fn Part.needs(self) -> List<PartNeed> {
-  claim (result.size > 0) == has_essentials(self)
+  claim (result.size > 0) == is_or_contains_essential(self)
   claim every it in result { has_need(self, it.need) }
   claim every need: Need {
     if has_need(self, need) {
@@ -274,7 +284,7 @@ fn Part.needs(self) -> List<PartNeed> {
 
   var needs = List<PartNeed>()
   for at, child in @children {
-    invariant (needs.size > 0) == any i in 0..at { has_essentials(@children[i]) }
+    invariant (needs.size > 0) == any i in 0..at { is_or_contains_essential(@children[i]) }
     invariant every need: Need {
       every i in 0..at {
         if has_need(@children[i], need) {

@@ -2,6 +2,7 @@
 import server/saved_state { Tx }
 import server/store
 import ./access { Role }
+import ./alternative_rules { has_alternatives }
 import ./bulk_choice
 import ./catalog { Catalog }
 import ./component { Component, Name }
@@ -12,7 +13,6 @@ import ./fit { fits, has_same_shape, is_possible }
 import ./known { App, patches }
 import ./losses
 import ./need { Need, NeedKey, possible_needs }
-import ./offers { has_alternatives }
 import ./order { part_ids }
 import ./refusal { Refusal }
 import ./release { RecordedRelease, Release, ReleaseKey, Standing }

@@ -1,10 +1,10 @@
 // What it means for an essential part to survive. Only claims use this.
+import ./alternative_rules { arrives_whole, replacement }
 import ./component { Name, Value }
 import ./drawing { shows }
-import ./essentials { has_component, has_essentials, is_essential, is_vital }
+import ./essentials { has_component, is_essential, is_or_contains_essential, is_vital }
 import ./filling { places_children_once }
 import ./known { App }
-import ./offers { arrives_whole, replacement }
 import ./rewrite { Node }
 import ./screen { Part }
 import ./telling
@@ -61,7 +61,7 @@ pub proof fn vital_value_matters(node: Node, part: Part, edited: Part, name: Nam
 
 pub proof fn essential_is_noticed(tree: Part, wanted: Part) {
   about is_essential_in(tree, wanted)
-  claim if is_essential_in(tree, wanted) { has_essentials(tree) }
+  claim if is_essential_in(tree, wanted) { is_or_contains_essential(tree) }
 }
 
 // The screens' index of components finds every essential part.

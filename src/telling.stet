@@ -1,6 +1,7 @@
 // Why a property that a release `shows` really reaches it: two different values of it never give
 // the same tree. A child's value, a fixed one or an equal one elsewhere couldn't make that true.
 import ./alternative { Alternative }
+import ./alternative_rules { arrives_whole, replacement }
 import ./component { Name }
 import ./drawing {
   fallback_for, highest_rank, keeps_children, piece_count, piece_keeps_children, piece_shows, rank,
@@ -9,10 +10,9 @@ import ./drawing {
 import ./fallback { Child, Piece }
 import ./filling { passes_by_name }
 import ./known { App }
-import ./offers { arrives_whole, replacement }
 import ./screen { Part }
 import ./tree {
-  Content, Setting, alternative_tree, item_trees, child_trees, component_tree, known_settings,
+  Content, Setting, alternative_tree, child_trees, component_tree, item_trees, known_settings,
   part_tree, part_trees, passed_on, piece_tree,
 }
 

@@ -1,11 +1,11 @@
 // The exact tree that a release should be sent, by trying each fallback in turn. Only claims use
 // this, and it calls none of the code that they're about.
 import ./alternative { Alternative, Item }
+import ./alternative_rules { is_drawn, replacement }
 import ./component { Name, Property, Value }
 import ./drawing { fallback_for, highest_rank, piece_count, rank }
 import ./fallback { Piece, Source }
 import ./known { App }
-import ./offers { is_drawn, replacement }
 import ./rewrite { Node }
 import ./screen { Part }
 

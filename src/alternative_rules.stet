@@ -3,7 +3,7 @@
 import ./alternative { Alternative, Item }
 import ./component { Name }
 import ./drawing { draws, keeps_children, shows }
-import ./essentials { holds_essentials, is_essential, keeps_essentials, keeps_vital_properties }
+import ./essentials { contains_essential, is_essential, keeps_essentials, keeps_vital_properties }
 import ./fit { fits }
 import ./known { App }
 import ./order { node_ids }
@@ -44,7 +44,7 @@ pub spec fn is_served(app: App, part: Part) -> Bool {
 pub spec fn is_enough(app: App, part: Part) -> Bool {
   draws(app, part.component)
     and (not is_essential(part) or keeps_vital_properties(app, part))
-    and (not holds_essentials(part) or keeps_children(app, part.component))
+    and (not contains_essential(part) or keeps_children(app, part.component))
 }
 
 // Whether the release can draw the part itself, and keep all that's essential in it.
@@ -69,7 +69,7 @@ pub spec fn replaces_only_if_needed(app: App, root: Part, sent: Node) -> Bool {
 
 pub spec fn stands_in(app: App, original: Part, alternative: Alternative) -> Bool {
   arrives_whole(app, alternative)
-    and (not holds_essentials(original) or places_children(app, alternative))
+    and (not contains_essential(original) or places_children(app, alternative))
 }
 
 // Whether each of the alternative's own parts arrives, with every value that the designer gave it.

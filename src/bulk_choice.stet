@@ -1,5 +1,8 @@
 // The answers of choice.stet, for all of a survey's releases at once. A change may have to run this
 // on every stored screen, so it reads the coverages in place.
+//
+// Its names are from alternative_rules.stet too. `where_is_enough` returns the releases for which
+// `is_enough` holds, and a function whose name begins with `retain_` removes the others from a set.
 import bitset { BitSet }
 import ./alternative { Alternative }
 import ./alternative_rules { arrives_whole, is_enough, is_served, places_children, stands_in }
@@ -19,8 +22,8 @@ pub fn can_all_be_sent(screen: Screen, survey: Survey) -> Bool {
   }
 
   var releases = survey.all_but(BitSet())
-  needs_place = retain_keeping(edit releases, screen.root.children, survey)
-  releases.retain_all(serving(screen.root, needs_place, survey))
+  needs_place = retain_where_all_keep_essentials(edit releases, screen.root.children, survey)
+  releases.retain_all(where_is_served(screen.root, needs_place, survey))
   prove every at, release in survey.releases() {
     survey.has_app(App { catalog: survey.catalog, release }, at)
       and releases.has(at) == can_be_sent(App { catalog: survey.catalog, release }, screen)
@@ -30,14 +33,14 @@ pub fn can_all_be_sent(screen: Screen, survey: Survey) -> Bool {
 }
 
 // For each of the part's alternatives, the releases that get it, if they've a place for the part.
-pub fn replacing(part: Part, survey: Survey) -> List<BitSet> {
+pub fn where_replaced(part: Part, survey: Survey) -> List<BitSet> {
   var undecided = survey.all_but(BitSet())
-  needs_place = retain_keeping(edit undecided, part.children, survey)
-  undecided.remove_all(taking_part(part, needs_place, survey))
+  needs_place = retain_where_all_keep_essentials(edit undecided, part.children, survey)
+  undecided.remove_all(where_is_enough(part, needs_place, survey))
 
   var chosen = List<BitSet>()
   for alternative in part.alternatives() {
-    releases = intersection(undecided, taking_alternative(alternative, needs_place, survey))
+    releases = intersection(undecided, where_stands_in(alternative, needs_place, survey))
     undecided.remove_all(releases)
     chosen.push(releases)
   }
@@ -47,7 +50,7 @@ pub fn replacing(part: Part, survey: Survey) -> List<BitSet> {
 
 // Removes the releases that lose an essential part among these, or inside them. Returns whether
 // there's any such part to lose.
-fn retain_keeping(edit releases: BitSet, parts: [Part], survey: Survey) -> Bool {
+fn retain_where_all_keep_essentials(edit releases: BitSet, parts: [Part], survey: Survey) -> Bool {
   claim result == any part in parts { is_or_contains_essential(part) }
   claim every app: App, at: Size {
     if survey.has_app(app, at) {
@@ -60,9 +63,9 @@ fn retain_keeping(edit releases: BitSet, parts: [Part], survey: Survey) -> Bool 
   for done, part in parts {
     invariant has_any == any i in 0..done { is_or_contains_essential(parts[i]) }
 
-    needs_place = retain_keeping(edit releases, part.children, survey)
+    needs_place = retain_where_all_keep_essentials(edit releases, part.children, survey)
     if needs_place or part.is_essential() {
-      releases.retain_all(serving(part, needs_place, survey))
+      releases.retain_all(where_is_served(part, needs_place, survey))
       has_any = true
     }
   }
@@ -72,13 +75,13 @@ fn retain_keeping(edit releases: BitSet, parts: [Part], survey: Survey) -> Bool 
 
 // The releases for which the part or one of its alternatives will do. `needs_place` says whether
 // there's an essential part inside it.
-fn serving(part: Part, needs_place: Bool, survey: Survey) -> BitSet {
+fn where_is_served(part: Part, needs_place: Bool, survey: Survey) -> BitSet {
   proved require needs_place == contains_essential(part)
   claim every app: App, at: Size {
     if survey.has_app(app, at) { result.has(at) == is_served(app, part) }
   }
 
-  var releases = taking_part(part, needs_place, survey)
+  var releases = where_is_enough(part, needs_place, survey)
   for done, alternative in part.alternatives() {
     invariant every app: App, at: Size {
       if survey.has_app(app, at) {
@@ -88,13 +91,13 @@ fn serving(part: Part, needs_place: Bool, survey: Survey) -> BitSet {
       }
     }
 
-    releases.add_all(taking_alternative(alternative, needs_place, survey))
+    releases.add_all(where_stands_in(alternative, needs_place, survey))
   }
 
   releases
 }
 
-fn taking_part(part: Part, needs_place: Bool, survey: Survey) -> BitSet {
+fn where_is_enough(part: Part, needs_place: Bool, survey: Survey) -> BitSet {
   proved require needs_place == contains_essential(part)
   claim every app: App, at: Size {
     if survey.has_app(app, at) { result.has(at) == is_enough(app, part) }
@@ -133,7 +136,7 @@ fn taking_part(part: Part, needs_place: Bool, survey: Survey) -> BitSet {
   releases
 }
 
-fn taking_alternative(alternative: Alternative, needs_place: Bool, survey: Survey) -> BitSet {
+fn where_stands_in(alternative: Alternative, needs_place: Bool, survey: Survey) -> BitSet {
   claim every app: App, at: Size {
     if survey.has_app(app, at) {
       result.has(at)
@@ -142,12 +145,17 @@ fn taking_alternative(alternative: Alternative, needs_place: Bool, survey: Surve
     }
   }
 
-  var releases = if needs_place { placing(alternative, survey) } else { survey.all_but(BitSet()) }
-  retain_whole(edit releases, alternative, survey)
+  var releases = if needs_place {
+    where_places_children(alternative, survey)
+  } else {
+    survey.all_but(BitSet())
+  }
+
+  retain_where_arrives_whole(edit releases, alternative, survey)
   releases
 }
 
-fn retain_whole(edit releases: BitSet, part: Alternative, survey: Survey) {
+fn retain_where_arrives_whole(edit releases: BitSet, part: Alternative, survey: Survey) {
   claim every app: App, at: Size {
     if survey.has_app(app, at) {
       releases.has(at) == ((old releases).has(at) and arrives_whole(app, part))
@@ -185,12 +193,12 @@ fn retain_whole(edit releases: BitSet, part: Alternative, survey: Survey) {
 
     :part(inner) = child else continue
     releases.retain_all(covered.children)
-    retain_whole(edit releases, inner, survey)
+    retain_where_arrives_whole(edit releases, inner, survey)
   }
 }
 
 // The releases on which the original's children would reach the app, at the marker.
-pub fn placing(part: Alternative, survey: Survey) -> BitSet {
+pub fn where_places_children(part: Alternative, survey: Survey) -> BitSet {
   claim every app: App, at: Size {
     if survey.has_app(app, at) { result.has(at) == places_children(app, part) }
   }
@@ -206,7 +214,11 @@ pub fn placing(part: Alternative, survey: Survey) -> BitSet {
     }
 
     releases.add_all(
-      if child is :part(inner) { placing(inner, survey) } else { survey.all_but(BitSet()) }
+      if child is :part(inner) {
+        where_places_children(inner, survey)
+      } else {
+        survey.all_but(BitSet())
+      }
     )
   }
 

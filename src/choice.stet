@@ -1,10 +1,9 @@
-// Whether one release gets a part itself, or one of its alternatives.
+// Whether one release gets a part itself, or one of its alternatives. Each function is named after
+// the one in alternative_rules.stet or essentials.stet that it's proved to agree with.
 import ./alternative { Alternative }
-import ./alternative_rules {
-  arrives_whole, first_standing_in, is_enough, is_served, places_children, replacement,
-}
+import ./alternative_rules
 import ./catalog { Catalog }
-import ./essentials { can_be_sent, keeps_essentials }
+import ./essentials { keeps_essentials }
 import ./known { App }
 import ./need { Need }
 import ./plan { Plan }
@@ -12,12 +11,12 @@ import ./recipe { covers, covers_alternative }
 import ./screen { Part, Screen }
 
 // Whether the release gets something for the screen's root, and loses no essential part.
-pub fn can_send(screen: Screen, plan: Plan, catalog: Catalog) -> Bool {
+pub fn can_be_sent(screen: Screen, plan: Plan, catalog: Catalog) -> Bool {
   claim every app: App {
-    if covers(app, plan, catalog, screen.root) { result == can_be_sent(app, screen) }
+    if covers(app, plan, catalog, screen.root) { result == essentials.can_be_sent(app, screen) }
   }
 
-  can_serve(screen.root, plan, catalog) and can_keep(screen.root.children, plan, catalog)
+  is_served(screen.root, plan, catalog) and all_keep_essentials(screen.root.children, plan, catalog)
 }
 
 // Whether the release can draw the part itself, and keep all that's essential in it.
@@ -26,10 +25,10 @@ pub fn can_have(part: Part, plan: Plan, catalog: Catalog) -> Bool {
     if covers(app, plan, catalog, part) { result == alternative_rules.can_have(app, part) }
   }
 
-  will_do(part, plan, catalog) and can_keep(part.children, plan, catalog)
+  is_enough(part, plan, catalog) and all_keep_essentials(part.children, plan, catalog)
 }
 
-fn can_keep(parts: [Part], plan: Plan, catalog: Catalog) -> Bool {
+fn all_keep_essentials(parts: [Part], plan: Plan, catalog: Catalog) -> Bool {
   claim every app: App {
     if every part in parts { covers(app, plan, catalog, part) } {
       result == every part in parts { keeps_essentials(app, part) }
@@ -38,39 +37,39 @@ fn can_keep(parts: [Part], plan: Plan, catalog: Catalog) -> Bool {
 
   for part in parts {
     if not part.is_or_contains_essential() { continue }
-    if not can_serve(part, plan, catalog) { return false }
-    if not can_keep(part.children, plan, catalog) { return false }
+    if not is_served(part, plan, catalog) { return false }
+    if not all_keep_essentials(part.children, plan, catalog) { return false }
   }
 
   true
 }
 
-fn can_serve(part: Part, plan: Plan, catalog: Catalog) -> Bool {
+fn is_served(part: Part, plan: Plan, catalog: Catalog) -> Bool {
   claim every app: App {
-    if covers(app, plan, catalog, part) { result == is_served(app, part) }
+    if covers(app, plan, catalog, part) { result == alternative_rules.is_served(app, part) }
   }
 
-  will_do(part, plan, catalog) or first_that_will_do(part, plan) is not none
+  is_enough(part, plan, catalog) or first_standing_in(part, plan) is not none
 }
 
 // The alternative that the release gets in the part's place, on a screen that it can be sent. On
 // such a screen nothing essential is lost further in, so this needn't decide the parts inside.
-pub fn alternative_for(part: Part, plan: Plan, catalog: Catalog) -> read Alternative? {
+pub fn replacement(part: Part, plan: Plan, catalog: Catalog) -> read Alternative? {
   claim every app: App {
     if covers(app, plan, catalog, part) and keeps_essentials(app, part) {
-      identical(result, replacement(app, part))
+      identical(result, alternative_rules.replacement(app, part))
     }
   }
 
-  if part.alternatives().is_empty() or will_do(part, plan, catalog) { return none }
-  first_that_will_do(part, plan)
+  if part.alternatives().is_empty() or is_enough(part, plan, catalog) { return none }
+  first_standing_in(part, plan)
 }
 
 // Whether the part itself is drawn, with its vital values and a place for any essential part
 // inside.
-fn will_do(part: Part, plan: Plan, catalog: Catalog) -> Bool {
+fn is_enough(part: Part, plan: Plan, catalog: Catalog) -> Bool {
   claim every app: App {
-    if covers(app, plan, catalog, part) { result == is_enough(app, part) }
+    if covers(app, plan, catalog, part) { result == alternative_rules.is_enough(app, part) }
   }
 
   component = part.component
@@ -81,22 +80,22 @@ fn will_do(part: Part, plan: Plan, catalog: Catalog) -> Bool {
     and (not part.contains_essential() or plan.recipes[component].slot_count() > 0)
 }
 
-fn first_that_will_do(part: Part, plan: Plan) -> read Alternative? {
+fn first_standing_in(part: Part, plan: Plan) -> read Alternative? {
   claim every app: App {
     if every it in part.alternatives() { covers_alternative(app, plan, it) } {
-      identical(result, first_standing_in(app, part))
+      identical(result, alternative_rules.first_standing_in(app, part))
     }
   }
 
   needs_place = part.contains_essential()
   part.alternatives().first_where(it => {
-    is_whole(it, plan) and (not needs_place or has_place(it, plan))
+    arrives_whole(it, plan) and (not needs_place or places_children(it, plan))
   })
 }
 
-fn is_whole(part: Alternative, plan: Plan) -> Bool {
+fn arrives_whole(part: Alternative, plan: Plan) -> Bool {
   claim every app: App {
-    if covers_alternative(app, plan, part) { result == arrives_whole(app, part) }
+    if covers_alternative(app, plan, part) { result == alternative_rules.arrives_whole(app, part) }
   }
 
   recipe = plan.recipes.get(part.component) else return false
@@ -104,19 +103,21 @@ fn is_whole(part: Alternative, plan: Plan) -> Bool {
 
   has_slot = recipe.slot_count() > 0
   for child in part.children {
-    if child is :part(inner) and not (has_slot and is_whole(inner, plan)) { return false }
+    if child is :part(inner) and not (has_slot and arrives_whole(inner, plan)) { return false }
   }
 
   true
 }
 
 // Whether the original's children would reach the app, at the marker.
-fn has_place(part: Alternative, plan: Plan) -> Bool {
+fn places_children(part: Alternative, plan: Plan) -> Bool {
   claim every app: App {
-    if covers_alternative(app, plan, part) { result == places_children(app, part) }
+    if covers_alternative(app, plan, part) {
+      result == alternative_rules.places_children(app, part)
+    }
   }
 
   recipe = plan.recipes.get(part.component) else return false
-  part.children.any(child => child is not :part(inner) or has_place(inner, plan))
+  part.children.any(child => child is not :part(inner) or places_children(inner, plan))
     and recipe.slot_count() > 0
 }

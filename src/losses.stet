@@ -100,7 +100,7 @@ type Replacements = Map<Name, List<BitSet>>
 
 fn add_replacements(edit replacements: Replacements, part: Part, survey: Survey) {
   if not part.alternatives().is_empty() {
-    replacements[part.id] = bulk_choice.replacing(part, survey)
+    replacements[part.id] = bulk_choice.where_replaced(part, survey)
   }
 
   for child in part.children { add_replacements(edit replacements, child, survey) }
@@ -129,7 +129,9 @@ fn add_risks(
     replaced = intersection(placed, replacements[part.id][at])
     kept.remove_all(replaced)
     dropped.remove_all(replaced)
-    with_children.add_all(intersection(replaced, bulk_choice.placing(alternative, survey)))
+    with_children.add_all(
+      intersection(replaced, bulk_choice.where_places_children(alternative, survey))
+    )
     risks.push(Risk {
       loss: :replaced_part(ReplacedPart { part: part.id, by: alternative.id }),
       releases: replaced,

@@ -62,7 +62,7 @@ pub fn for_release(screen: Screen, catalog: Catalog, release: Release) -> Node? 
 
   plan = Plan(catalog, catalog.reachable_from(screen.components()), release)
   prove covers(app, plan, catalog, screen.root)
-  if not choice.can_send(screen, plan, catalog) { return none }
+  if not choice.can_be_sent(screen, plan, catalog) { return none }
   rewrite(screen.root, plan, catalog)
 }
 
@@ -113,7 +113,7 @@ fn rewrite(part: Part, plan: Plan, catalog: Catalog) -> Node? {
     }
   }
 
-  chosen = choice.alternative_for(part, plan, catalog)
+  chosen = choice.replacement(part, plan, catalog)
   if chosen is none and not plan.recipes.has(part.component) { return none }
 
   var children = List<Node>()

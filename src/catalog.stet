@@ -6,7 +6,7 @@ import ./filling { places_children_once, slots_in }
 import ./fit { has_same_shape, keeps_releases_listed }
 import ./growth { Growth }
 import ./refusal { Refusal }
-import ./reply
+import ./shown
 
 // A fallback that uses another multiplies the size of a reply, so these limit how far one component
 // can grow. With the limit on a screen's depth, a reply is at most 240 components deep.
@@ -138,7 +138,7 @@ pub fn Catalog.including(self, name: Name, component: Component) -> Catalog {
 
   catalog = Catalog.of(components.into_list())
   catalog.check_growth()
-  reply.check_size(component, max_bytes)
+  shown.check_size(component, max_bytes)
   catalog
 }
 

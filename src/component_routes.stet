@@ -5,6 +5,7 @@ import server/http { Request, Response, SignedIn }
 import server/verbs { Verbs }
 import ./access { Engineer }
 import ./component { Component, Name, max_bytes }
+import ./conditions
 import ./refusal { Refusal }
 import ./reply
 import ./state { database, recheck_cpu }
@@ -38,7 +39,7 @@ fn show(_: SignedIn<Text>, request: Request, name: Name) -> Response {
 
 fn put(engineer: Engineer, request: Request, name: Name, component: Component) -> Response {
   database.write(request, engineer.caller, (state, _) => {
-    reply.check_conditions(request, state.catalog.components.get(name))
+    conditions.check(request, state.catalog.components.get(name))
     status: u16 = if state.catalog.components.has(name) { 200 } else { 201 }
     state.put_component(name, component) catch Refusal(refused) { return refused.response() }
     reply.record(status, component)
@@ -48,7 +49,7 @@ fn put(engineer: Engineer, request: Request, name: Name, component: Component) -
 fn delete(engineer: Engineer, request: Request, name: Name) -> Response {
   database.write(request, engineer.caller, (state, _) => {
     if not state.catalog.components.has(name) { fail error.not_found() }
-    reply.check_conditions(request, state.catalog.components.get(name))
+    conditions.check(request, state.catalog.components.get(name))
     state.remove_component(name) catch Refusal(refused) { return refused.response() }
     http.empty(204)
   })

@@ -12,7 +12,7 @@ import ./fit { alternative_fits, fits, fits_component, takes }
 import ./need { Aspect, Need }
 import ./order { ids_of_alternatives, ids_of_items, ids_of_parts, own_ids, part_ids }
 import ./refusal
-import ./reply
+import ./shown
 
 // Both as it's sent and as it's shown. Defaults add up to 37 KB, so a body of 128 KiB always fits.
 pub const max_bytes = 192 * 1024
@@ -46,7 +46,7 @@ pub fn Screen.check(self, catalog: Catalog) {
 
   var ids = Set<Name>()
   @root.check(catalog, 1, edit ids)
-  reply.check_size(self, max_bytes)
+  shown.check_size(self, max_bytes)
 }
 
 fn Part.check(self, catalog: Catalog, level: Int, edit ids: Set<Name>) {

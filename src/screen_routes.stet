@@ -5,6 +5,7 @@ import server/http { Request, Response, SignedIn }
 import server/verbs { Verbs }
 import ./access { Designer }
 import ./component { Name }
+import ./conditions
 import ./refusal { Refusal }
 import ./reply
 import ./screen { Screen }
@@ -33,7 +34,7 @@ fn show(_: SignedIn<Text>, request: Request, name: Name) -> Response {
 
 fn put(designer: Designer, request: Request, name: Name, screen: Screen) -> Response {
   database.write(request, designer.caller, (state, _) => {
-    reply.check_conditions(request, state.screens.get(name))
+    conditions.check(request, state.screens.get(name))
     status: u16 = if state.screens.has(name) { 200 } else { 201 }
     state.put_screen(name, screen) catch Refusal(refused) { return refused.response() }
     reply.record(status, screen)
@@ -43,7 +44,7 @@ fn put(designer: Designer, request: Request, name: Name, screen: Screen) -> Resp
 fn delete(designer: Designer, request: Request, name: Name) -> Response {
   database.write(request, designer.caller, (state, _) => {
     if not state.screens.has(name) { fail error.not_found() }
-    reply.check_conditions(request, state.screens.get(name))
+    conditions.check(request, state.screens.get(name))
     state.screens.remove(name)
     http.empty(204)
   })

@@ -4,14 +4,9 @@ import ./component { Component, Kind, Name, max_bytes }
 import ./fallback { Piece }
 import ./filling { places_children_once, slots_in }
 import ./fit { has_same_shape, keeps_releases_listed }
-import ./growth { Growth }
+import ./growth
 import ./refusal { Refusal }
 import ./shown
-
-// A fallback that uses another multiplies the size of a reply, so these limit how far one component
-// can grow. With the limit on a screen's depth, a reply is at most 240 components deep.
-const max_fallback_size = 200
-const max_fallback_depth = 12
 
 // Each component comes after all those that its fallbacks use, so fallbacks can't loop.
 pub type Catalog { pub readonly components: Map<Name, Component> }
@@ -137,7 +132,7 @@ pub fn Catalog.including(self, name: Name, component: Component) -> Catalog {
   for fallback in component.fallbacks { check_fallback(components, component, fallback) }
 
   catalog = Catalog.of(components.into_list())
-  catalog.check_growth()
+  growth.check_limits(catalog)
   shown.check_size(component, max_bytes)
   catalog
 }
@@ -266,23 +261,5 @@ fn check_piece(components: Map<Name, Component>, owner: Component, piece: Piece)
   used.check_use(place, kinds, has_children: not piece.children.is_empty())
   for child in piece.children {
     if child is :piece(inner) { check_piece(components, owner, inner) }
-  }
-}
-
-fn Catalog.check_growth(self) {
-  var growths = Map<Name, Growth>()
-  for name, component in @components {
-    var most = Growth {}
-    for fallback in component.fallbacks { most = most.max_with(Growth.of(fallback, growths)) }
-
-    if most.size > max_fallback_size {
-      fail refusal.invalid("{name} could grow to over {max_fallback_size} pieces and properties")
-    }
-
-    if most.depth > max_fallback_depth {
-      fail refusal.invalid("{name} could grow to over {max_fallback_depth} levels")
-    }
-
-    growths[name] = most
   }
 }

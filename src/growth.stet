@@ -1,17 +1,43 @@
 // How large a fallback's finished tree can be, if each piece either stays or takes any one of its
-// own fallbacks.
+// own fallbacks, and the limits on that.
+import ./catalog { Catalog }
 import ./component { Name }
 import ./fallback { Piece }
+import ./refusal
+
+// A fallback that uses another multiplies the size of a reply, so these limit how far one component
+// can grow. With the limit on a screen's depth, a reply is at most 240 components deep.
+const max_fallback_size = 200
+const max_fallback_depth = 12
+
+// Fails if any component's fallbacks could grow past the limits.
+pub fn check_limits(catalog: Catalog) {
+  var growths = Map<Name, Growth>()
+  for name, component in catalog.components {
+    var most = Growth {}
+    for fallback in component.fallbacks { most = most.max_with(Growth.of(fallback, growths)) }
+
+    if most.size > max_fallback_size {
+      fail refusal.invalid("{name} could grow to over {max_fallback_size} pieces and properties")
+    }
+
+    if most.depth > max_fallback_depth {
+      fail refusal.invalid("{name} could grow to over {max_fallback_depth} levels")
+    }
+
+    growths[name] = most
+  }
+}
 
 // The most that a tree can grow to while its slot is empty. Its size counts pieces and their
 // properties. Each number may come from a different choice of fallbacks.
-pub data Growth { size: Int = 0, depth: Int = 0, slot: Surroundings? = none }
+data Growth { size: Int = 0, depth: Int = 0, slot: Surroundings? = none }
 
 // The most that can be around a slot, by the choices that don't drop it.
-pub data Surroundings { size: Int, levels_above: Int }
+data Surroundings { size: Int, levels_above: Int }
 
 // `replaced` has what each component grows to by its fallbacks.
-pub fn Growth.of(piece: Piece, replaced: Map<Name, Growth>) -> Growth {
+fn Growth.of(piece: Piece, replaced: Map<Name, Growth>) -> Growth {
   var inside = Growth {}
   for child in piece.children {
     inside = inside.beside(match child {
@@ -26,7 +52,7 @@ pub fn Growth.of(piece: Piece, replaced: Map<Name, Growth>) -> Growth {
 }
 
 // The most that either can grow to.
-pub fn Growth.max_with(self, other: Growth) -> Growth {
+fn Growth.max_with(self, other: Growth) -> Growth {
   slot = if @slot is some(own) and other.slot is some(its) {
     some(Surroundings {
       size: max(own.size, its.size),

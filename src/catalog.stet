@@ -1,9 +1,8 @@
-// All of the registered components, and the rules for changing them.
+// All of the registered components, and the rules for their fallbacks.
 import server/store
 import ./component { Component, Kind, Name, max_bytes }
 import ./fallback { Piece }
 import ./filling { places_children_once, slots_in }
-import ./fit { has_same_shape, keeps_releases_listed }
 import ./growth
 import ./refusal { Refusal }
 import ./shown
@@ -103,7 +102,8 @@ fn Catalog.add_those_ready(
   waiting
 }
 
-// Returns a catalog in which `name` is added or replaced.
+// Returns a catalog in which `name` is added or replaced. Whether it may be replaced is for
+// `compatibility.check` to say first.
 pub fn Catalog.including(self, name: Name, component: Component) -> Catalog {
   claim if succeeds and places_children_once(self) { places_children_once(result) }
   claim every other: Name {
@@ -114,18 +114,6 @@ pub fn Catalog.including(self, name: Name, component: Component) -> Catalog {
       )
     }
   }
-
-  claim every user: Name {
-    if succeeds and @falls_back_on(user, name) { has_same_shape(@components[name], component) }
-  }
-
-  claim if succeeds and @components.get(name) is some(was) { keeps_releases_listed(was, component) }
-
-  if @user_of(name) is some(user) {
-    @components[name].check_extended_by(component, name, "the fallback of {user}")
-  }
-
-  if @components.get(name) is some(was) { was.check_releases_listed_in(component, name) }
 
   var components = copy @components
   components[name] = component
@@ -211,7 +199,7 @@ pub fn Catalog.reachable_from(self, take names: Set<Name>) -> List<Name> {
 }
 
 // Returns a component that has `name` in one of its fallbacks.
-fn Catalog.user_of(self, name: Name) -> Name? {
+pub fn Catalog.user_of(self, name: Name) -> Name? {
   claim every user: Name {
     if result is none { not @falls_back_on(user, name) }
   }

@@ -1,4 +1,3 @@
-import ./component { Property }
 import ./release { Support }
 import ./samples { component_of, sample_catalog }
 
@@ -64,31 +63,10 @@ test "a fallback has to fit the components that it uses" {
   expect message.contains(problem)
 }
 
-test "a component that a fallback uses can only be extended" {
+test "a component that a fallback uses can't be removed" {
   samples = sample_catalog()
-  label = samples.components["Label"]
   expect samples.without("Label") fails Refusal { reason: :in_use, .. }
   expect not samples.without("Offer").components.has("Offer")
-
-  var extended = copy label
-  extended.properties["bold"] = Property { kind: :boolean, releases: Support {} }
-  expect samples.including("Label", extended).components["Label"] == extended
-
-  var changed = copy label
-  match each(0..5) {
-    0 => changed.properties.swap_remove("size")
-    1 => changed.properties["size"] = Property { kind: :text }
-    2 => changed.properties["size"] = Property { kind: :number, required: true }
-    3 => changed.properties["bold"] = Property { kind: :boolean, required: true }
-    else => changed.properties["bold"] = Property { kind: :boolean }
-  }
-
-  expect samples.including("Label", changed) fails Refusal { reason: :in_use, .. }
-
-  expect samples.including("Column", Component { releases: Support {} }) fails Refusal {
-    reason: :in_use,
-    ..,
-  }
 }
 
 test "fallbacks can't multiply past 200 pieces, even by a change at the bottom" {

@@ -1,8 +1,7 @@
 // What an engineer registers about a component.
 import json { Json }
 import ./fallback { Piece }
-import ./fit { has_same_shape, is_extended_by, keeps_releases_listed }
-import ./refusal { Refusal }
+import ./refusal
 import ./release { Support }
 
 // Both as it's sent and as it's shown. Defaults add up to 26 KB, so a body of 32 KiB always fits.
@@ -95,51 +94,4 @@ pub fn Component.check_use(self, place: Str, kinds: Map<Name, Kind>, has_childre
   for name, property in @properties {
     if property.required and not kinds.has(name) { fail refusal.invalid("{place} needs {name}") }
   }
-}
-
-// Fails if `next` leaves out a property's releases, unless this component has it without them too.
-// Otherwise the apps that are already installed would be taken to know it.
-pub fn Component.check_releases_listed_in(self, next: Component, own_name: Name) {
-  claim succeeds == keeps_releases_listed(self, next)
-
-  for name, now in next.properties {
-    was_unlisted = @properties.get(name) is some(was) and was.releases is none
-    if now.releases is none and not was_unlisted {
-      message =
-        "{own_name} is already registered, so {name} has to be optional, and list its releases"
-      fail Refusal { reason: :in_use, message }
-    }
-  }
-}
-
-// Fails unless `next` suits every use of this component, and every app that was built for it.
-// `user` is one such use.
-pub fn Component.check_extended_by(self, next: Component, own_name: Name, user: Str) {
-  claim if succeeds { is_extended_by(self, next) and has_same_shape(self, next) }
-
-  if @breaking_change(next, own_name) is some(change) {
-    fail Refusal { reason: :in_use, message: "{user} uses this component, so {change}" }
-  }
-}
-
-fn Component.breaking_change(self, next: Component, own_name: Name) -> Text? {
-  claim if result is none { is_extended_by(self, next) and has_same_shape(self, next) }
-
-  if @takes_children and not next.takes_children { return "it has to take children" }
-  if next.takes_children and not @takes_children { return "{own_name} can't start taking children" }
-
-  for name, was in @properties {
-    now = next.properties.get(name) else return "{name} can't be removed"
-    if now.kind != was.kind { return "{name} can't change its type" }
-    if now.required and not was.required { return "{name} can't become required" }
-    if was.required and not now.required { return "{own_name}'s {name} can't become optional" }
-  }
-
-  for name, now in next.properties {
-    if not @properties.has(name) and now.releases is none {
-      return "the new {name} has to be optional, and list its releases"
-    }
-  }
-
-  none
 }

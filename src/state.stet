@@ -5,6 +5,7 @@ import ./access { Role }
 import ./alternative_rules { has_alternatives }
 import ./bulk_choice
 import ./catalog { Catalog }
+import ./compatibility
 import ./component { Component, Name }
 import ./coverage { Shortfall, Survey, find_shortfall }
 import ./essentials { can_be_sent, has_component, is_vital, screen_has_need }
@@ -177,10 +178,7 @@ pub fn State.put_component(edit self, name: Name, component: Component) {
   }
 
   proof survival.essentials_are_indexed()
-  if @screen_using(name) is some(user) {
-    @catalog.components[name].check_extended_by(component, name, "screen {user}")
-  }
-
+  compatibility.check(@catalog, name, component, @screen_using(name))
   catalog = @catalog.including(name, component)
   @check_stored_screens(catalog, @supported_releases())
   prove every key: Text {

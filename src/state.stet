@@ -2,23 +2,20 @@
 import server/saved_state { Tx }
 import server/store
 import ./access { Role }
-import ./alternative_rules { has_alternatives }
-import ./bulk_choice
 import ./catalog { Catalog }
 import ./compatibility
 import ./component { Component, Name }
-import ./coverage { Shortfall, Survey, find_shortfall }
-import ./essentials { can_be_sent, has_component, is_vital, screen_has_need }
+import ./essential_loss
+import ./essentials { can_be_sent, has_component, is_vital }
 import ./filling { places_children_once }
-import ./fit { fits, has_same_shape, is_possible }
+import ./fit { fits, has_same_shape }
 import ./known { App, patches }
-import ./losses
-import ./need { Need, NeedKey, possible_needs }
 import ./order { part_ids }
 import ./refusal { Refusal }
 import ./release { RecordedRelease, Release, ReleaseKey, Standing }
 import ./removal
 import ./screen { Part, Screen }
+import ./screen_indexes { ScreenIndexes }
 import ./survival { is_essential_in }
 
 // That's almost 20 years of weekly releases on both platforms.
@@ -30,49 +27,6 @@ const max_screens = 2_000
 // alternatives, which takes over a second when the store is full of the largest ones. Deleting a
 // component reads none, but still rewrites the whole catalog.
 pub const recheck_cpu = 10s
-
-// A screen with alternatives has more than one way to be sent, which its needs can't express. So it
-// isn't listed under those, and is read whenever a component or a supported release changes.
-pub data ScreenIndexes {
-  component: store.Index<Text>,
-  need: store.Index<NeedKey>,
-  has_alternatives: store.Index<Bool>,
-}
-
-pub ScreenIndexes is store.Indexes<Text, Screen> {
-  fn add_keys(edit self, _name: Text, screen: Screen) {
-    claim every name: Name {
-      @component.has(name) == ((old @component).has(name) or has_component(screen.root, name))
-    }
-
-    claim every need: Need {
-      @need.has(need.key()) == ((old @need).has(need.key()) or is_listed_under(screen, need))
-    }
-
-    claim @has_alternatives.has(true)
-      == ((old @has_alternatives).has(true) or has_alternatives(screen.root))
-
-    for name in screen.components() { @component.add(name) }
-
-    if screen.root.has_alternatives() {
-      @has_alternatives.add(true)
-      return
-    }
-
-    needs = screen.distinct_needs()
-    for at, need in needs {
-      invariant every it: Need {
-        @need.has(it.key()) == ((old @need).has(it.key()) or any i in 0..at { needs[i] == it })
-      }
-
-      @need.add(need.key())
-    }
-  }
-}
-
-spec fn is_listed_under(screen: Screen, need: Need) -> Bool {
-  not has_alternatives(screen.root) and screen_has_need(screen, need)
-}
 
 pub type State {
   pub releases: store.Table<ReleaseKey, Standing> = store.Table(),
@@ -89,12 +43,12 @@ pub const database = saved_state.Database<State>.new()
 pub spec fn State.is_valid(self) -> Bool {
   places_children_once(@catalog) and every name: Text {
     if @screens.row(name) is some(screen) {
-      fits(screen.root, @catalog) and @suits_supported_releases(screen, @catalog)
+      fits(screen.root, @catalog) and @can_send_to_supported(screen, @catalog)
     }
   }
 }
 
-spec fn State.suits_supported_releases(self, screen: Screen, catalog: Catalog) -> Bool {
+pub spec fn State.can_send_to_supported(self, screen: Screen, catalog: Catalog) -> Bool {
   every release: Release {
     if @supports(release) { can_be_sent(App { catalog, release }, screen) }
   }
@@ -104,15 +58,15 @@ pub spec fn State.supports(self, release: Release) -> Bool {
   @releases.row(release.key()) is some(standing) and standing.supported
 }
 
-spec fn State.can_send_all(self, app: App) -> Bool {
+pub spec fn State.can_send_all_screens_to(self, app: App) -> Bool {
   every name: Text {
     if @screens.row(name) is some(screen) { can_be_sent(app, screen) }
   }
 }
 
-spec fn State.can_use(self, catalog: Catalog) -> Bool {
+spec fn State.can_send_all_screens_to_supported(self, catalog: Catalog) -> Bool {
   every release: Release {
-    if @supports(release) { @can_send_all(App { catalog, release }) }
+    if @supports(release) { @can_send_all_screens_to(App { catalog, release }) }
   }
 }
 
@@ -173,14 +127,16 @@ pub fn State.put_component(edit self, name: Name, component: Component) {
   // or for being in use.
   claim if (old self).is_valid()
       and (old @catalog).including(name, component) returns next
-      and (old self).can_use(next) {
+      and (old self).can_send_all_screens_to_supported(next) {
     succeeds or fails Refusal { reason: :in_use, .. }
   }
 
   proof survival.essentials_are_indexed()
   compatibility.check(@catalog, name, component, @screen_using(name))
   catalog = @catalog.including(name, component)
-  @check_stored_screens(catalog, @supported_releases())
+  loss = essential_loss.on_stored_screens(self, catalog, @supported_releases())
+  if loss is some(refused) { fail refused }
+
   prove every key: Text {
     if @is_valid() and @screens.row(key) is some(screen) { fits(screen.root, catalog) }
   } by {
@@ -197,7 +153,7 @@ pub fn State.remove_component(edit self, name: Name) {
   claim (old self).spreads_no_unlisted_property_in(@catalog)
   claim if fails { identical(self, old self) }
   claim if succeeds { not @catalog.components.has(name) }
-  claim State.check_stored_screens never called
+  claim essential_loss.on_stored_screens never called
 
   if @screen_using(name) is some(user) {
     fail Refusal { reason: :in_use, message: "screen {user} uses {name}" }
@@ -207,7 +163,7 @@ pub fn State.remove_component(edit self, name: Name) {
   catalog = @catalog.without(name)
   prove every key: Text {
     if @is_valid() and @screens.row(key) is some(screen) {
-      fits(screen.root, catalog) and @suits_supported_releases(screen, catalog)
+      fits(screen.root, catalog) and @can_send_to_supported(screen, catalog)
     }
   } by {
     if @screens.row(key) is some(screen) {
@@ -233,7 +189,7 @@ pub fn State.put_screen(edit self, name: Name, screen: Screen) {
   claim if (old self).is_valid() { @is_valid() }
   claim if fails { identical(self, old self) }
   claim if screen.check(old @catalog) succeeds {
-    succeeds == (old self).suits_supported_releases(screen, old @catalog)
+    succeeds == (old self).can_send_to_supported(screen, old @catalog)
   }
 
   claim if succeeds { identical(@screens.row(name), some(screen)) }
@@ -242,27 +198,8 @@ pub fn State.put_screen(edit self, name: Name, screen: Screen) {
   }
 
   screen.check(@catalog)
-  if @loss_on(name, screen) is some(refused) { fail refused }
+  if essential_loss.on_screen(self, name, screen) is some(refused) { fail refused }
   @screens.put(name, screen)
-}
-
-// Returns none if each supported release can be sent the screen.
-fn State.loss_on(self, name: Str, screen: Screen) -> Refusal? {
-  claim (result is none) == @suits_supported_releases(screen, @catalog)
-
-  releases = @supported_releases()
-  if screen.root.has_alternatives() {
-    return loss_in_survey(name, screen, Survey(@catalog, screen.components(), releases))
-  }
-
-  prove every release: Release {
-    essentials.meets_all_needs(App { catalog: @catalog, release }, screen)
-      == can_be_sent(App { catalog: @catalog, release }, screen)
-  } by {
-    essentials.needs_decide(App { catalog: @catalog, release }, screen)
-  }
-
-  blame(name, screen, try find_shortfall(screen.distinct_needs(), @catalog, releases))
 }
 
 pub fn State.put_release(edit self, release: Release, standing: Standing) {
@@ -270,136 +207,18 @@ pub fn State.put_release(edit self, release: Release, standing: Standing) {
   claim if fails { identical(self, old self) }
   claim if (old self).is_valid() {
     succeeds
-      == (not standing.supported or (old self).can_send_all(App { catalog: old @catalog, release }))
+      == (not standing.supported
+        or (old self).can_send_all_screens_to(App { catalog: old @catalog, release }))
   }
 
   claim if succeeds { @supports(release) == standing.supported }
 
-  if standing.supported { @check_stored_screens(@catalog, [release]) }
+  if standing.supported
+      and essential_loss.on_stored_screens(self, @catalog, [release]) is some(refused) {
+    fail refused
+  }
+
   @releases.put(release.key(), standing)
-}
-
-// Fails if, with this catalog, one of these releases couldn't be sent some stored screen.
-fn State.check_stored_screens(self, catalog: Catalog, releases: [Release]) {
-  claim if @is_valid() {
-    succeeds == every release in releases { @can_send_all(App { catalog, release }) }
-  }
-
-  if @loss_by_needs(catalog, releases) is some(refused) { fail refused }
-  if @loss_despite_alternatives(catalog, releases) is some(refused) { fail refused }
-}
-
-spec fn suits_all(screen: Screen, catalog: Catalog, releases: [Release]) -> Bool {
-  every release in releases { can_be_sent(App { catalog, release }, screen) }
-}
-
-// Checks the screens that have no alternatives.
-fn State.loss_by_needs(self, catalog: Catalog, releases: [Release]) -> Refusal? {
-  claim if @is_valid() {
-    (result is none) == every name: Text {
-      if @screens.row(name) is some(screen) and not has_alternatives(screen.root) {
-        suits_all(screen, catalog, releases)
-      }
-    }
-  }
-
-  prove every release: Release, screen: Screen {
-    if not has_alternatives(screen.root) {
-      essentials.meets_all_needs(App { catalog, release }, screen)
-        == can_be_sent(App { catalog, release }, screen)
-    }
-  } by {
-    essentials.needs_decide(App { catalog, release }, screen)
-  }
-
-  shortfall = try find_shortfall(@all_needs(), catalog, releases)
-  (name, screen) = @screens.all_with_key(it => it.need, shortfall.need.key()).limit(1).to_list()[0]
-  blame(name, screen, shortfall)
-}
-
-fn blame(name: Str, screen: Screen, shortfall: Shortfall) -> Refusal {
-  part = screen.needs().first_where(it => it.need == shortfall.need)?.part
-    else panic("a screen is blamed for a need that it doesn't have")
-
-  essential_lost(name, shortfall.release, shortfall.need.describe(part))
-}
-
-// Checks the screens that have alternatives, one by one.
-fn State.loss_despite_alternatives(self, catalog: Catalog, releases: [Release]) -> Refusal? {
-  claim (result is none) == every name: Text {
-    if @screens.row(name) is some(screen) and has_alternatives(screen.root) {
-      suits_all(screen, catalog, releases)
-    }
-  }
-
-  names = @screens.all_with_key(it => it.has_alternatives, true).keys()
-  if names.is_empty() { return none }
-
-  survey = Survey.of_all(catalog, releases)
-  for done, name in names {
-    invariant every i in 0..done {
-      @screens.row(names[i]) is some(screen) and suits_all(screen, catalog, releases)
-    }
-
-    loss = @screens.read(name, screen => loss_in_survey(name, screen, survey))
-    if loss is some(some(refused)) { return refused }
-  }
-
-  none
-}
-
-// Returns none if each release in the survey can be sent the screen.
-fn loss_in_survey(name: Str, screen: Screen, survey: Survey) -> Refusal? {
-  claim (result is none) == suits_all(screen, survey.catalog, survey.releases())
-
-  if bulk_choice.can_all_be_sent(screen, survey) { return none }
-  (release, what) = losses.first_essential(screen, survey)
-  essential_lost(name, release, what)
-}
-
-fn essential_lost(name: Str, release: Release, what: Str) -> Refusal {
-  Refusal { reason: :essential_lost, message: "on screen {name}, {release} would lose {what}" }
-}
-
-spec fn State.has_need(self, need: Need) -> Bool {
-  any name: Text {
-    @screens.row(name) is some(screen) and is_listed_under(screen, need)
-  }
-}
-
-// What the stored screens with no alternatives need between them.
-fn State.all_needs(self) -> List<Need> {
-  claim every need in result { @has_need(need) }
-  claim every need: Need {
-    if @is_valid() and @has_need(need) { result.has(need) }
-  }
-
-  prove every need: Need, name: Text {
-    if @is_valid() and @screens.row(name) is some(screen) and screen_has_need(screen, need) {
-      is_possible(need, @catalog)
-    }
-  } by {
-    if @screens.row(name) is some(screen) { fit.need_is_possible(screen.root, @catalog, need) }
-  }
-
-  var needs = List<Need>()
-  for name, component in @catalog.components {
-    invariant every need: Need {
-      if is_possible(need, @catalog) and not _rest.has(need.component) and @has_need(need) {
-        needs.has(need)
-      }
-    }
-
-    needs.append(possible_needs(name, component).filter(need => @is_needed(need)))
-  }
-
-  needs
-}
-
-fn State.is_needed(self, need: Need) -> Bool {
-  claim result == @has_need(need)
-
-  @screens.count_by(it => it.need, need.key()) > 0
 }
 
 pub fn State.all_releases(self) -> List<RecordedRelease> {
@@ -421,7 +240,7 @@ pub fn State.base_of(self, release: Release) -> Release? {
   if release.patches(previous) { previous } else { none }
 }
 
-fn State.supported_releases(self) -> List<Release> {
+pub fn State.supported_releases(self) -> List<Release> {
   claim every release: Release { result.has(release) == @supports(release) }
 
   @all_releases().filter(it => it.supported).map(it => it.release())
@@ -430,16 +249,17 @@ fn State.supported_releases(self) -> List<Release> {
 // An essential part can be lost by a change to a screen, to a release or to a component.
 fn State.keeps_essentials_since(self, before: State) -> Bool {
   screens_are_safe = @screens.all_changes(before.screens, (name, _, changed) => {
-    changed is not some(screen) or @loss_on(name, screen) is none
+    changed is not some(screen) or essential_loss.on_screen(self, name, screen) is none
   })
 
   releases_are_safe = @releases.all_changes(before.releases, (key, _, standing) => {
-    standing?.supported != true or @suits([Release.from_key(key)])
+    standing?.supported != true
+      or essential_loss.on_stored_screens(self, @catalog, [Release.from_key(key)]) is none
   })
 
   catalog_is_safe = @catalog == before.catalog
     or @only_adds_or_removes_unused(before.catalog)
-    or @suits(@supported_releases())
+    or essential_loss.on_stored_screens(self, @catalog, @supported_releases()) is none
   screens_are_safe and releases_are_safe and catalog_is_safe
 }
 
@@ -450,11 +270,6 @@ fn State.only_adds_or_removes_unused(self, earlier: Catalog) -> Bool {
     some(now) => now == was
     none => @screen_using(name) is none
   })
-}
-
-fn State.suits(self, releases: [Release]) -> Bool {
-  @check_stored_screens(@catalog, releases) catch _ { return false }
-  true
 }
 
 pub State is saved_state.Stored {

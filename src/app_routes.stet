@@ -52,7 +52,7 @@ pub fn tree_for(state: State, release: Release, name: Name) -> Node {
 
   // Any other release is served only as a hotfix of one that's recorded.
   claim if not state.is_recorded(release) {
-    if state.base_of(release) is some(base)
+    if hotfix.base_of(state, release) is some(base)
         and state.screens.row(name) is some(screen)
         and hotfix.for_hotfix(screen, state.catalog, release, base) is some(root) {
       succeeds and identical(result, root)
@@ -63,7 +63,7 @@ pub fn tree_for(state: State, release: Release, name: Name) -> Node {
 
   // A hotfix that knows all of its base's tree always gets a screen.
   claim if not state.is_recorded(release)
-      and state.base_of(release) is some(base)
+      and hotfix.base_of(state, release) is some(base)
       and state.screens.row(name) is some(screen)
       and rewrite.for_release(screen, state.catalog, base) is some(root)
       and app.knows_node(root) {
@@ -71,7 +71,7 @@ pub fn tree_for(state: State, release: Release, name: Name) -> Node {
   }
 
   is_recorded = state.releases.has(release.key())
-  base = if is_recorded { none } else { state.base_of(release) }
+  base = if is_recorded { none } else { hotfix.base_of(state, release) }
   if not is_recorded and base is none {
     fail error.new(404, "this release isn't recorded", code: "unknown_release")
   }

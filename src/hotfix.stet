@@ -4,12 +4,23 @@ import ./catalog { Catalog }
 import ./choice
 import ./component { Name }
 import ./essentials { can_be_sent }
-import ./known { App }
+import ./known { App, patches }
 import ./order { node_ids }
 import ./plan { Plan }
 import ./release { Release }
 import ./rewrite { Node }
 import ./screen { Part, Screen, components_of }
+import ./state { State }
+
+// The highest recorded release below this one that has its platform and its first two numbers. In
+// the table's order, that can only be the one just before it.
+pub fn base_of(state: State, release: Release) -> Release? {
+  claim if result is some(base) { state.is_recorded(base) and patches(release, base) }
+
+  key = try state.releases.all().before(release.key()).reversed().limit(1).keys().first()
+  previous = Release.from_key(key)
+  if release.patches(previous) { previous } else { none }
+}
 
 // Returns what the base gets, unless that doesn't suit what engineers have registered about the
 // hotfix. Then it returns what the hotfix would get if it were recorded. But a needless alternative

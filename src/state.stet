@@ -9,7 +9,7 @@ import ./essential_loss
 import ./essentials { can_be_sent, has_component, is_vital }
 import ./filling { places_children_once }
 import ./fit { fits, has_same_shape }
-import ./known { App, patches }
+import ./known { App }
 import ./order { part_ids }
 import ./refusal { Refusal }
 import ./release { RecordedRelease, Release, ReleaseKey, Standing }
@@ -228,16 +228,6 @@ pub fn State.all_releases(self) -> List<RecordedRelease> {
 
 pub spec fn State.is_recorded(self, release: Release) -> Bool {
   @releases.row(release.key()) is not none
-}
-
-// The highest recorded release below this one that has its platform and its first two numbers. In
-// the table's order, that can only be the one just before it.
-pub fn State.base_of(self, release: Release) -> Release? {
-  claim if result is some(base) { @is_recorded(base) and patches(release, base) }
-
-  key = try @releases.all().before(release.key()).reversed().limit(1).keys().first()
-  previous = Release.from_key(key)
-  if release.patches(previous) { previous } else { none }
 }
 
 pub fn State.supported_releases(self) -> List<Release> {

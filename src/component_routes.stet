@@ -6,15 +6,19 @@ import server/verbs { Verbs }
 import ./access { Engineer }
 import ./component { Component, Name, max_bytes }
 import ./conditions
+import ./essential_loss { recheck_cpu }
 import ./refusal { Refusal }
 import ./reply
-import ./state { database, recheck_cpu }
+import ./state { database }
+
+// Deleting a component checks no screen, but it rewrites the whole catalog.
+const deletion_cpu = 10s
 
 pub fn add_routes(edit router: http.Router<Text>) {
   router.read("GET /components", list)
   router.read("GET /components/:name", show)
 
-  router.with(http.Options { cpu: recheck_cpu }, group => {
+  router.with(http.Options { cpu: deletion_cpu }, group => {
     group.write("DELETE /components/:name", delete)
   })
 

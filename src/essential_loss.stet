@@ -21,6 +21,10 @@ import ./screen { Screen }
 import ./screen_indexes { is_listed_under }
 import ./state { State }
 
+// What a route that calls `on_stored_screens` may spend. That takes over a second when the store is
+// full of the largest screens with alternatives.
+pub const recheck_cpu = 10s
+
 // The needs that decide whether the screen can be sent, or none if needs can't decide that.
 pub fn deciding_needs(screen: Screen) -> List<Need>? {
   claim (result is none) == has_alternatives(screen.root)

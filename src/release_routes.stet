@@ -4,9 +4,10 @@ import json { Json }
 import server/http { Request, Response, SignedIn }
 import server/verbs { Verbs }
 import ./access { Manager }
+import ./essential_loss { recheck_cpu }
 import ./refusal { Refusal }
 import ./release { Platform, RecordedRelease, Release, Standing, Version }
-import ./state { database, recheck_cpu }
+import ./state { database }
 
 pub fn add_routes(edit router: http.Router<Text>) {
   router.read("GET /releases", list)

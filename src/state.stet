@@ -21,11 +21,6 @@ import ./screen { Part, Screen }
 import ./screen_indexes { ScreenIndexes }
 import ./survival { is_essential_in }
 
-// What a change to a component or a release may spend. Saving one reads each screen that has
-// alternatives, which takes over a second when the store is full of the largest ones. Deleting a
-// component reads none, but still rewrites the whole catalog.
-pub const recheck_cpu = 10s
-
 pub type State {
   pub releases: store.Table<ReleaseKey, Standing> = store.Table(),
   pub catalog: Frozen<Catalog> = Frozen.of(Catalog.empty()),

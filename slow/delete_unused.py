@@ -1,4 +1,4 @@
-#!/usr/bin/env python3
+#!/usr/bin/env -S python3 -B
 """Deletes an unused component under the 2,000 screens that are slowest to check.
 
 The server takes several GB, so the gate doesn't run this.
@@ -6,25 +6,21 @@ The server takes several GB, so the gate doesn't run this.
 import pathlib
 import sys
 
-sys.dont_write_bytecode = True
 sys.path.insert(0, str(pathlib.Path(__file__).resolve().parent.parent / "test"))
-from harness import PLATFORMS, call, running_server, since
+from harness import SUPPORTED, add_component, call, record_weekly_releases, running_server, since
 
 WEEKS, SCREENS = 1000, 2000
-SUPPORTED = {"supported": True, "customers": 1}
 BOX = {"releases": since(1), "properties": {"a": {"type": "number"}}}
 SCREEN = {"root": {"id": "p", "component": "Box", "properties": {"a": 1}, "essential_properties": ["a"] * 48_000,
                    "alternatives": [{"id": "q", "component": "Box"}]}}
 
 with running_server():
-    for week in range(1, WEEKS + 1):
-        for platform in PLATFORMS:
-            call("add release", "manager", "PUT", f"/releases/{platform}/{week}", SUPPORTED, 201)
-    call("add component", "engineer", "PUT", "/components/Box", BOX, 201)
+    record_weekly_releases(range(1, WEEKS + 1))
+    add_component("Box", BOX)
     for number in range(SCREENS):
         call("publish", "designer", "PUT", f"/screens/s{number}", SCREEN, 201)
 
-    call("add component", "engineer", "PUT", "/components/Spare", {"releases": {}}, 201)
+    add_component("Spare", {"releases": {}})
     call("delete component", "engineer", "DELETE", "/components/Spare", status=204)
     assert call("refuse to delete", "engineer", "DELETE", "/components/Box", status=409)["error"] == "in_use"
 

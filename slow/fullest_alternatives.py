@@ -1,4 +1,4 @@
-#!/usr/bin/env python3
+#!/usr/bin/env -S python3 -B
 """Changes a component and a release under 2,000 screens whose alternatives are packed with values.
 
 The server takes about 2.5 GB, so the gate doesn't run this.
@@ -7,13 +7,11 @@ import pathlib
 import string
 import sys
 
-sys.dont_write_bytecode = True
 sys.path.insert(0, str(pathlib.Path(__file__).resolve().parent.parent / "test"))
-from harness import PLATFORMS, call, running_server, since
+from harness import SUPPORTED, add_component, call, record_weekly_releases, running_server, since
 
 WEEKS, SCREENS, WALLETS = 1000, 2000, 124
 KEYS = string.ascii_letters[:32]
-SUPPORTED = {"supported": True, "customers": 1}
 
 
 def component(week):
@@ -27,11 +25,9 @@ def wallet(number):
 
 
 with running_server():
-    for week in range(1, WEEKS):
-        for platform in PLATFORMS:
-            call("add release", "manager", "PUT", f"/releases/{platform}/{week}", SUPPORTED, 201)
-    call("add component", "engineer", "PUT", "/components/Box", component(1), 201)
-    call("add component", "engineer", "PUT", "/components/Wallet", component(500), 201)
+    record_weekly_releases(range(1, WEEKS))
+    add_component("Box", component(1))
+    add_component("Wallet", component(500))
     screen = {"root": {"id": "page", "component": "Box", "children": [wallet(i) for i in range(WALLETS)]}}
     for number in range(SCREENS):
         call("publish", "designer", "PUT", f"/screens/s{number}", screen, 201)

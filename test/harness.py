@@ -1,14 +1,20 @@
-"""Starts the built server for a script, and holds every call to one limit on its time."""
+"""Starts the built server for a script, and holds every call to one limit on its time.
+
+PROGRAM names the server, and PORT a free port. Its data goes in a temporary folder.
+"""
 import contextlib
 import http.client
 import json
 import os
 import subprocess
+import tempfile
 import time
 
-MAX_SECONDS = 10
+MAX_CALL_SECONDS = 10
 TOKENS = {role: f"{role}-0123456789abcdef" for role in ("designer", "engineer", "manager")}
 PLATFORMS = ("ios", "android")
+SUPPORTED = {"supported": True, "customers": 1}
+data_folder = tempfile.TemporaryDirectory()
 connection = http.client.HTTPConnection("127.0.0.1", int(os.environ["PORT"]))
 slowest = {}
 
@@ -18,7 +24,7 @@ def running_server():
     """Prints the slowest call of each kind at the end."""
     settings = {f"{role.upper()}_TOKENS": f"{role}:{token}" for role, token in TOKENS.items()}
     server = subprocess.Popen(
-        os.environ["PROGRAM"], env=os.environ | settings,
+        os.environ["PROGRAM"], env=os.environ | settings | {"DATA": data_folder.name},
         stdout=subprocess.PIPE, stderr=open("server.log", "a"))
     try:
         assert server.stdout.readline(), "the server didn't start"
@@ -42,9 +48,25 @@ def call(kind, role, method, path, body=None, status=200):
     seconds = time.monotonic() - began
     slowest[kind] = max(slowest.get(kind, 0), seconds)
     assert response.status == status, f"{method} {path}: {response.status} {reply[:300]}"
-    assert seconds < MAX_SECONDS, f"{method} {path} took {seconds:.0f} s"
+    assert seconds < MAX_CALL_SECONDS, f"{method} {path} took {seconds:.0f} s"
     return reply and json.loads(reply)
 
 
 def since(week):
     return {platform: {"from": str(week)} for platform in PLATFORMS}
+
+
+def record_release(release, customers=1):
+    """`release` is written as in a path, such as "ios/4.2". It has to be new, and is supported."""
+    call("add release", "manager", "PUT", f"/releases/{release}", SUPPORTED | {"customers": customers}, 201)
+
+
+def record_weekly_releases(weeks):
+    """Each week's number is a version on both platforms, which has that many customers."""
+    for week in weeks:
+        for platform in PLATFORMS:
+            record_release(f"{platform}/{week}", customers=week)
+
+
+def add_component(name, definition):
+    call("add component", "engineer", "PUT", f"/components/{name}", definition, 201)

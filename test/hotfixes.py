@@ -1,11 +1,9 @@
-#!/usr/bin/env python3
+#!/usr/bin/env -S python3 -B
 """Times a hotfix's fetch beside its base's, with 2,000 releases that all share their first two numbers."""
 import statistics
-import sys
 import time
 
-sys.dont_write_bytecode = True
-from harness import call, running_server, since
+from harness import add_component, call, record_release, running_server, since
 
 RELEASES, COMPONENTS, ROUNDS = 2000, 500, 200
 
@@ -49,10 +47,9 @@ def compare(name, base, hotfix):
 
 with running_server():
     for number in range(COMPONENTS):
-        call("add component", "engineer", "PUT", f"/components/C{number}", component(number), 201)
+        add_component(f"C{number}", component(number))
     for number in range(RELEASES):
-        standing = {"supported": True, "customers": 1}
-        call("add release", "manager", "PUT", f"/releases/ios/1.0.{2 * number}", standing, 201)
+        record_release(f"ios/1.0.{2 * number}")
     for name, body in SCREENS.items():
         call("publish", "designer", "PUT", f"/screens/{name}", body, 201)
         for patch in (0, 2 * RELEASES - 2):

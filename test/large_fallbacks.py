@@ -1,9 +1,6 @@
-#!/usr/bin/env python3
+#!/usr/bin/env -S python3 -B
 """Calls each route that follows fallbacks, with 2,000 releases and each way that a fallback can be large."""
-import sys
-
-sys.dont_write_bytecode = True
-from harness import PLATFORMS, call, running_server, since
+from harness import SUPPORTED, add_component, call, record_weekly_releases, running_server, since
 
 WEEKS, COMPONENTS = 1000, 150
 KEYS = [f"p{number}" for number in range(32)]
@@ -72,7 +69,7 @@ def call_each_route(shape):
     call_as("release's losses", "manager", "GET", "/releases/ios/0/losses?limit=200")
     call_as("fetch", None, "GET", "/apps/ios/0/screens/home")
     call_as("change component", "engineer", "PUT", "/components/C0", definitions[0] | {"releases": {}})
-    call_as("change release", "manager", "PUT", "/releases/ios/0", {"supported": True, "customers": 2})
+    call_as("change release", "manager", "PUT", "/releases/ios/0", SUPPORTED)
 
     call_as("delete", "designer", "DELETE", "/screens/home", status=204)
     for number in reversed(range(COMPONENTS)):
@@ -80,10 +77,8 @@ def call_each_route(shape):
 
 
 with running_server():
-    for week in range(WEEKS):
-        for platform in PLATFORMS:
-            call("add release", "manager", "PUT", f"/releases/{platform}/{week}", {"supported": True, "customers": 1}, 201)
-    call("add component", "engineer", "PUT", "/components/Box", BOX | {"releases": since(0)}, 201)
-    call("add component", "engineer", "PUT", "/components/Never", {"releases": {}}, 201)
+    record_weekly_releases(range(WEEKS))
+    add_component("Box", BOX | {"releases": since(0)})
+    add_component("Never", {"releases": {}})
     for shape in (wide, deep, chained, full_of_properties, versions, dropping):
         call_each_route(shape)

@@ -1,10 +1,8 @@
-#!/usr/bin/env python3
+#!/usr/bin/env -S python3 -B
 """Fills the built server to its quotas, and calls each route. Prints the slowest call of each kind."""
 import random
-import sys
 
-sys.dont_write_bytecode = True
-from harness import PLATFORMS, call, running_server, since
+from harness import add_component, call, record_release, record_weekly_releases, running_server, since
 
 RELEASES_PER_PLATFORM, COMPONENTS, SCREENS, PARTS = 1000, 500, 2000, 500
 rng = random.Random(1)
@@ -37,13 +35,10 @@ def screen(size):
 
 def fill():
     for number in range(COMPONENTS):
-        call("add component", "engineer", "PUT", f"/components/C{number}", component(number), 201)
+        add_component(f"C{number}", component(number))
     for number in range(SCREENS - 1):
         call("add screen", "designer", "PUT", f"/screens/s{number}", screen(30), 201)
-    for week in range(RELEASES_PER_PLATFORM):
-        for platform in PLATFORMS:
-            standing = {"supported": True, "customers": week}
-            call("add release", "manager", "PUT", f"/releases/{platform}/{week}", standing, 201)
+    record_weekly_releases(range(RELEASES_PER_PLATFORM))
 
 
 def call_each_route():
@@ -73,11 +68,11 @@ def fetch_most_grown():
     for _ in range(12):
         deep = piece("Box", [deep])
     fallbacks = {"Wide": piece("Box", [fixed] * 99), "Echo": piece("Box", [piece("Box")] * 99), "Deep": deep}
-    call("add component", "engineer", "PUT", "/components/Box", box, 201)
+    add_component("Box", box)
     for name, fallback in fallbacks.items():
         definition = box | {"releases": {}, "fallbacks": [fallback]}
-        call("add component", "engineer", "PUT", f"/components/{name}", definition, 201)
-    call("add release", "manager", "PUT", "/releases/ios/0", {"supported": True, "customers": 1}, 201)
+        add_component(name, definition)
+    record_release("ios/0")
 
     tower = {"id": "level20", "component": "Deep"}
     for level in range(19):

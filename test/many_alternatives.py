@@ -1,16 +1,16 @@
-#!/usr/bin/env python3
+#!/usr/bin/env -S python3 -B
 """Changes components and releases under 2,000 screens whose essential parts rely on alternatives."""
 import contextlib
 import os
-import sys
 import threading
 import time
 import urllib.request
 
-sys.dont_write_bytecode = True
-from harness import call, running_server, slowest
+from harness import SUPPORTED, call, record_release, running_server, slowest
 
-SCREENS, RELEASES, MAX_SECONDS = 2000, 500, 2
+SCREENS, RELEASES = 2000, 500
+# What a change may take, and a fetch during one. The harness allows other calls longer.
+MAX_RECHECK_SECONDS = 2
 
 
 def put_component(kind, name, version, status):
@@ -21,7 +21,7 @@ def put_component(kind, name, version, status):
 
 
 def put_release(kind, version, status):
-    return call(kind, "manager", "PUT", f"/releases/ios/{version}", {"supported": True, "customers": 1}, status)
+    return call(kind, "manager", "PUT", f"/releases/ios/{version}", SUPPORTED, status)
 
 
 def screen(labels, wallets):
@@ -42,7 +42,7 @@ def app_fetching():
             while not done.is_set():
                 began = time.monotonic()
                 url = f"http://127.0.0.1:{os.environ['PORT']}/apps/ios/1.0/screens/s0"
-                assert b'"card0"' in urllib.request.urlopen(url, timeout=MAX_SECONDS).read()
+                assert b'"card0"' in urllib.request.urlopen(url, timeout=MAX_RECHECK_SECONDS).read()
                 waits.append(time.monotonic() - began)
         except Exception as error:
             errors.append(error)
@@ -68,7 +68,7 @@ def change_under(shape, body, status, new_release):
         put_release(kind, new_release, 201)
         assert put_component(kind, "Button", "2.0", 409)["error"] == "essential_lost"
         assert put_release(kind, "0.9", 409)["error"] == "essential_lost"
-    assert slowest[kind] < MAX_SECONDS
+    assert slowest[kind] < MAX_RECHECK_SECONDS
 
     report = call(f"{shape}: screen's losses", "manager", "GET", "/screens/s0/losses")
     assert len(report["groups"]) == 2
@@ -78,7 +78,7 @@ def change_under(shape, body, status, new_release):
 
 with running_server():
     for number in range(RELEASES):
-        put_release("add release", f"{1 + number // 100}.{number % 100}", 201)
+        record_release(f"ios/{1 + number // 100}.{number % 100}")
     for name, version in (("Column", "1.0"), ("Button", "1.0"), ("Label", "1.0"), ("Wallet", "3.0")):
         put_component("add component", name, version, 201)
 

@@ -1,10 +1,8 @@
-#!/usr/bin/env python3
+#!/usr/bin/env -S python3 -B
 """Saves the bodies of 128 KiB and 32 KiB that grow the most when they're shown, and sends them back."""
 import json
-import sys
 
-sys.dont_write_bytecode = True
-from harness import PLATFORMS, call, running_server, since
+from harness import PLATFORMS, add_component, call, running_server, since
 
 
 def size(body):
@@ -49,7 +47,7 @@ def save_and_send_back(role, path, body):
 with running_server():
     box = {"releases": since(0), "takes_children": True, "properties": {"text": {"type": "text"}}}
     for length in range(1, 65):
-        call("add component", "engineer", "PUT", f"/components/{'B' * length}", box, 201)
+        add_component("B" * length, box)
     save_and_send_back("engineer", "/components/Full", fullest_component())
 
     # A screen would outgrow its limit if a letter were shown with a longer escape than it's sent with.

@@ -21,23 +21,24 @@ slowest = {}
 
 @contextlib.contextmanager
 def running_server():
-    """Prints the slowest call of each kind at the end."""
+    """Gives the server's process. At the end it kills that, and prints the slowest call of each kind."""
     settings = {f"{role.upper()}_TOKENS": f"{role}:{token}" for role, token in TOKENS.items()}
     server = subprocess.Popen(
         os.environ["PROGRAM"], env=os.environ | settings | {"DATA": data_folder.name},
         stdout=subprocess.PIPE, stderr=open("server.log", "a"))
     try:
         assert server.stdout.readline(), "the server didn't start"
-        yield
+        yield server
     finally:
         server.kill()
         server.wait()
+        connection.close()
         for kind, seconds in slowest.items():
             print(f"{kind}: {seconds * 1000:.1f} ms")
 
 
-def call(kind, role, method, path, body=None, status=200):
-    headers = {"content-type": "application/json"}
+def call(kind, role, method, path, body=None, status=200, headers=None):
+    headers = {"content-type": "application/json"} | (headers or {})
     if role:
         headers["authorization"] = f"Bearer {TOKENS[role]}"
     text = body and json.dumps(body, separators=(",", ":"))
@@ -49,7 +50,7 @@ def call(kind, role, method, path, body=None, status=200):
     slowest[kind] = max(slowest.get(kind, 0), seconds)
     assert response.status == status, f"{method} {path}: {response.status} {reply[:300]}"
     assert seconds < MAX_CALL_SECONDS, f"{method} {path} took {seconds:.0f} s"
-    return reply and json.loads(reply)
+    return json.loads(reply) if "json" in response.getheader("content-type", "") else reply
 
 
 def since(week):
